@@ -1,0 +1,58 @@
+// A building is a stack of stories, from the ground up. Its units are tonnes, kilonewtons, meters
+// and seconds, which need no conversion factors, and give energy in kilojoules.
+import csv
+
+pub type Finite = F64 where it.is_finite(), "must be a finite number"
+pub type Positive = Finite where it > 0.0, "must be above zero"
+pub type NotNegative = Finite where it >= 0.0, "can't be negative"
+
+// One story, and the floor on top of it.
+pub data Story {
+  mass: Positive,
+  stiffness: Positive,
+  strength: Positive,  // The sideways force at which the story yields.
+  damping: NotNegative,
+}
+
+pub type Building = List<Story> where it.size > 0
+
+// The column names carry their units, so that a file in other units is noticed.
+data Row {
+  story: Int,
+  mass: Positive,
+  stiffness: Positive,
+  strength: Positive,
+  damping: NotNegative,
+}
+
+Row is csv.Csv {
+  mass as "mass_t"
+  stiffness as "stiffness_kN/m"
+  strength as "strength_kN"
+  damping as "damping_kNs/m"
+}
+
+pub type Problem = no_stories | misnumbered(expected: Int, found: Int)
+
+pub Problem is Shown {
+  fn text(self) -> Text {
+    match self {
+      :no_stories => "the building has no stories"
+      :misnumbered(expected, found) =>
+        "expected story {expected} but found {found}: list them from the ground up, starting at 1"
+    }
+  }
+}
+
+pub fn parse(text: Str) -> Building {
+  var stories = List<Story>()
+  for index, row in csv.decode<Row>(text, ',', csv.RecordOptions { trim_cells: true }) {
+    // Engineers often list stories from the roof down, which would turn the building over.
+    if row.story != index + 1 { fail Problem.misnumbered(index + 1, row.story) }
+    Row { mass, stiffness, strength, damping, .. } = row
+    stories.push(Story { mass, stiffness, strength, damping })
+  }
+
+  if stories.is_empty() { fail Problem.no_stories }
+  stories
+}

@@ -1,0 +1,35 @@
+const header = "story,mass_t,stiffness_kN/m,strength_kN,damping_kNs/m\n"
+
+fn refusal(text: Str) -> Text {
+  _ = parse(text) catch e { return "{e}" }
+  "accepted"
+}
+
+test "stories are read from the ground up" {
+  expect parse("{header}1,200,9e4,1500,400\r\n2, 150, 60000, 900.5, 0\n") == [
+    Story { mass: 200.0, stiffness: 90000.0, strength: 1500.0, damping: 400.0 },
+    Story { mass: 150.0, stiffness: 60000.0, strength: 900.5, damping: 0.0 },
+  ]
+}
+
+test "a building that's empty, upside down or missing a story is refused" {
+  expect parse(header) fails Problem.no_stories
+  expect parse("{header}2,1,1,1,1\n1,1,1,1,1") fails Problem.misnumbered(1, 2)
+  expect parse("{header}1,1,1,1,1\n3,1,1,1,1") fails Problem.misnumbered(2, 3)
+}
+
+test "an impossible value is refused with its line and column" {
+  expect refusal("{header}1,0,1,1,1") == "mass_t: must be above zero, on line 2"
+  expect refusal("{header}1,1,-1,1,1") == "stiffness_kN/m: must be above zero, on line 2"
+  expect refusal("{header}1,1,1,0,1") == "strength_kN: must be above zero, on line 2"
+  expect refusal("{header}1,1,1,1,-1") == "damping_kNs/m: can't be negative, on line 2"
+}
+
+test "a value that isn't a finite number is refused" {
+  value = each("nan", "inf", "1e999", "", "stiff")
+  expect parse("{header}1,1,{value},1,1") fails csv.RecordError { line: 2, .. }
+}
+
+test "a column in other units is refused" {
+  expect parse("{header.replace("mass_t", "mass_kg")}1,1,1,1,1") fails csv.RecordError { .. }
+}
