@@ -32,18 +32,24 @@ test "any building's periods are in order, and agree with its matrices" (
 ) {
   stories = ([lowest] + upper).map(((m, k)) => story(F64(m) + 1.0, F64(k) + 1.0))
   found = natural_periods(stories)
-  var flexibility = 0.0, matrix_trace = 0.0, squares = 0.0, product = 1.0
+  var flexibility = 0.0, matrix_trace = 0.0, squares = 0.0, log_product = 0.0
   for index, each_story in stories {
     flexibility += 1.0 / each_story.stiffness
     matrix_trace += each_story.mass * flexibility
     square = (found[index] / tau).powi(2)
     squares += square
-    product *= square * each_story.stiffness / each_story.mass
+    log_product += (square * each_story.stiffness / each_story.mass).ln()
     if index > 0 { expect found[index] <= found[index - 1] * (1.0 + 1e-14) }
   }
 
   expect is_close(squares, matrix_trace)
-  expect is_close(product, 1.0)
+  expect is_close(log_product.exp(), 1.0)
+}
+
+test "a tall building with soft and stiff stories agrees with its determinant" {
+  stories = List.filled_by(300, index => story(1.0, if index < 150 { 1.0 } else { 1e4 }))
+  log_product = natural_periods(stories).sum(period => 2.0 * (tau / period).ln())
+  expect log_product.is_near(150.0 * 1e4.ln(), 1e-10)
 }
 
 test "values that would overflow are refused" {
