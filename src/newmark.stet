@@ -1,0 +1,145 @@
+// Moves a building through time by Newmark's average acceleration method (β = 1/4, γ = 1/2).
+//
+// That method is the trapezoid rule. Adding a floor's equations of motion at the two ends of a step
+// of length h removes its acceleration, and leaves
+//
+//     (4 m / h²) Δu + V - V_above = 4 m v / h - m (ground_start + ground_end)
+//     V = force_start + force_end + (2 c / h) Δd
+//
+// where Δu is how far the floor moves, v is its velocity at the start, and Δd is the change in the
+// drift of the story below it. Only force_end isn't linear, so Newton's method iterates on that.
+import ./building { Building }
+import ./frame { Frame }
+
+// A step has converged when no story's force is wrong by more than this share of its strength.
+const force_tolerance = 1e-10
+
+// One story and the floor on top of it, with what has happened to them so far.
+pub data Level {
+  mass: F64,
+  damping: F64,
+  frame: Frame,
+  velocity: F64 = 0.0,  // The floor's, relative to the ground.
+  peak_drift: F64 = 0.0,
+  yielding_energy: F64 = 0.0,
+  damping_energy: F64 = 0.0,
+}
+
+// One story's part in the iteration.
+data Trial {
+  yield_force: F64? = none,  // The force that it's taken to yield at, or none if it's elastic.
+  free_change: F64 = 0.0,    // Its change in drift if the floor below stayed still.
+  coupling: F64 = 0.0,       // The share of the floor below's movement that comes off that change.
+  change: F64 = 0.0,
+}
+
+pub type Motion {
+  pub readonly levels: List<Level>,
+  pub readonly input_energy: F64 = 0.0,  // The work that the ground has done on the building.
+  trials: List<Trial>,                   // This is only kept so that a step needn't allocate.
+}
+
+// A stretch of time, and the ground's acceleration at each end of it.
+pub data Step { duration: F64, ground_start: F64, ground_end: F64 }
+
+pub type Attempt = converged | not_converged | overflowed
+
+pub fn Motion.at_rest(stories: Building) -> Motion {
+  Motion {
+    levels: stories.map(story => {
+      Level { mass: story.mass, damping: story.damping, frame: Frame(story) }
+    }),
+    trials: List.filled(stories.size, Trial {}),
+  }
+}
+
+// The kinetic and elastic energy that's in the building now.
+pub fn Motion.sway_energy(self) -> F64 {
+  @levels.sum(level => {
+    0.5 * level.mass * level.velocity * level.velocity + level.frame.stored_energy()
+  })
+}
+
+pub fn Motion.attempt(edit self, step: Step, max_iterations: Int) -> Attempt {
+  // A step that didn't converge leaves no trace, so it can be tried again in smaller parts.
+  claim if result == :not_converged {
+    identical(@levels, old @levels) and identical(@input_energy, old @input_energy)
+  }
+
+  // Starting from the last step's yielding would overshoot whenever a story unloads.
+  for edit trial in @trials { trial.yield_force = none }
+  for _ in 0..max_iterations {
+    solve(@levels, step, edit @trials)
+    if not @trials.all(trial => trial.change.is_finite()) { return :overflowed }
+    if revise_guesses(@levels, edit @trials) { continue }
+    @accept(step)
+    return if @input_energy.is_finite() { :converged } else { :overflowed }
+  }
+
+  :not_converged
+}
+
+// Finds each story's change in drift, supposing that the trials are right about which ones yield.
+// It solves for drifts and not for displacements, since a stiff story's drift would be the
+// difference of two displacements that are almost equal.
+fn solve(levels: [Level], step: Step, edit trials: [Trial]) {
+  rate = 2.0 / step.duration
+  ground = step.ground_start + step.ground_end
+
+  // Going down, all that's above a story acts on it as one load and one stiffness.
+  var load = 0.0, stiffness = 0.0
+  for index, level in reverse levels {
+    edit trial = trials[index]
+    load += level.mass * (2.0 * rate * level.velocity - ground)
+    stiffness += level.mass * rate * rate
+
+    // The story's V is `shear + slope * change`.
+    shear = level.frame.force + (trial.yield_force else level.frame.force)
+    tangent = if trial.yield_force is none { level.frame.stiffness } else { 0.0 }
+    slope = tangent + rate * level.damping
+    trial.free_change = (load - shear) / (slope + stiffness)
+    trial.coupling = stiffness / (slope + stiffness)
+    load = shear + slope * trial.free_change
+    stiffness = slope * trial.coupling
+  }
+
+  var movement_below = 0.0
+  for edit trial in trials {
+    trial.change = trial.free_change - trial.coupling * movement_below
+    movement_below += trial.change
+  }
+}
+
+// Sets each guess about yielding to what the story really does under its trial change. Returns
+// true if any story's force isn't the one that `solve` supposed, so that it has to solve again.
+fn revise_guesses(levels: [Level], edit trials: [Trial]) -> Bool {
+  var is_unbalanced = false
+  for index, level in levels {
+    edit trial = trials[index]
+    supposed = trial.yield_force else (level.frame.force + level.frame.stiffness * trial.change)
+    moved = level.frame.moved_by(trial.change)
+    if (moved.force - supposed).abs() > force_tolerance * moved.strength { is_unbalanced = true }
+    trial.yield_force = if moved.is_at_strength() { moved.force } else { none }
+  }
+
+  is_unbalanced
+}
+
+// The energies use the trapezoid rule too, so they add up to the input, apart from rounding.
+fn Motion.accept(edit self, step: Step) {
+  rate = 2.0 / step.duration
+  mean_ground = 0.5 * (step.ground_start + step.ground_end)
+  var movement = 0.0
+  for index, edit level in @levels {
+    change = @trials[index].change
+    movement += change
+    moved = level.frame.moved_by(change)
+    slip = moved.permanent_drift - level.frame.permanent_drift
+    level.yielding_energy += 0.5 * (level.frame.force + moved.force) * slip
+    level.damping_energy += 0.5 * rate * level.damping * change * change
+    level.velocity = rate * movement - level.velocity
+    level.peak_drift = max(level.peak_drift, moved.drift().abs())
+    level.frame = moved
+    @input_energy -= level.mass * mean_ground * movement
+  }
+}

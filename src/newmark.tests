@@ -1,0 +1,73 @@
+import math { pi }
+import ./building { NotNegative, Positive, Story }
+
+// A single story with a circular frequency of 10 rad/s.
+fn hut(strength: Positive, damping: NotNegative) -> Motion {
+  Motion.at_rest([Story { mass: 1.0, stiffness: 100.0, strength, damping }])
+}
+
+fn steady(duration: F64, ground: F64) -> Step {
+  Step { duration, ground_start: ground, ground_end: ground }
+}
+
+// Applies a constant ground acceleration for one second.
+fn push(edit motion: Motion, ground: F64) {
+  for _ in 0..10_000 { expect motion.attempt(steady(1e-4, ground), 5) == :converged }
+}
+
+test "a sudden push overshoots the static drift by the textbook's amount" {
+  ratio = each(0.0, 0.05, 0.5)
+  var motion = hut(1e9, 20.0 * ratio)
+  push(edit motion, 1.0)
+  overshoot = (-pi * ratio / (1.0 - ratio * ratio).sqrt()).exp()
+  expect motion.levels[0].peak_drift.is_near(0.01 * (1.0 + overshoot), 1e-8)
+  expect motion.levels[0].frame.permanent_drift == 0.0
+}
+
+// By work and energy, the peak is the yield drift divided by 2 (1 - load / strength).
+test "a sudden push of 3/4 of the strength doubles the yield drift, against the ground's motion" {
+  var motion = hut(4.0, 0.0)
+  push(edit motion, 3.0)
+  expect motion.levels[0].peak_drift.is_near(0.08, 1e-6)
+  expect motion.levels[0].frame.permanent_drift.is_near(-0.04, 1e-6)
+  expect motion.levels[0].yielding_energy.is_near(0.16, 1e-6)
+}
+
+test "a step needs a second iteration just when a story yields" {
+  var motion = hut(4.0, 0.0)
+  expect motion.attempt(steady(0.1, 100.0), 1) == :not_converged
+  expect motion.levels == hut(4.0, 0.0).levels
+  expect motion.attempt(steady(0.1, 1.0), 1) == :converged
+  expect motion.attempt(steady(0.1, 100.0), 2) == :converged
+}
+
+test "a step that overflows says so" {
+  var motion = hut(4.0, 0.0)
+  expect motion.attempt(steady(1.0, each(1e200, 1e308, F64.nan())), 5) == :overflowed
+}
+
+test "the input energy is all in sway, yielding or damping, whatever the steps" (
+  lowest: [u8; 4],
+  upper: List<[u8; 4]>,
+  steps: List<(u8, i8, i8)>,
+) {
+  stories = ([lowest] + upper).map(values => {
+    Story {
+      mass: 1.0 + F64(values[0]),
+      stiffness: 100.0 * (1.0 + F64(values[1])),
+      strength: 1.0 + F64(values[2]),
+      damping: F64(values[3]),
+    }
+  })
+
+  var motion = Motion.at_rest(stories), largest_input = 0.0
+  for (milliseconds, start, end) in steps {
+    duration = (1.0 + F64(milliseconds)) / 1000.0
+    step = Step { duration, ground_start: F64(start), ground_end: F64(end) }
+    expect motion.attempt(step, 20) != :overflowed
+    largest_input = max(largest_input, motion.input_energy)
+    absorbed = motion.levels.sum(level => level.yielding_energy + level.damping_energy)
+    expect (absorbed + motion.sway_energy()).is_near(motion.input_energy, 1e-8 * largest_input)
+    expect motion.levels.all(level => level.yielding_energy >= 0.0)
+  }
+}
