@@ -33,3 +33,17 @@ pub fn Frame.moved_by(self, change: F64) -> Frame {
 
 // The energy that the frame would give back if it were unloaded.
 pub fn Frame.stored_energy(self) -> F64 { 0.5 * @force * (@force / @stiffness) }
+
+pub fn Frame.energy_to_yield(self) -> F64 { 0.5 * @strength * (@strength / @stiffness) }
+
+// Returns the largest drift that this much energy could take the frame to, starting from unloaded.
+pub fn Frame.reach(self, energy: F64) -> F64 {
+  spare_energy = energy - @energy_to_yield()
+  travel = if spare_energy <= 0.0 {
+    (2.0 * energy / @stiffness).sqrt()
+  } else {
+    @strength / @stiffness + spare_energy / @strength
+  }
+
+  @permanent_drift.abs() + travel
+}

@@ -27,3 +27,8 @@ test "a frame's drift is the sum of its moves" (changes: List<i8>) {
     expect frame.drift() == total
   }
 }
+
+test "energy takes a frame up its slope, and then along at its strength" {
+  expect [0.0, 2.0, 8.0, 24.0].map(energy => unloaded().reach(energy)) == [0.0, 1.0, 2.0, 4.0]
+  expect unloaded().moved_by(-5.0).reach(2.0) == 4.0
+}

@@ -42,6 +42,16 @@ pub type Motion {
 // A stretch of time, and the ground's acceleration at each end of it.
 pub data Step { duration: F64, ground_start: F64, ground_end: F64 }
 
+fn Step.ground_middle(self) -> F64 { 0.5 * (@ground_start + @ground_end) }
+
+pub fn Step.first_half(self) -> Step {
+  Step { ..self, duration: 0.5 * @duration, ground_end: @ground_middle() }
+}
+
+pub fn Step.second_half(self) -> Step {
+  Step { ..self, duration: 0.5 * @duration, ground_start: @ground_middle() }
+}
+
 pub type Attempt = converged | not_converged | overflowed
 
 pub fn Motion.at_rest(stories: Building) -> Motion {
@@ -128,7 +138,6 @@ fn revise_guesses(levels: [Level], edit trials: [Trial]) -> Bool {
 // The energies use the trapezoid rule too, so they add up to the input, apart from rounding.
 fn Motion.accept(edit self, step: Step) {
   rate = 2.0 / step.duration
-  mean_ground = 0.5 * (step.ground_start + step.ground_end)
   var movement = 0.0
   for index, edit level in @levels {
     change = @trials[index].change
@@ -140,6 +149,6 @@ fn Motion.accept(edit self, step: Step) {
     level.velocity = rate * movement - level.velocity
     level.peak_drift = max(level.peak_drift, moved.drift().abs())
     level.frame = moved
-    @input_energy -= level.mass * mean_ground * movement
+    @input_energy -= level.mass * step.ground_middle() * movement
   }
 }

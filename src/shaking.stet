@@ -1,0 +1,165 @@
+// One run: the whole record at one scale, and then free sway on still ground.
+import ./building { Building }
+import ./newmark { Level, Motion, Step }
+import ./record { Record }
+
+// A building that's still swaying after this many of its longest period is left at that.
+pub const max_free_periods = 200
+
+// A building isn't at rest until its sway has less than this share of the input energy.
+const resting_energy_share = 1e-4
+
+// A run of this many steps would take hours, which points to a mistake in the units.
+const max_steps = 10_000_000_000
+
+pub type Iterations = Int where it >= 1
+pub type Halvings = Int where 0 <= it <= 50  // Beyond that, a float can't tell the times apart.
+
+pub data Solver {
+  max_step: F64? = none,
+  max_iterations: Iterations = 20,
+  max_halvings: Halvings = 12,
+}
+
+// All that the runs have in common.
+pub type Plan {
+  pub readonly stories: Building,
+  pub readonly record: Record,
+  pub readonly time_step: F64,
+  free_sway_time: F64,
+  solver: Solver,
+}
+
+pub type Ending =
+  | at_rest
+  | still_swaying(reach: F64)  // No story can drift further than `reach` from here on.
+  | not_converged(time: F64)
+  | overflowed(time: F64)
+
+pub data Run { scale: F64, ending: Ending, levels: List<Level>, input_energy: F64, halvings: Int }
+
+pub data TooManySteps { time_step: F64 }
+
+pub TooManySteps is Shown {
+  fn text(self) -> Text {
+    "a run would take over {max_steps.with_commas()} steps of {@time_step} s: check the units"
+  }
+}
+
+// `periods` are the building's, with the longest first.
+pub fn Plan.new(
+  take stories: Building,
+  take record: Record,
+  periods: [F64],
+  solver: Solver,
+) -> Plan {
+  longest = periods[0]
+  shortest = periods[periods.size - 1]
+
+  // The method is stable at any step, so a nearly rigid story's own mode needn't be followed.
+  accurate_step = (shortest / 40.0).clamp(longest / 4000.0, longest / 400.0)
+  time_step = min(accurate_step, solver.max_step else accurate_step)
+  free_sway_time = F64(max_free_periods) * longest
+  if not ((record.duration() + free_sway_time) / time_step <= F64(max_steps)) {
+    fail TooManySteps { time_step }
+  }
+
+  Plan { stories, record, time_step, free_sway_time, solver }
+}
+
+fn Plan.steps_in(self, duration: F64) -> Int {
+  steps = (duration / @time_step).ceil().to_int() else panic("Plan.new limits the steps")
+  max(steps, 1)
+}
+
+pub fn Plan.run(self, scale: F64) -> Run {
+  claim identical(result.scale, scale)
+  claim if result.ending is :at_rest | :still_swaying(_) {
+    Progress.follow_record returned _ and Progress.sway_freely returned _
+  }
+
+  var progress = Progress { motion: Motion.at_rest(@stories), time: @record.samples[0].time }
+  ending = {
+    progress.follow_record(self, scale)
+    progress.sway_freely(self)
+  } catch stop {
+    match stop {
+      :not_converged => Ending.not_converged(progress.time)
+      :overflowed => Ending.overflowed(progress.time)
+    }
+  }
+
+  Run {
+    scale,
+    ending,
+    levels: progress.motion.levels,
+    input_energy: progress.motion.input_energy,
+    halvings: progress.halvings,
+  }
+}
+
+type Progress { motion: Motion, time: F64, halvings: Int = 0 }
+type Stop = not_converged | overflowed
+
+// No step spans a sample, so none of the record's peaks is missed.
+fn Progress.follow_record(edit self, plan: Plan, scale: F64) {
+  samples = plan.record.samples
+  for at in 1..samples.size {
+    interval = samples[at].time - samples[at - 1].time
+    steps = plan.steps_in(interval)
+    start = scale * samples[at - 1].acceleration
+    rise = (scale * samples[at].acceleration - start) / F64(steps)
+    for index in 0..steps {
+      step = Step {
+        duration: interval / F64(steps),
+        ground_start: start + rise * F64(index),
+        ground_end: start + rise * F64(index + 1),
+      }
+
+      @advance(step, plan.solver.max_iterations, plan.solver.max_halvings)
+    }
+  }
+}
+
+// A story can yield or reach its peak after the ground has stopped, as it does after a short pulse.
+fn Progress.sway_freely(edit self, plan: Plan) -> Ending {
+  step = Step { duration: plan.time_step, ground_start: 0.0, ground_end: 0.0 }
+  for _ in 0..plan.steps_in(plan.free_sway_time) {
+    if is_at_rest(@motion) { return :at_rest }
+    @advance(step, plan.solver.max_iterations, plan.solver.max_halvings)
+  }
+
+  energy = @motion.sway_energy()
+  var reach = 0.0
+  for level in @motion.levels { reach = max(reach, level.frame.reach(energy)) }
+  :still_swaying(reach)
+}
+
+// On still ground the sway's energy never grows, so if it's too little to yield any story or to
+// take one past its peak, the drifts are final.
+fn is_at_rest(motion: Motion) -> Bool {
+  energy = motion.sway_energy()
+  energy <= resting_energy_share * motion.input_energy and motion.levels.all(level => {
+    energy <= level.frame.energy_to_yield() and level.frame.reach(energy) <= level.peak_drift
+  })
+}
+
+fn Progress.advance(edit self, step: Step, max_iterations: Int, halvings_left: Halvings) {
+  // It only succeeds if the step converged, or else both of its halves were taken in its place.
+  claim if succeeds {
+    Motion.attempt returned :converged
+      or (Progress.advance(step: step.first_half()) returned _
+        and Progress.advance(step: step.second_half()) returned _)
+  }
+
+  match @motion.attempt(step, max_iterations) {
+    :converged => @time += step.duration
+    :overflowed => fail Stop.overflowed
+    :not_converged => {
+      if halvings_left == 0 { fail Stop.not_converged }
+      @halvings += 1
+      @advance(step.first_half(), max_iterations, halvings_left - 1)
+      @advance(step.second_half(), max_iterations, halvings_left - 1)
+    }
+  }
+}

@@ -1,0 +1,86 @@
+import math { tau }
+import ./building { NotNegative, Positive, Story }
+import ./periods
+import ./record { Sample }
+
+fn plan_for(stories: Building, samples: [(F64, F64)], solver: Solver = Solver {}) -> Plan {
+  record = Record(samples.map(((time, acceleration)) => Sample { time, acceleration }))
+  Plan(stories, record, periods.natural_periods(stories), solver)
+}
+
+// A single story with a circular frequency of 10 rad/s.
+fn hut(strength: Positive, damping: NotNegative) -> Building {
+  [Story { mass: 1.0, stiffness: 100.0, strength, damping }]
+}
+
+// This gives the ground a velocity of 1 m/s, almost at once.
+const kick = [(0.0, 0.0), (1e-4, 1e4), (2e-4, 0.0)]
+
+// Of the kick's 0.5 kJ, 0.08 takes the story to its yield drift of 0.04 m, and the rest bends it.
+test "a story yields and peaks after a short record has ended" {
+  run = plan_for(hut(4.0, 0.0), kick).run(1.0)
+  expect run.levels[0].peak_drift.is_near(0.145, 1e-5)
+  expect run.levels[0].frame.permanent_drift.is_near(-0.105, 1e-5)
+  expect run.levels[0].yielding_energy.is_near(0.42, 1e-5)
+  expect run.ending is :still_swaying(reach) and reach.is_near(0.145, 1e-5)
+}
+
+test "a story that's still sliding when time runs out reports how far it will get" {
+  run = plan_for(hut(1e-3, 0.0), kick).run(1.0)
+  expect run.levels[0].peak_drift < 120.0
+  expect run.ending is :still_swaying(reach) and reach.is_near(500.0, 0.01)
+}
+
+test "a damped building comes to rest, and one that didn't yield is straight" {
+  run = plan_for(hut(1e3, 1.0), kick).run(2.0)
+  expect run.ending == :at_rest
+  expect run.levels[0].frame.permanent_drift == 0.0
+  expect run.levels[0].damping_energy.is_near(2.0, 1e-3)
+}
+
+test "still ground moves nothing" {
+  run = plan_for(hut(4.0, 0.0), [(0.0, 0.0), (1.0, 0.0)]).run(1.0)
+  expect run.ending == :at_rest and run.levels[0].peak_drift == 0.0
+}
+
+test "a step that won't converge ends the run, at the time when it began" {
+  halvings = each(0, 3)
+  solver = Solver { max_iterations: 1, max_halvings: halvings }
+  run = plan_for(hut(4.0, 0.0), [(5.0, 4.0), (9.0, 4.0)], solver).run(1.0)
+
+  // A push of the story's own strength yields it after a quarter of a period.
+  expect run.ending is :not_converged(time) and time.is_near(5.0 + tau / 40.0, 0.002)
+  expect run.levels[0].frame.permanent_drift == 0.0
+}
+
+test "subdividing gives the same answer as iterating for longer" {
+  stories = List.filled_by(6, index => {
+    Story { mass: 1.0, stiffness: 1e3 * 10.0.powi(index), strength: 7.0 - F64(index), damping: 5.0 }
+  })
+
+  samples = List.filled_by(100, at => (0.02 * F64(at), 5.0 * (0.4 * F64(at)).sin()))
+  iterated = plan_for(stories, samples).run(1.0)
+  halved = plan_for(stories, samples, Solver { max_iterations: 2, max_halvings: 30 }).run(1.0)
+  expect iterated.ending == :at_rest and halved.ending == :at_rest
+  expect halved.halvings > iterated.halvings
+  for index, level in halved.levels {
+    expect level.peak_drift.is_near(iterated.levels[index].peak_drift, 1e-5)
+  }
+}
+
+test "a step's halves cover it" {
+  step = Step { duration: 4.0, ground_start: 1.0, ground_end: 7.0 }
+  expect step.first_half() == Step { duration: 2.0, ground_start: 1.0, ground_end: 4.0 }
+  expect step.second_half() == Step { duration: 2.0, ground_start: 4.0, ground_end: 7.0 }
+}
+
+test "shaking that overflows ends the run" {
+  expect plan_for(hut(4.0, 1.0), kick).run(each(1e200, 1e308)).ending is :overflowed(_)
+}
+
+test "the time step can be made shorter but not longer, and an endless run is refused" {
+  expect plan_for(hut(4.0, 1.0), kick, Solver { max_step: 1e-4 }).time_step == 1e-4
+  expect plan_for(hut(4.0, 1.0), kick, Solver { max_step: 1.0 }).time_step < 0.002
+  expect plan_for(hut(4.0, 1.0), [(-1e308, 0.0), (1e308, 0.0)]) fails TooManySteps { .. }
+  expect plan_for(hut(4.0, 1.0), kick, Solver { max_step: 1e-12 }) fails TooManySteps { .. }
+}
