@@ -84,3 +84,80 @@ test "the time step can be made shorter but not longer, and an endless run is re
   expect plan_for(hut(4.0, 1.0), [(-1e308, 0.0), (1e308, 0.0)]) fails TooManySteps { .. }
   expect plan_for(hut(4.0, 1.0), kick, Solver { max_step: 1e-12 }) fails TooManySteps { .. }
 }
+
+data ModelStory {
+  displacement: F64 = 0.0,
+  velocity: F64 = 0.0,
+  bend: F64 = 0.0,
+  peak: F64 = 0.0,
+  yielding: F64 = 0.0,
+}
+
+// A plain model that shares no code with the solver: Newton's second law in tiny explicit steps.
+// The ground's accelerations are a tenth of a second apart.
+fn model(stories: [Story], ground: [F64], seconds: Int) -> List<ModelStory> {
+  steps_per_sample = 2000
+  dt = 0.1 / F64(steps_per_sample)
+  var state = List.filled(stories.size, ModelStory {})
+  var shears = List.filled(stories.size + 1, 0.0)
+  for tick in 0..seconds * 10 * steps_per_sample {
+    at = tick / steps_per_sample
+    share = (F64(tick % steps_per_sample) + 0.5) / F64(steps_per_sample)
+    shake = if at + 1 < ground.size {
+      ground[at] * (1.0 - share) + ground[at + 1] * share
+    } else {
+      0.0
+    }
+
+    var below = ModelStory {}
+    for index, story in stories {
+      edit now = state[index]
+      drift = now.displacement - below.displacement
+      yield_drift = story.strength / story.stiffness
+      bend = now.bend.clamp(drift - yield_drift, drift + yield_drift)
+      now.yielding += story.strength * (bend - now.bend).abs()
+      now.bend = bend
+      now.peak = max(now.peak, drift.abs())
+      shears[index] =
+        story.stiffness * (drift - bend) + story.damping * (now.velocity - below.velocity)
+      below = now
+    }
+
+    for index, edit now in state {
+      now.velocity += dt * ((shears[index + 1] - shears[index]) / stories[index].mass - shake)
+      now.displacement += dt * now.velocity
+    }
+  }
+
+  state
+}
+
+type Grade = Int where 1 <= it <= 4
+type StoryCount = Int where 1 <= it <= 4
+
+test "drifts and energies agree with a plain explicit model" (
+  count: StoryCount,
+  grades: [[Grade; 4]; 4],
+  pulses: [i8; 12],
+) {
+  stories = grades[..count].map(grade => {
+    Story {
+      mass: 50.0 + 25.0 * F64(grade[0]),
+      stiffness: 4e4 * F64(grade[1]),
+      strength: 150.0 * F64(grade[2]),
+      damping: 500.0 + 300.0 * F64(grade[3]),
+    }
+  })
+
+  ground = pulses.map(pulse => F64(pulse) / 16.0)
+  samples = List.filled_by(ground.size, at => (0.1 * F64(at), ground[at] / 2.0))
+  run = plan_for(stories, samples).run(2.0)
+  expected = model(stories, ground, 10)
+  expect run.ending == :at_rest
+  for index, level in run.levels {
+    tolerance = 0.005 * expected[index].peak
+    expect level.peak_drift.is_near(expected[index].peak, tolerance)
+    expect level.frame.permanent_drift.is_near(expected[index].bend, tolerance)
+    expect level.yielding_energy.is_near(expected[index].yielding, 0.005 * run.input_energy)
+  }
+}
