@@ -1,5 +1,7 @@
 // Words the results for a person to read.
 import unicode
+import ./shaking { Ending, Run }
+import ./verdict
 
 // Every column is aligned to the right, as numbers are.
 fn format_table(rows: [List<Text>]) -> Text {
@@ -10,4 +12,95 @@ pub fn describe_periods(periods: [F64]) -> Text {
   var rows: List<List<Text>> = [["Mode", "Period (s)"]]
   for index, period in periods { rows.push(["{index + 1}", period.to_fixed(4)]) }
   "Natural periods\n{format_table(rows)}"
+}
+
+// Rounding first keeps a tiny negative number from being shown as -0.00.
+fn two_places(value: F64) -> Text { value.round_to(2).to_fixed(2) }
+
+fn millimeters(meters: F64) -> Text { two_places(1000.0 * meters) }
+
+pub fn describe_run(run: Run, limit: F64) -> Text {
+  var rows: List<List<Text>> = [
+    ["Story", "Peak drift (mm)", "Permanent drift (mm)", "Yielding (kJ)", "Damping (kJ)"],
+  ]
+
+  for index, level in run.levels {
+    rows.push([
+      "{index + 1}",
+      millimeters(level.peak_drift),
+      millimeters(level.frame.permanent_drift),
+      two_places(level.yielding_energy),
+      two_places(level.damping_energy),
+    ])
+  }
+
+  var text = "Scale {run.scale}: {describe_verdict(run, limit)}\n{format_table(rows)}"
+  absorbed = run.levels.sum(level => level.yielding_energy + level.damping_energy)
+  text.add("Absorbed {two_places(absorbed)} kJ of the {two_places(run.input_energy)} kJ put in.\n")
+  if run.halvings > 0 {
+    text.add("Subdivided {run.halvings.with_noun("step", "steps")}.\n")
+  }
+
+  text + describe_ending(run.ending)
+}
+
+fn describe_verdict(run: Run, limit: F64) -> Text {
+  match verdict.judge(run, limit) {
+    :passes => "passes"
+    :unfinished => "UNFINISHED, so it doesn't pass"
+    :exceeds => {
+      numbers = verdict.stories_over_limit(run, limit).map(story => "{story + 1}")
+      "OVER THE LIMIT in {if numbers.size == 1 { "story" } else { "stories" }} {numbers.join(", ")}"
+    }
+  }
+}
+
+fn describe_ending(ending: Ending) -> Text {
+  match ending {
+    :at_rest => ""
+    :still_swaying(reach) =>
+      "Still swaying {shaking.max_free_periods} periods after the record, so these figures may"
+        + " not be final. No drift can exceed {millimeters(reach)} mm from then on.\n"
+    :not_converged(time) => describe_stop(time, "a step wouldn't converge")
+    :overflowed(time) => describe_stop(time, "the numbers overflowed")
+  }
+}
+
+fn describe_stop(time: F64, cause: Str) -> Text {
+  "Stopped at {time.to_fixed(3)} s because {cause}. These figures only go that far.\n"
+}
+
+// The runs are in order of increasing scale, and there's at least one.
+pub fn conclude(runs: [Run], limit: F64) -> Text {
+  if verdict.first_exceeding(runs, limit) is some(first) {
+    var text = "The limit is first exceeded at scale {runs[first].scale}.\n"
+    if verdict.judge_all(runs[..first], limit) == :unfinished {
+      text.add("It may be exceeded sooner, as {describe_unfinished(runs[..first], limit)}.\n")
+    }
+
+    return text + describe_weakest(runs[first])
+  }
+
+  if verdict.judge_all(runs, limit) == :unfinished {
+    return "No verdict: the limit wasn't seen to be exceeded, but {describe_unfinished(runs, limit)}.\n"
+  }
+
+  closest = runs.max_by(run => run.levels[verdict.weakest_story(run)].peak_drift)
+    else panic("there's at least one run")
+  "The limit isn't exceeded at any tested scale.\n{describe_weakest(closest)}"
+}
+
+fn describe_unfinished(runs: [Run], limit: F64) -> Text {
+  scales = runs.filter(run => verdict.judge(run, limit) == :unfinished).map(run => "{run.scale}")
+  "{if scales.size == 1 { "scale" } else { "scales" }} {scales.join(", ")} didn't finish"
+}
+
+fn describe_weakest(run: Run) -> Text {
+  story = verdict.weakest_story(run)
+  drift = millimeters(run.levels[story].peak_drift)
+  if run.ending is :not_converged(_) | :overflowed(_) {
+    return "The weakest so far is story {story + 1}, which had drifted {drift} mm when that run stopped.\n"
+  }
+
+  "The weakest is story {story + 1}, with a peak drift of {drift} mm at scale {run.scale}.\n"
 }
