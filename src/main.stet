@@ -1,14 +1,43 @@
 import cli
 import io
+import parallel
 import system
-import ./building
-import ./periods
+import ./building { Positive }
+import ./record
 import ./report
+import ./scales { Scales }
+import ./shaking { Plan, Solver }
+import ./verdict { Verdict }
 
-// Shakes a stack of floors with a ground motion record, and finds the weakest story.
-data Options { building: cli.File }
+// Shakes a stack of floors with a ground motion record, harder and harder, and finds the weakest
+// story. Exits with 0 if every run passes, 1 if the limit is exceeded, 2 for bad input, or 3 if a
+// run didn't finish.
+data Options {
+  building: cli.File,  // CSV of story,mass_t,stiffness_kN/m,strength_kN,damping_kNs/m
+  record: cli.File,  // CSV of time_s, and acceleration_g or acceleration_m/s2
+  limit_mm: Positive,  // the most that any story may drift
+  scales: Scales = Scales.standard(),  // increasing factors on the record
+  max_step: Positive?,  // shorten the time step to this
+  max_iterations: shaking.Iterations = shaking.default_iterations,  // before a step is halved
+  max_halvings: shaking.Halvings = shaking.default_halvings,  // of one step, before the run ends
+}
 
-Options is cli.Cli { building as "BUILDING" }
+Options is cli.Cli {
+  building as "BUILDING"
+  record as "RECORD"
+  limit_mm as "--limit-mm MM"
+  scales as "--scales LIST"
+  max_step as "--max-step SECONDS"
+}
+
+const bad_input_code = 2
+const lost_output_code = 4
+
+table exit_code(overall: Verdict) -> u8 {
+  :passes     => 0
+  :exceeds    => 1
+  :unfinished => 3
+}
 
 data BadInput { message: Text }
 
@@ -16,25 +45,39 @@ fn read_text(file: cli.File) -> Text {
   io.read_text(file.path()) catch e { fail BadInput { message: e.unquoted() } }
 }
 
-fn analyze(options: Options) -> Text {
+fn read_plan(options: Options) -> Plan {
   building_text = read_text(options.building)
   stories = building.parse(building_text) catch e {
     fail BadInput { message: "{options.building}: {e}" }
   }
 
-  natural_periods = periods.natural_periods(stories) catch e {
-    fail BadInput { message: "{options.building}: {e}" }
+  record_text = read_text(options.record)
+  ground_motion = record.parse(record_text) catch e {
+    fail BadInput { message: "{options.record}: {e}" }
   }
 
-  report.describe_periods(natural_periods)
+  Options { max_step, max_iterations, max_halvings, .. } = options
+  Plan(stories, ground_motion, Solver { max_step, max_iterations, max_halvings }) catch e {
+    fail BadInput { message: "{e}" }
+  }
 }
 
 fn main() -> u8 {
-  options = cli.read<Options>("sway") catch e { return cli.report(e) }
-  output = analyze(options) catch e {
-    return io.report(2, "sway: {system.unquoted_line(e.message)}")
+  // Once there are inputs to judge, only a pass exits with 0.
+  claim if result == 0 {
+    after read_plan(_) returned _ { verdict.judge_all returned :passes }
   }
 
-  io.write_stdout(output) catch e { return io.report(4, "sway: the output was lost: {e}") }
-  0
+  options = cli.read<Options>("sway") catch e { return cli.report(e) }
+  plan = read_plan(options) catch e {
+    return io.report(bad_input_code, "sway: {system.unquoted_line(e.message)}")
+  }
+
+  limit = options.limit_mm / 1000.0
+  runs = parallel.map(options.scales.factors, scale => plan.run(scale))
+  io.write_stdout(report.describe_study(plan, runs, limit)) catch e {
+    return io.report(lost_output_code, "sway: the output was lost: {e}")
+  }
+
+  exit_code(verdict.judge_all(runs, limit))
 }

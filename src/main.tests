@@ -1,21 +1,77 @@
 // These tests run the real main on a simulated machine.
 import server/scenarios { CommandResult, run_command, write_file }
 
-const header = "story,mass_t,stiffness_kN/m,strength_kN,damping_kNs/m\n"
+const building_header = "story,mass_t,stiffness_kN/m,strength_kN,damping_kNs/m\n"
 
+// The hut yields at a drift of 40 mm. The kick gives the ground a velocity of 1 m/s almost at once.
 fn with_tool(scene: fn()) {
   scenarios.run(main, autostart: false, () => {
-    write_file("hut.csv", "{header}1,100,10000,200,100\n")
-    write_file("empty.csv", header)
+    write_file("hut.csv", "{building_header}1,100,10000,400,100\n")
+    write_file("undamped.csv", "{building_header}1,100,10000,400,0\n")
+    write_file("empty.csv", building_header)
+    write_file("kick.csv", "time_s,acceleration_m/s2\n0,0\n0.0001,10000\n0.0002,0\n")
+    write_file("repeated.csv", "time_s,acceleration_g\n0,0\n1,0\n1,0\n")
+    write_file("backward.csv", "time_s,acceleration_g\n0,0\n2,0\n1,0\n")
     scene()
   })
 }
 
-test "a building is read, or refused with its file's name" with scenarios {
+// By energy alone, the peaks are 20 mm and 145 mm, and the second leaves 105 mm behind.
+test "an excess exits with 1, and the drifts are in millimeters" with scenarios {
   with_tool(() => {
-    expect run_command("hut.csv")
-      == CommandResult { stdout: "Natural periods\nMode  Period (s)\n   1      0.6283\n" }
-    expect run_command("empty.csv")
-      == CommandResult { exit_code: 2, stderr: "sway: empty.csv: the building has no stories\n" }
+    outcome = run_command("undamped.csv kick.csv --limit-mm 100 --scales 0.2,1 --max-step 1e-4")
+    expect outcome.exit_code == 1
+    expect outcome.stdout.starts_with("Natural periods\nMode  Period (s)\n   1      0.6283\n")
+    rows = outcome.stdout.lines().map(line => line.words().list().join(" "))
+    expect rows.has("Scale 0.2: passes") and rows.has("1 20.00 0.00 0.00 0.00")
+    expect rows.has("Scale 1: OVER THE LIMIT in story 1")
+      and rows.has("1 145.00 -105.00 42.00 0.00")
+    expect rows.has("The limit is first exceeded at scale 1.")
+  })
+}
+
+test "a study that passes exits with 0, but not if a run was cut short" with scenarios {
+  with_tool(() => {
+    passed = run_command("hut.csv kick.csv --limit-mm 1000")
+    expect passed.exit_code == 0 and passed.stdout.count(": passes\n") == 8
+
+    // One iteration is too few for any step in which the story yields.
+    stopped = run_command(
+      "hut.csv kick.csv --limit-mm 1000 --scales 0.1,1 --max-iterations 1 --max-halvings 0"
+    )
+    expect stopped.exit_code == 3
+    expect stopped.stdout.contains("Scale 1: UNFINISHED")
+    expect stopped.stdout.ends_with("but scale 1 didn't finish.\n")
+  })
+}
+
+test "a bad file exits with 2, and prints no results" with scenarios {
+  (files, message) = each(
+    ("hut.csv repeated.csv", "repeated.csv: sample 3 repeats the time 1 s"),
+    ("hut.csv backward.csv", "backward.csv: sample 3 goes back from 2 s to the time 1 s"),
+    ("empty.csv kick.csv", "empty.csv: the building has no stories"),
+    ("hut.csv lost.csv", "lost.csv: no such file or folder"),
+  )
+
+  with_tool(() => {
+    expect run_command("{files} --limit-mm 50")
+      == CommandResult { exit_code: 2, stderr: "sway: {message}\n" }
+  })
+}
+
+test "a bad option exits with 2, and prints no results" with scenarios {
+  options = each(
+    "--scales 1",
+    "--limit-mm 0",
+    "--limit-mm inf",
+    "--limit-mm 50 --scales 2,1",
+    "--limit-mm 50 --max-step 0",
+    "--limit-mm 50 --max-step 1e-15",
+    "--limit-mm 50 --max-iterations 0",
+  )
+
+  with_tool(() => {
+    outcome = run_command("hut.csv kick.csv {options}")
+    expect outcome.exit_code == 2 and outcome.stdout == ""
   })
 }

@@ -1,14 +1,33 @@
 // Words the results for a person to read.
 import unicode
-import ./shaking { Ending, Run }
+import ./shaking { Ending, Plan, Run }
 import ./verdict
+
+pub fn describe_study(plan: Plan, runs: [Run], limit: F64) -> Text {
+  var sections: List<Text> = [describe_periods(plan.periods), describe_inputs(plan, limit)]
+  for run in runs { sections.push(describe_run(run, limit)) }
+  sections.push(conclude(runs, limit))
+  sections.join("\n")
+}
+
+fn describe_inputs(plan: Plan, limit: F64) -> Text {
+  record = plan.record
+  duration = two_places(record.duration())
+  peak = record.peak_in_g().to_fixed(3)
+  """
+    Record: {record.samples.size} samples over {duration} s, with a peak of {peak} g at scale 1
+    Time step: at most {(1000.0 * plan.time_step).to_fixed(4)} ms
+    Drift limit: {millimeters(limit)} mm
+
+    """
+}
 
 // Every column is aligned to the right, as numbers are.
 fn format_table(rows: [List<Text>]) -> Text {
   unicode.format_table(rows, List.filled(rows[0].size, unicode.Align.right))
 }
 
-pub fn describe_periods(periods: [F64]) -> Text {
+fn describe_periods(periods: [F64]) -> Text {
   var rows: List<List<Text>> = [["Mode", "Period (s)"]]
   for index, period in periods { rows.push(["{index + 1}", period.to_fixed(4)]) }
   "Natural periods\n{format_table(rows)}"
@@ -19,7 +38,7 @@ fn two_places(value: F64) -> Text { value.round_to(2).to_fixed(2) }
 
 fn millimeters(meters: F64) -> Text { two_places(1000.0 * meters) }
 
-pub fn describe_run(run: Run, limit: F64) -> Text {
+fn describe_run(run: Run, limit: F64) -> Text {
   var rows: List<List<Text>> = [
     ["Story", "Peak drift (mm)", "Permanent drift (mm)", "Yielding (kJ)", "Damping (kJ)"],
   ]
@@ -71,7 +90,7 @@ fn describe_stop(time: F64, cause: Str) -> Text {
 }
 
 // The runs are in order of increasing scale, and there's at least one.
-pub fn conclude(runs: [Run], limit: F64) -> Text {
+fn conclude(runs: [Run], limit: F64) -> Text {
   if verdict.first_exceeding(runs, limit) is some(first) {
     var text = "The limit is first exceeded at scale {runs[first].scale}.\n"
     if verdict.judge_all(runs[..first], limit) == :unfinished {

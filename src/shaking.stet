@@ -1,6 +1,7 @@
 // One run: the whole record at one scale, and then free sway on still ground.
 import ./building { Building }
 import ./newmark { Level, Motion, Step }
+import ./periods { natural_periods }
 import ./record { Record }
 
 // A building that's still swaying after this many of its longest period is left at that.
@@ -15,16 +16,20 @@ const max_steps = 10_000_000_000
 pub type Iterations = Int where it >= 1
 pub type Halvings = Int where 0 <= it <= 50  // Beyond that, a float can't tell the times apart.
 
+pub const default_iterations = 20
+pub const default_halvings = 12
+
 pub data Solver {
   max_step: F64? = none,
-  max_iterations: Iterations = 20,
-  max_halvings: Halvings = 12,
+  max_iterations: Iterations = default_iterations,
+  max_halvings: Halvings = default_halvings,
 }
 
 // All that the runs have in common.
 pub type Plan {
   pub readonly stories: Building,
   pub readonly record: Record,
+  pub readonly periods: List<F64>,
   pub readonly time_step: F64,
   free_sway_time: F64,
   solver: Solver,
@@ -46,13 +51,8 @@ pub TooManySteps is Shown {
   }
 }
 
-// `periods` are the building's, with the longest first.
-pub fn Plan.new(
-  take stories: Building,
-  take record: Record,
-  periods: [F64],
-  solver: Solver,
-) -> Plan {
+pub fn Plan.new(take stories: Building, take record: Record, solver: Solver) -> Plan {
+  periods = natural_periods(stories)
   longest = periods[0]
   shortest = periods[periods.size - 1]
 
@@ -64,7 +64,7 @@ pub fn Plan.new(
     fail TooManySteps { time_step }
   }
 
-  Plan { stories, record, time_step, free_sway_time, solver }
+  Plan { stories, record, periods, time_step, free_sway_time, solver }
 }
 
 fn Plan.steps_in(self, duration: F64) -> Int {

@@ -1,11 +1,10 @@
 import math { tau }
 import ./building { NotNegative, Positive, Story }
-import ./periods
 import ./record { Sample }
 
 fn plan_for(stories: Building, samples: [(F64, F64)], solver: Solver = Solver {}) -> Plan {
   record = Record(samples.map(((time, acceleration)) => Sample { time, acceleration }))
-  Plan(stories, record, periods.natural_periods(stories), solver)
+  Plan(stories, record, solver)
 }
 
 // A single story with a circular frequency of 10 rad/s.
