@@ -103,6 +103,8 @@ type Stop = not_converged | overflowed
 
 // No step spans a sample, so none of the record's peaks is missed.
 fn Progress.follow_record(edit self, plan: Plan, scale: F64) {
+  claim if succeeds { Progress.advance never failed }
+
   samples = plan.record.samples
   for at in 1..samples.size {
     interval = samples[at].time - samples[at - 1].time
@@ -123,6 +125,8 @@ fn Progress.follow_record(edit self, plan: Plan, scale: F64) {
 
 // A story can yield or reach its peak after the ground has stopped, as it does after a short pulse.
 fn Progress.sway_freely(edit self, plan: Plan) -> Ending {
+  claim if succeeds { Progress.advance never failed }
+
   step = Step { duration: plan.time_step, ground_start: 0.0, ground_end: 0.0 }
   for _ in 0..plan.steps_in(plan.free_sway_time) {
     if is_at_rest(@motion) { return :at_rest }
@@ -145,6 +149,8 @@ fn is_at_rest(motion: Motion) -> Bool {
 }
 
 fn Progress.advance(edit self, step: Step, max_iterations: Int, halvings_left: Halvings) {
+  claim if succeeds { Progress.advance never failed }
+
   // It only succeeds if the step converged, or else both of its halves were taken in its place.
   claim if succeeds {
     Motion.attempt returned :converged
