@@ -1,5 +1,32 @@
 #!/bin/sh
-# Tests the built program, $PROGRAM. It runs in an empty folder.
-set -e
+# Runs README.md's example through the built program, $PROGRAM, in an empty folder.
+set -eu
+examples="$(dirname "$0")/../examples"
 
-"$PROGRAM" --help | grep -q usage
+expect_exit() {
+  expected=$1
+  shift
+  code=0
+  "$PROGRAM" "$examples/office.csv" "$examples/quake.csv" "$@" || code=$?
+  [ "$code" = "$expected" ] || { echo "$*: exited with $code, not $expected" >&2; exit 1; }
+}
+
+expect_exit 1 --limit-mm 30 --scales 0.5,1,1.5 > out
+tail -n 10 out > ending
+diff - ending <<'END'
+Scale 1.5: OVER THE LIMIT in stories 1, 3
+Story  Peak drift (mm)  Permanent drift (mm)  Yielding (kJ)  Damping (kJ)
+    1            39.99                 20.35         268.33        161.78
+    2            20.14                  2.21          20.33        114.30
+    3            83.63                 57.92         293.50        128.12
+    4            12.51                  0.00           0.00         35.89
+Absorbed 1022.25 kJ of the 1022.35 kJ put in.
+
+The limit is first exceeded at scale 1.
+The weakest is story 3, with a peak drift of 36.18 mm at scale 1.
+END
+
+expect_exit 0 --limit-mm 30 --scales 0.5 > out
+
+# A pass that nobody could read mustn't look like one.
+if [ -w /dev/full ]; then expect_exit 4 --limit-mm 30 --scales 0.5 > /dev/full 2> err; fi
