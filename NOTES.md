@@ -19,3 +19,20 @@
 6. No story's frame carries more than its strength, and a story that has yielded stays bent.
 7. The periods and drifts are those of the building that was entered, and all the energy that the
    ground puts in is accounted for.
+
+## Other rules
+- A drift counts in either direction, and one that's exactly at the limit is within it.
+- A permanent drift has a sign, which is positive in the record's positive direction.
+- Every scale is run, even after one exceeds the limit. They default to 0.25 to 2, in quarters.
+- A run that went over the limit before it stopped counts as exceeding it. If a weaker run didn't
+  finish, the conclusion says that the limit may be exceeded sooner.
+- If every run passes, the weakest story is the one with the largest drift in any run. A tie goes
+  to the lowest story. If runs are unfinished and none exceeds the limit, no story is named.
+- The ground's acceleration is linear between samples, and zero after the last. No baseline
+  correction is made.
+- The time step is 1/40 of the shortest period, kept between 1/4000 and 1/400 of the longest, and
+  never spans a sample. `--max-step` can only shorten it.
+- Input that would need over ten billion steps in one run, or whose periods are out of a float's
+  range, is refused.
+- Masses, stiffnesses, strengths, scales and the limit must be above zero. Damping may be zero.
+  Columns with other names are ignored.

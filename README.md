@@ -1,3 +1,58 @@
 # sway
 
-Shakes a stack of floors with a ground motion record, and finds the weakest story.
+Shakes a stack of floors with a ground motion record, letting stories yield and stay bent, and finds
+the weakest story as the shaking is scaled up. It's for early design studies.
+
+    stet build
+    tmp/main examples/office.csv examples/quake.csv --limit-mm 30 --scales 0.5,1,1.5
+
+That prints the natural periods and a table for each scale, and ends:
+
+    Scale 1.5: OVER THE LIMIT in stories 1, 3
+    Story  Peak drift (mm)  Permanent drift (mm)  Yielding (kJ)  Damping (kJ)
+        1            39.99                 20.35         268.33        161.78
+        2            20.14                  2.21          20.33        114.30
+        3            83.63                 57.92         293.50        128.12
+        4            12.51                  0.00           0.00         35.89
+    Absorbed 1022.25 kJ of the 1022.35 kJ put in.
+
+    The limit is first exceeded at scale 1.
+    The weakest is story 3, with a peak drift of 36.18 mm at scale 1.
+
+It exits with 0 if every run passes, 1 if the limit is exceeded, 3 if it wasn't seen to be exceeded
+but a run didn't finish, 2 for bad input, and 4 if the output was lost. `--help` lists the options.
+
+## Input
+Both files are CSV, and the column names give the units.
+
+- **The building** has `story,mass_t,stiffness_kN/m,strength_kN,damping_kNs/m`, with a row for each
+  story from 1 at the ground. The mass is that of the floor on top of the story. The damping is a
+  viscous coefficient: for a ratio ζ in a first mode of period T, use ζ × T × stiffness / π.
+- **The record** has `time_s`, and either `acceleration_g` or `acceleration_m/s2`. The times must
+  increase, but needn't be evenly spaced. The one in examples/ is synthetic.
+
+## Method
+Each story is an elastic-perfectly-plastic spring beside a damper. There's no hardening, loss of
+strength or P-delta effect, so it can't predict a collapse.
+
+Each run starts from rest, and uses Newmark's average acceleration method with Newton's iteration.
+A step that won't converge is halved, up to 12 times over, and then ends the run. After the record,
+the building sways freely until its drifts can no longer change. One with little damping may still
+be swaying after 200 periods. That run passes only if the energy that's left couldn't take any story
+past the limit, and is otherwise unfinished.
+
+## What's proved
+- A run that stopped early never passes, and a study exits with 0 only if every run passes.
+- A step counts only if it converged or both of its halves were taken. Otherwise it ends the run.
+  The test for convergence, and that the steps cover the whole record, are only tested.
+- A run's list of stories over the limit has each such story exactly once, and no other.
+- The scales increase, and the run that's picked as the first to exceed the limit is the first.
+- Samples are accepted as a record just when there are at least two, and their times increase.
+- A story's spring never carries more than its strength, and its permanent drift changes only
+  when it's at that strength.
+
+## What's only tested
+All of the numbers, including how far a building that's still swaying could go. Periods are compared
+with closed forms, and drifts and energies with hand calculations, an energy balance and an
+independent explicit integrator (to 0.5%). Reading the files, choosing the weakest story and wording
+the report are tested too. Overflow is checked at run time, and leaves the run unfinished.
