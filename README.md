@@ -54,5 +54,6 @@ past the limit, and is otherwise unfinished.
 ## What's only tested
 All of the numbers, including how far a building that's still swaying could go. Periods are compared
 with closed forms, and drifts and energies with hand calculations, an energy balance and an
-independent explicit integrator (to 0.5%). Reading the files, choosing the weakest story and wording
-the report are tested too. Overflow is checked at run time, and leaves the run unfinished.
+independent explicit integrator (to 0.5%). Reading the files, handing the runs and the limit to the
+proved checks, choosing the weakest story and wording the report are also only tested. Overflow is
+checked at run time, and stops the run.

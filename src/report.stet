@@ -101,7 +101,8 @@ fn conclude(runs: [Run], limit: F64) -> Text {
   }
 
   if verdict.judge_all(runs, limit) == :unfinished {
-    return "No verdict: the limit wasn't seen to be exceeded, but {describe_unfinished(runs, limit)}.\n"
+    unfinished = describe_unfinished(runs, limit)
+    return "No verdict: the limit wasn't seen to be exceeded, but {unfinished}.\n"
   }
 
   closest = runs.max_by(run => run.levels[verdict.weakest_story(run)].peak_drift)
@@ -118,7 +119,8 @@ fn describe_weakest(run: Run) -> Text {
   story = verdict.weakest_story(run)
   drift = millimeters(run.levels[story].peak_drift)
   if run.ending is :not_converged(_) | :overflowed(_) {
-    return "The weakest so far is story {story + 1}, which had drifted {drift} mm when that run stopped.\n"
+    return "The weakest so far is story {story + 1},"
+      + " which had drifted {drift} mm when that run stopped.\n"
   }
 
   "The weakest is story {story + 1}, with a peak drift of {drift} mm at scale {run.scale}.\n"
