@@ -46,6 +46,18 @@ fn read_text(file: cli.File) -> Text {
 }
 
 fn read_plan(options: Options) -> Plan {
+  // The plan is made from what the two files were read as, and from the options as they were given.
+  claim if succeeds {
+    any Plan.new(stories, ground_motion, solver) returned plan {
+      identical(result, plan)
+        and any building.parse(_) returned parsed { identical(parsed, stories) }
+        and any record.parse(_) returned parsed { identical(parsed, ground_motion) }
+        and identical(solver.max_step, options.max_step)
+        and solver.max_iterations == options.max_iterations
+        and solver.max_halvings == options.max_halvings
+    }
+  }
+
   building_text = read_text(options.building)
   stories = building.parse(building_text) catch e {
     fail BadInput { message: "{options.building}: {e}" }
@@ -62,10 +74,29 @@ fn read_plan(options: Options) -> Plan {
   }
 }
 
+// The code and the report are those of every scale that was asked for, against the limit that was
+// given. This works them out afresh, so that it shares no variable with main.
+spec fn is_outcome(code: u8, options: Options, plan: Plan) -> Bool {
+  limit = options.limit_mm / 1000.0
+  runs = options.scales.factors.map(scale => plan.run(scale))
+  is_exceeded = any run in runs { verdict.judge(run, limit) == :exceeds }
+  is_passed = every run in runs { verdict.judge(run, limit) == :passes }
+  code == (if is_exceeded { 1 } else if is_passed { 0 } else { 3 })
+    and io.printed() == report.describe_study(plan, runs, limit).bytes
+}
+
 fn main() -> u8 {
   // Once there are inputs to judge, only a pass exits with 0.
   claim if result == 0 {
     after read_plan(_) returned _ { verdict.judge_all returned :passes }
+  }
+
+  claim cli.read<Options> failed _ or any cli.read<Options> returned options {
+    (result == 2 and read_plan(options) failed _)
+      or (result == 4 and io.write_stdout failed _)
+      or any read_plan(given) returned plan {
+        identical(given, options) and is_outcome(result, options, plan)
+      }
   }
 
   options = cli.read<Options>("sway") catch e { return cli.report(e) }

@@ -10,6 +10,7 @@ fn with_tool(scene: fn()) {
     write_file("undamped.csv", "{building_header}1,100,10000,400,0\n")
     write_file("empty.csv", building_header)
     write_file("kick.csv", "time_s,acceleration_m/s2\n0,0\n0.0001,10000\n0.0002,0\n")
+    write_file("swing.csv", "time_s,acceleration_m/s2\n0,0\n0.2,5\n0.4,5\n0.6,-10\n0.8,10\n1,0\n")
     write_file("repeated.csv", "time_s,acceleration_g\n0,0\n1,0\n1,0\n")
     write_file("backward.csv", "time_s,acceleration_g\n0,0\n2,0\n1,0\n")
     scene()
@@ -42,6 +43,44 @@ test "a study that passes exits with 0, but not if a run was cut short" with sce
     expect stopped.exit_code == 3
     expect stopped.stdout.contains("Scale 1: UNFINISHED")
     expect stopped.stdout.ends_with("but scale 1 didn't finish.\n")
+  })
+}
+
+test "the exit code, the heading and the conclusion all turn at the given limit" with scenarios {
+  (limit, code, heading, conclusion) = each(
+    ("144.99", 1, "OVER THE LIMIT in story 1", "The limit is first exceeded at scale 1."),
+    ("145.01", 0, "passes", "The limit isn't exceeded at any tested scale."),
+  )
+
+  with_tool(() => {
+    outcome = run_command("undamped.csv kick.csv --limit-mm {limit} --scales 1")
+    expect outcome.exit_code == code
+    expect ["Drift limit: {limit} mm", "Scale 1: {heading}", conclusion].all(
+      line => outcome.stdout.lines().has(line)
+    )
+  })
+}
+
+// The swing takes the hut to 93 mm at scale 0.5, but only to 84 mm at 0.75.
+test "an excess exits with 1 even if stronger shaking passes" with scenarios {
+  with_tool(() => {
+    outcome = run_command("hut.csv swing.csv --limit-mm 90 --scales 0.1,0.5,0.75")
+    expect outcome.exit_code == 1
+    expect outcome.stdout.lines().filter(line => line.starts_with("Scale"))
+      == ["Scale 0.1: passes", "Scale 0.5: OVER THE LIMIT in story 1", "Scale 0.75: passes"]
+    expect outcome.stdout.contains("The limit is first exceeded at scale 0.5.\n")
+  })
+}
+
+test "every scale is reported in order, and they default to quarters up to 2" with scenarios {
+  (option, expected) = each(
+    ("", "0.25,0.5,0.75,1,1.25,1.5,1.75,2"),
+    (" --scales 1,2,3,4,5,6,7,8,9,10", "1,2,3,4,5,6,7,8,9,10"),
+  )
+
+  with_tool(() => {
+    lines = run_command("hut.csv kick.csv --limit-mm 100{option}").stdout.lines()
+    expect lines.filter_map(line => line.cut(':').0.strip_prefix("Scale ")).join(",") == expected
   })
 }
 

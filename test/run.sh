@@ -12,6 +12,20 @@ expect_exit() {
 }
 
 expect_exit 1 --limit-mm 30 --scales 0.5,1,1.5 > out
+head -n 10 out > beginning
+diff - beginning <<'END'
+Natural periods
+Mode  Period (s)
+   1      0.6443
+   2      0.2484
+   3      0.1692
+   4      0.1349
+
+Record: 401 samples over 10.00 s, with a peak of 0.400 g at scale 1
+Time step: at most 1.6108 ms
+Drift limit: 30.00 mm
+END
+
 tail -n 10 out > ending
 diff - ending <<'END'
 Scale 1.5: OVER THE LIMIT in stories 1, 3
