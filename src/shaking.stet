@@ -151,9 +151,10 @@ fn is_at_rest(motion: Motion) -> Bool {
 fn Progress.advance(edit self, step: Step, max_iterations: Int, halvings_left: Halvings) {
   claim if succeeds { Progress.advance never failed }
 
-  // It only succeeds if the step converged, or else both of its halves were taken in its place.
+  // It only succeeds if this step converged, or else both of its halves were taken in its place.
+  // The claim has to name the step, since it also sees the attempts at the halves.
   claim if succeeds {
-    Motion.attempt returned :converged
+    Motion.attempt(step: step) returned :converged
       or (Progress.advance(step: step.first_half()) returned _
         and Progress.advance(step: step.second_half()) returned _)
   }

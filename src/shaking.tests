@@ -50,6 +50,52 @@ test "a step that won't converge ends the run, at the time when it began" {
   // A push of the story's own strength yields it after a quarter of a period.
   expect run.ending is :not_converged(time) and time.is_near(5.0 + tau / 40.0, 0.002)
   expect run.levels[0].frame.permanent_drift == 0.0
+  expect run.halvings == halvings
+}
+
+test "by default, a step is halved 12 times over before it ends the run" {
+  run = plan_for(hut(4.0, 0.0), kick, Solver { max_iterations: 1 }).run(1.0)
+  expect run.ending is :not_converged(_) and run.halvings == 12
+}
+
+// The steps are long and the iterations few, so that some are halved and some end the run.
+test "halving agrees with a plain list of the steps that are left to take" {
+  stories =
+    [5.0, 3.0, 1.0].map(strength => Story { mass: 1.0, stiffness: 100.0, strength, damping: 0.0 })
+  var subdivided = 0, stopped = 0
+  for case in 0..400 {
+    whole = Step {
+      duration: 0.25 * F64(1 + case % 4),
+      ground_start: 0.0,
+      ground_end: F64(case / 4),
+    }
+
+    var expected = Motion.at_rest(stories), time = 0.0
+    var left: List<(Step, Int)> = [(whole, 2)]
+    while left.first() is some((step, halvings)) {
+      if expected.attempt(step, 2) == :converged {
+        time += step.duration
+        left.remove(0)
+      } else if halvings > 0 {
+        left = [(step.first_half(), halvings - 1), (step.second_half(), halvings - 1)] + left[1..]
+      } else {
+        break
+      }
+    }
+
+    var progress = Progress { motion: Motion.at_rest(stories), time: 0.0 }
+    if left.is_empty() {
+      progress.advance(whole, 2, 2)
+      if progress.halvings > 0 { subdivided += 1 }
+    } else {
+      expect progress.advance(whole, 2, 2) fails Stop.not_converged
+      stopped += 1
+    }
+
+    expect progress.motion.levels == expected.levels and progress.time == time
+  }
+
+  expect subdivided > 0 and stopped > 0
 }
 
 test "subdividing gives the same answer as iterating for longer" {
