@@ -2,7 +2,7 @@
 import ./building { Building }
 import ./newmark { Level, Motion, Step }
 import ./periods { natural_periods }
-import ./record { Record }
+import ./record { Record, Sample }
 
 // A building that's still swaying after this many of its longest period is left at that.
 pub const max_free_periods = 200
@@ -68,6 +68,8 @@ pub fn Plan.new(take stories: Building, take record: Record, solver: Solver) -> 
 }
 
 fn Plan.steps_in(self, duration: F64) -> Int {
+  claim result >= 1
+
   steps = (duration / @time_step).ceil().to_int() else panic("Plan.new limits the steps")
   max(steps, 1)
 }
@@ -75,7 +77,7 @@ fn Plan.steps_in(self, duration: F64) -> Int {
 pub fn Plan.run(self, scale: F64) -> Run {
   claim identical(result.scale, scale)
   claim if result.ending is :at_rest | :still_swaying(_) {
-    Progress.follow_record returned _ and Progress.sway_freely returned _
+    Progress.follow_record(_, self, scale) returned _ and Progress.sway_freely(_, self) returned _
   }
 
   var progress = Progress { motion: Motion.at_rest(@stories), time: @record.samples[0].time }
@@ -105,21 +107,63 @@ type Stop = not_converged | overflowed
 fn Progress.follow_record(edit self, plan: Plan, scale: F64) {
   claim if succeeds { Progress.advance never failed }
 
-  samples = plan.record.samples
-  for at in 1..samples.size {
-    interval = samples[at].time - samples[at - 1].time
-    steps = plan.steps_in(interval)
-    start = scale * samples[at - 1].acceleration
-    rise = (scale * samples[at].acceleration - start) / F64(steps)
-    for index in 0..steps {
-      step = Step {
-        duration: interval / F64(steps),
-        ground_start: start + rise * F64(index),
-        ground_end: start + rise * F64(index + 1),
-      }
+  // Each interval between two samples is followed once, in order, and at this scale.
+  claim if succeeds {
+    Progress.follow_interval.calls.size == plan.record.samples.size - 1
+  }
 
-      @advance(step, plan.solver.max_iterations, plan.solver.max_halvings)
+  claim before Progress.follow_interval(_, _, from, to, factor) {
+    done = Progress.follow_interval.calls.size
+    done + 1 < plan.record.samples.size
+      and identical(from, plan.record.samples[done])
+      and identical(to, plan.record.samples[done + 1])
+      and identical(factor, scale)
+  }
+
+  samples = plan.record.samples
+  for at in 1..samples.size { @follow_interval(plan, samples[at - 1], samples[at], scale) }
+}
+
+// Says that a step is part number `index` of `count` equal parts of the line between two samples.
+spec fn is_part(step: Step, index: Int, count: Int, from: Sample, to: Sample, scale: F64) -> Bool {
+  start = scale * from.acceleration
+  rise = (scale * to.acceleration - start) / F64(count)
+  identical(step.duration, (to.time - from.time) / F64(count))
+    and identical(step.ground_start, start + rise * F64(index))
+    and identical(step.ground_end, start + rise * F64(index + 1))
+}
+
+fn Progress.follow_interval(edit self, plan: Plan, from: Sample, to: Sample, scale: F64) {
+  claim if succeeds { Progress.advance never failed }
+
+  // Each part of the interval is taken once, in order.
+  claim if succeeds {
+    Progress.take_step.calls.size == plan.steps_in(to.time - from.time)
+  }
+
+  claim before Progress.take_step(_, step, _) {
+    is_part(
+      step,
+      Progress.take_step.calls.size,
+      plan.steps_in(to.time - from.time),
+      from,
+      to,
+      scale,
+    )
+  }
+
+  interval = to.time - from.time
+  steps = plan.steps_in(interval)
+  start = scale * from.acceleration
+  rise = (scale * to.acceleration - start) / F64(steps)
+  for index in 0..steps {
+    step = Step {
+      duration: interval / F64(steps),
+      ground_start: start + rise * F64(index),
+      ground_end: start + rise * F64(index + 1),
     }
+
+    @take_step(step, plan.solver)
   }
 }
 
@@ -130,7 +174,7 @@ fn Progress.sway_freely(edit self, plan: Plan) -> Ending {
   step = Step { duration: plan.time_step, ground_start: 0.0, ground_end: 0.0 }
   for _ in 0..plan.steps_in(plan.free_sway_time) {
     if is_at_rest(@motion) { return :at_rest }
-    @advance(step, plan.solver.max_iterations, plan.solver.max_halvings)
+    @take_step(step, plan.solver)
   }
 
   energy = @motion.sway_energy()
@@ -146,6 +190,15 @@ fn is_at_rest(motion: Motion) -> Bool {
   energy <= resting_energy_share * motion.input_energy and motion.levels.all(level => {
     energy <= level.frame.energy_to_yield() and level.frame.reach(energy) <= level.peak_drift
   })
+}
+
+// Takes one whole step. Claims count these calls, since those of `advance` include the halves.
+fn Progress.take_step(edit self, step: Step, solver: Solver) {
+  claim if succeeds {
+    Progress.advance(_, step, solver.max_iterations, solver.max_halvings) returned _
+  }
+
+  @advance(step, solver.max_iterations, solver.max_halvings)
 }
 
 fn Progress.advance(edit self, step: Step, max_iterations: Int, halvings_left: Halvings) {

@@ -1,6 +1,5 @@
 import math { tau }
 import ./building { NotNegative, Positive, Story }
-import ./record { Sample }
 
 fn plan_for(stories: Building, samples: [(F64, F64)], solver: Solver = Solver {}) -> Plan {
   record = Record(samples.map(((time, acceleration)) => Sample { time, acceleration }))
@@ -22,6 +21,12 @@ test "a story yields and peaks after a short record has ended" {
   expect run.levels[0].frame.permanent_drift.is_near(-0.105, 1e-5)
   expect run.levels[0].yielding_energy.is_near(0.42, 1e-5)
   expect run.ending is :still_swaying(reach) and reach.is_near(0.145, 1e-5)
+}
+
+test "a kick between long stretches of still ground does what the kick alone does" {
+  run = plan_for(hut(4.0, 0.0), [(-3.0, 0.0)] + kick + [(0.5, 0.0)]).run(1.0)
+  expect run.levels[0].peak_drift.is_near(0.145, 1e-5)
+  expect run.input_energy.is_near(0.5, 1e-5)
 }
 
 test "a story that's still sliding when time runs out reports how far it will get" {
@@ -139,17 +144,19 @@ data ModelStory {
 }
 
 // A plain model that shares no code with the solver: Newton's second law in tiny explicit steps.
-// The ground's accelerations are a tenth of a second apart.
-fn model(stories: [Story], ground: [F64], seconds: Int) -> List<ModelStory> {
-  steps_per_sample = 2000
-  dt = 0.1 / F64(steps_per_sample)
+// Each sample of the ground's motion is a time and an acceleration.
+fn model(stories: [Story], ground: [(F64, F64)], seconds: Int) -> List<ModelStory> {
+  steps_per_second = 20_000
+  dt = 1.0 / F64(steps_per_second)
   var state = List.filled(stories.size, ModelStory {})
   var shears = List.filled(stories.size + 1, 0.0)
-  for tick in 0..seconds * 10 * steps_per_sample {
-    at = tick / steps_per_sample
-    share = (F64(tick % steps_per_sample) + 0.5) / F64(steps_per_sample)
+  var at = 0
+  for tick in 0..seconds * steps_per_second {
+    time = ground[0].0 + (F64(tick) + 0.5) * dt
+    while at + 1 < ground.size and ground[at + 1].0 < time { at += 1 }
     shake = if at + 1 < ground.size {
-      ground[at] * (1.0 - share) + ground[at + 1] * share
+      share = (time - ground[at].0) / (ground[at + 1].0 - ground[at].0)
+      ground[at].1 * (1.0 - share) + ground[at + 1].1 * share
     } else {
       0.0
     }
@@ -180,12 +187,8 @@ fn model(stories: [Story], ground: [F64], seconds: Int) -> List<ModelStory> {
 type Grade = Int where 1 <= it <= 4
 type StoryCount = Int where 1 <= it <= 4
 
-test "drifts and energies agree with a plain explicit model" (
-  count: StoryCount,
-  grades: [[Grade; 4]; 4],
-  pulses: [i8; 12],
-) {
-  stories = grades[..count].map(grade => {
+fn expect_like_model(grades: [[Grade; 4]], ground: [(F64, F64)], solver: Solver) {
+  stories = grades.map(grade => {
     Story {
       mass: 50.0 + 25.0 * F64(grade[0]),
       stiffness: 4e4 * F64(grade[1]),
@@ -194,9 +197,8 @@ test "drifts and energies agree with a plain explicit model" (
     }
   })
 
-  ground = pulses.map(pulse => F64(pulse) / 16.0)
-  samples = List.filled_by(ground.size, at => (0.1 * F64(at), ground[at] / 2.0))
-  run = plan_for(stories, samples).run(2.0)
+  halved = ground.map(((time, acceleration)) => (time, acceleration / 2.0))
+  run = plan_for(stories, halved, solver).run(2.0)
   expected = model(stories, ground, 10)
   expect run.ending == :at_rest
   for index, level in run.levels {
@@ -205,4 +207,37 @@ test "drifts and energies agree with a plain explicit model" (
     expect level.frame.permanent_drift.is_near(expected[index].bend, tolerance)
     expect level.yielding_energy.is_near(expected[index].yielding, 0.005 * run.input_energy)
   }
+}
+
+test "drifts and energies agree with a plain explicit model" (
+  count: StoryCount,
+  grades: [[Grade; 4]; 4],
+  pulses: [i8; 12],
+) {
+  ground = List.filled_by(pulses.size, at => (0.1 * F64(at), F64(pulses[at]) / 16.0))
+  expect_like_model(grades[..count], ground, Solver {})
+}
+
+// The gaps run from 0.5 ms to 256 ms. The step is short, since spikes that almost cancel leave a
+// drift of a few microns, which the usual step can miss by more than 0.5%.
+test "they agree too if the samples are unevenly spaced, and start at any time" (
+  count: StoryCount,
+  grades: [[Grade; 4]; 4],
+  start: i8,
+  pulses: [(Grade, i8); 12],
+) {
+  var ground = List<(F64, F64)>(), time = F64(start)
+  for (gap, pulse) in pulses {
+    ground.push((time, F64(pulse) / 16.0))
+    time += 0.0005 * 8.0.powi(gap - 1)
+  }
+
+  expect_like_model(grades[..count], ground, Solver { max_step: 1.25e-4 })
+}
+
+test "spikes that almost cancel agree with the model once the step is short" {
+  times = [0.0, 4.0, 4.5, 5.0, 9.0, 9.5, 13.5, 17.5, 18.0, 18.5, 19.0, 23.0]
+  pulses = [2.0, 0.0, 0.0, 2.0, 1.0, 0.0, 1.0, -11.0, 0.0, 0.0, 2.0, 2.0]
+  ground = List.filled_by(times.size, at => (times[at] / 1000.0, pulses[at] / 16.0))
+  expect_like_model([[1, 1, 1, 1]], ground, Solver { max_step: 1.25e-4 })
 }
