@@ -80,6 +80,15 @@ pub fn Plan.run(self, scale: F64) -> Run {
     Progress.follow_record(_, self, scale) returned _ and Progress.sway_freely(_, self) returned _
   }
 
+  // The figures are the ones that the free sway ended with.
+  claim if result.ending is :at_rest | :still_swaying(_) {
+    any Progress.sway_freely(last, _) returned _ {
+      is_finished_as(result.ending, last.motion)
+        and identical(result.levels, last.motion.levels)
+        and identical(result.input_energy, last.motion.input_energy)
+    }
+  }
+
   var progress = Progress { motion: Motion.at_rest(@stories), time: @record.samples[0].time }
   ending = {
     progress.follow_record(self, scale)
@@ -167,9 +176,26 @@ fn Progress.follow_interval(edit self, plan: Plan, from: Sample, to: Sample, sca
   }
 }
 
+// What an ending promises of every story, if all the energy that's left were to go into that one.
+spec fn is_finished_as(ending: Ending, motion: Motion) -> Bool {
+  energy = motion.sway_energy()
+  match ending {
+    :at_rest => every level in motion.levels {
+      energy <= level.frame.energy_to_yield() and level.frame.reach(energy) <= level.peak_drift
+    }
+    :still_swaying(reach) => reach.is_nan()
+      or every level in motion.levels { level.frame.reach(energy) <= reach }
+    :not_converged(_) | :overflowed(_) => false
+  }
+}
+
 // A story can yield or reach its peak after the ground has stopped, as it does after a short pulse.
 fn Progress.sway_freely(edit self, plan: Plan) -> Ending {
   claim if succeeds { Progress.advance never failed }
+  claim if succeeds { is_finished_as(result, @motion) }
+  claim before Progress.take_step(_, step, _) {
+    identical(step, Step { duration: plan.time_step, ground_start: 0.0, ground_end: 0.0 })
+  }
 
   step = Step { duration: plan.time_step, ground_start: 0.0, ground_end: 0.0 }
   for _ in 0..plan.steps_in(plan.free_sway_time) {

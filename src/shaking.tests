@@ -42,6 +42,68 @@ test "a damped building comes to rest, and one that didn't yield is straight" {
   expect run.levels[0].damping_energy.is_near(2.0, 1e-3)
 }
 
+// Runs the plan, and then sways on for ten more periods to see if the ending told the truth.
+fn check_ending(plan: Plan) -> Ending {
+  var progress = Progress { motion: Motion.at_rest(plan.stories), time: 0.0 }
+  progress.follow_record(plan, 1.0)
+  ending = progress.sway_freely(plan)
+  reported = progress.motion.levels
+  still = Step { duration: plan.time_step, ground_start: 0.0, ground_end: 0.0 }
+  for _ in 0..plan.steps_in(10.0 * plan.periods[0]) { progress.take_step(still, Solver {}) }
+  for index, level in progress.motion.levels {
+    if ending is :still_swaying(reach) {
+      expect level.peak_drift <= max(reported[index].peak_drift, reach * (1.0 + 1e-9))
+    } else {
+      expect level.peak_drift == reported[index].peak_drift
+      expect level.frame.permanent_drift == reported[index].frame.permanent_drift
+    }
+  }
+
+  ending
+}
+
+// The second kick sends it back from its peak, and the damper soon has almost all the energy.
+test "a story that's sliding back from its peak isn't at rest" {
+  there_and_back = kick[..] + [(1.0, 0.0), (1.0001, -5e3), (1.0002, 0.0)]
+  expect check_ending(plan_for(hut(0.01, 5.0), there_and_back)) == :at_rest
+}
+
+test "a story that's creeping towards its peak isn't at rest" {
+  expect check_ending(plan_for(hut(1e3, 1500.0), kick, Solver { max_step: 1e-4 })) == :at_rest
+}
+
+test "one sliding story keeps the whole building from resting, on any floor" {
+  var stories = List.filled(3, Story { mass: 1.0, stiffness: 100.0, strength: 1e3, damping: 5.0 })
+  stories[each(0..3)].strength = 0.01
+  expect check_ending(plan_for(stories, kick)) == :at_rest
+}
+
+// The floors above the weak story slide on at 1 m/s, and each has 0.5 kJ for it to absorb.
+test "the reach of a swaying building covers a sliding story, on any floor" {
+  weak = each(0..3)
+  var stories = List.filled(3, Story { mass: 1.0, stiffness: 100.0, strength: 1e3, damping: 0.0 })
+  stories[weak].strength = 1e-3
+  expect check_ending(plan_for(stories, kick)) is :still_swaying(reach)
+    and reach >= 499.0 * F64(3 - weak)
+}
+
+test "no story goes further than its run's ending says" (
+  count: StoryCount,
+  grades: [[Grade; 3]; 4],
+  pulses: [i8; 4],
+) {
+  stories = grades[..count].map(grade => {
+    Story {
+      mass: 1.0,
+      stiffness: 100.0 * F64(grade[0]),
+      strength: [1e-3, 0.1, 4.0, 1e3][grade[1] - 1],
+      damping: [0.0, 1.0, 20.0, 1e3][grade[2] - 1],
+    }
+  })
+
+  _ = check_ending(plan_for(stories, List.filled_by(4, at => (0.1 * F64(at), F64(pulses[at])))))
+}
+
 test "still ground moves nothing" {
   run = plan_for(hut(4.0, 0.0), [(0.0, 0.0), (1.0, 0.0)]).run(1.0)
   expect run.ending == :at_rest and run.levels[0].peak_drift == 0.0

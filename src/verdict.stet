@@ -25,6 +25,11 @@ pub fn judge(run: Run, limit: F64) -> Verdict {
   claim (result == :exceeds) == any level in run.levels { level.peak_drift > limit }
   claim if run.ending is :not_converged(_) | :overflowed(_) { result != :passes }
   claim if run.ending is :still_swaying(reach) and reach > limit { result != :passes }
+  claim if run.ending is :still_swaying(reach) {
+    (result == :passes)
+      == (reach <= limit and every level in run.levels { level.peak_drift <= limit })
+  }
+
   claim if run.ending is :at_rest and every level in run.levels { level.peak_drift <= limit } {
     result == :passes
   }
