@@ -51,7 +51,24 @@ pub TooManySteps is Shown {
   }
 }
 
+// The rule in NOTES.md, with its own numbers, so that a change to the code's is noticed.
+spec fn usual_step(shortest: F64, longest: F64) -> F64 {
+  max(longest / 4000.0, min(shortest / 40.0, longest / 400.0))
+}
+
 pub fn Plan.new(take stories: Building, take record: Record, solver: Solver) -> Plan {
+  claim if succeeds {
+    identical(result.stories, old stories)
+      and identical(result.record, old record)
+      and identical(result.solver, solver)
+      and identical(result.periods, natural_periods(old stories))
+  }
+
+  claim if succeeds {
+    usual = usual_step(result.periods[result.periods.size - 1], result.periods[0])
+    result.time_step == if solver.max_step is some(step) and step < usual { step } else { usual }
+  }
+
   periods = natural_periods(stories)
   longest = periods[0]
   shortest = periods[periods.size - 1]
