@@ -38,6 +38,8 @@ pub type Motion {
   pub readonly input_energy: F64 = 0.0,  // The work that the ground has done on the building.
   trials: List<Trial>,                   // This is only kept so that a step needn't allocate.
 }
+  // No story has drifted beyond the peak that's kept for it.
+  claim every level in @levels { not (level.frame.drift().abs() > level.peak_drift) }
 
 // A stretch of time, and the ground's acceleration at each end of it.
 pub data Step { duration: F64, ground_start: F64, ground_end: F64 }
@@ -70,7 +72,27 @@ pub fn Motion.sway_energy(self) -> F64 {
   })
 }
 
+// A step leaves a story as it was entered, and takes nothing off its peak. Only a load of its full
+// strength changes how bent it is.
+spec fn can_follow(later: Level, earlier: Level) -> Bool {
+  identical((later.mass, later.damping), (earlier.mass, earlier.damping))
+    and later.frame.stiffness == earlier.frame.stiffness
+    and later.frame.strength == earlier.frame.strength
+    and not (later.peak_drift < earlier.peak_drift)
+    and (later.frame.force.abs() == later.frame.strength
+      or identical(later.frame.permanent_drift, earlier.frame.permanent_drift))
+}
+
 pub fn Motion.attempt(edit self, step: Step, max_iterations: Int) -> Attempt {
+  claim @levels.size == (old @levels).size
+  claim every story, level in @levels { can_follow(level, (old @levels)[story]) }
+
+  // A step is taken once if it converged, and only when its latest forces were found to balance.
+  claim if result == :converged { Motion.accept.calls.size == 1 }
+  claim before Motion.accept(_, taken) {
+    identical(taken, step) and last revise_guesses returned false
+  }
+
   // A step that didn't converge leaves no trace, so it can be tried again in smaller parts.
   claim if result == :not_converged {
     identical(@levels, old @levels) and identical(@input_energy, old @input_energy)

@@ -46,20 +46,21 @@ test "a step that overflows says so" {
   expect motion.attempt(steady(1.0, each(1e200, 1e308, F64.nan())), 5) == :overflowed
 }
 
+fn story_from(values: [u8; 4]) -> Story {
+  Story {
+    mass: 1.0 + F64(values[0]),
+    stiffness: 100.0 * (1.0 + F64(values[1])),
+    strength: 1.0 + F64(values[2]),
+    damping: F64(values[3]),
+  }
+}
+
 test "the input energy is all in sway, yielding or damping, whatever the steps" (
   lowest: [u8; 4],
   upper: List<[u8; 4]>,
   steps: List<(u8, i8, i8)>,
 ) {
-  stories = ([lowest] + upper).map(values => {
-    Story {
-      mass: 1.0 + F64(values[0]),
-      stiffness: 100.0 * (1.0 + F64(values[1])),
-      strength: 1.0 + F64(values[2]),
-      damping: F64(values[3]),
-    }
-  })
-
+  stories = ([lowest] + upper).map(story_from)
   var motion = Motion.at_rest(stories), largest_input = 0.0
   for (milliseconds, start, end) in steps {
     duration = (1.0 + F64(milliseconds)) / 1000.0
@@ -69,5 +70,31 @@ test "the input energy is all in sway, yielding or damping, whatever the steps" 
     absorbed = motion.levels.sum(level => level.yielding_energy + level.damping_energy)
     expect (absorbed + motion.sway_energy()).is_near(motion.input_energy, 1e-8 * largest_input)
     expect motion.levels.all(level => level.yielding_energy >= 0.0)
+  }
+}
+
+// Newton's second law, averaged over the step. The force in a story is its frame's and its
+// damper's.
+test "a step that converged leaves every floor's forces in balance" (
+  values: [[u8; 4]; 3],
+  steps: List<(u8, i8, i8)>,
+) {
+  stories = values.map(story_from)
+  var motion = Motion.at_rest(stories)
+  for (milliseconds, start, end) in steps {
+    earlier = motion.levels
+    duration = (1.0 + F64(milliseconds)) / 1000.0
+    step = Step { duration, ground_start: F64(start), ground_end: F64(end) }
+    if motion.attempt(step, 20) != :converged { continue }
+    var force_above = 0.0
+    for index, level in reverse motion.levels {
+      drift_rate = (level.frame.drift() - earlier[index].frame.drift()) / duration
+      force =
+        (earlier[index].frame.force + level.frame.force) / 2.0 + stories[index].damping * drift_rate
+      acceleration =
+        (level.velocity - earlier[index].velocity) / duration + (F64(start) + F64(end)) / 2.0
+      expect (stories[index].mass * acceleration).is_near(force_above - force, 1e-5)
+      force_above = force
+    }
   }
 }
