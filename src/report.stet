@@ -105,8 +105,12 @@ fn conclude(runs: [Run], limit: F64) -> Text {
     return "No verdict: the limit wasn't seen to be exceeded, but {unfinished}.\n"
   }
 
-  closest = runs.max_by(run => run.levels[verdict.weakest_story(run)].peak_drift)
-    else panic("there's at least one run")
+  // A tie between two runs goes to the lowest story, as it does within one.
+  closest = runs.max_by(run => {
+    story = verdict.weakest_story(run)
+    (run.levels[story].peak_drift, -story)
+  }) else panic("there's at least one run")
+
   "The limit isn't exceeded at any tested scale.\n{describe_weakest(closest)}"
 }
 

@@ -62,3 +62,91 @@ test "with no excess, the conclusion is a pass only if every run finished" {
   expect conclude(runs + [run_with([0.0, 0.0], :overflowed(0.0), 3.0)], limit)
     == "No verdict: the limit wasn't seen to be exceeded, but scale 3 didn't finish.\n"
 }
+
+test "a tie between runs that pass goes to the lowest story" {
+  runs = [run_with([0.01, 0.015]), run_with([0.015, 0.01], scale: 2.0)]
+  expect conclude(runs, limit)
+    .ends_with("The weakest is story 1, with a peak drift of 15.00 mm at scale 2.\n")
+}
+
+// The limit is 20 mm, and so few drifts make ties common.
+table Drift | mm: Int {
+  small     | 10
+  at_limit  | 20
+  over      | 30
+  far_over  | 40
+}
+
+type Outcome = rested | swaying_within | swaying_beyond | stopped
+
+// Words the conclusion from NOTES.md, with none of verdict.stet. The scales are 1, 2, 3 and so on.
+fn model_conclusion(study: [([Drift; 2], Outcome)]) -> Text {
+  var unfinished = List<Text>(), weakest = (0, 0, 0)  // Its drift, story and scale.
+  for index, (drifts, outcome) in study {
+    scale = index + 1
+    peaks = drifts.map(drift => drift.mm)
+    mm = peaks.max() else panic("there are two stories")
+    story = 1 + (peaks.find(mm) else panic("it's one of them"))
+    if mm > 20 {
+      doubt = if unfinished.is_empty() {
+        ""
+      } else {
+        "It may be exceeded sooner, as {model_doubt(unfinished)}.\n"
+      }
+
+      named = if outcome == :stopped {
+        "The weakest so far is story {story}, which had drifted {mm}.00 mm when that run stopped.\n"
+      } else {
+        "The weakest is story {story}, with a peak drift of {mm}.00 mm at scale {scale}.\n"
+      }
+
+      return "The limit is first exceeded at scale {scale}.\n{doubt}{named}"
+    }
+
+    if outcome is :swaying_beyond | :stopped { unfinished.push("{scale}") }
+    if mm > weakest.0 or (mm == weakest.0 and story < weakest.1) { weakest = (mm, story, scale) }
+  }
+
+  if not unfinished.is_empty() {
+    return "No verdict: the limit wasn't seen to be exceeded, but {model_doubt(unfinished)}.\n"
+  }
+
+  (mm, story, scale) = weakest
+  "The limit isn't exceeded at any tested scale.\n"
+    + "The weakest is story {story}, with a peak drift of {mm}.00 mm at scale {scale}.\n"
+}
+
+fn model_doubt(scales: [Text]) -> Text {
+  "scale{if scales.size > 1 { "s" } else { "" }} {scales.join(", ")} didn't finish"
+}
+
+test "the conclusion of every small study agrees with a plain model" {
+  var cases = List<([Drift; 2], Outcome)>()
+  for lower in Drift.all {
+    for upper in Drift.all {
+      for outcome in Outcome.all { cases.push(([lower, upper], outcome)) }
+    }
+  }
+
+  for first in cases {
+    for second in cases {
+      for third in cases { expect_like_model([first, second, third]) }
+    }
+  }
+}
+
+fn expect_like_model(study: [([Drift; 2], Outcome)]) {
+  runs = List.filled_by(study.size, index => {
+    (drifts, outcome) = study[index]
+    ending: Ending = match outcome {
+      :rested => :at_rest
+      :swaying_within => :still_swaying(limit)
+      :swaying_beyond => :still_swaying(0.03)
+      :stopped => :not_converged(1.0)
+    }
+
+    run_with(drifts.map(drift => F64(drift.mm) / 1000.0), ending, F64(index + 1))
+  })
+
+  expect conclude(runs, limit) == model_conclusion(study)
+}

@@ -75,5 +75,13 @@ pub fn judge_all(runs: [Run], limit: F64) -> Verdict {
 
 // Returns the story that drifted furthest, or the lowest of them in a tie.
 pub fn weakest_story(run: Run) -> Int {
+  claim 0 <= result < run.levels.size
+  claim if every level in run.levels { not level.peak_drift.is_nan() } {
+    furthest = run.levels[result].peak_drift
+    every story, level in run.levels {
+      level.peak_drift < furthest or (level.peak_drift == furthest and story >= result)
+    }
+  }
+
   run.levels.find_max_by(level => level.peak_drift) else panic("a building has a story")
 }
