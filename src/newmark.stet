@@ -93,6 +93,11 @@ pub fn Motion.attempt(edit self, step: Step, max_iterations: Int) -> Attempt {
     identical(taken, step) and last revise_guesses returned false
   }
 
+  // A drift that isn't a number would be neither over the limit nor within it.
+  claim if result == :converged {
+    @input_energy.is_finite() and every level in @levels { level.peak_drift.is_finite() }
+  }
+
   // A step that didn't converge leaves no trace, so it can be tried again in smaller parts.
   claim if result == :not_converged {
     identical(@levels, old @levels) and identical(@input_energy, old @input_energy)
@@ -105,7 +110,8 @@ pub fn Motion.attempt(edit self, step: Step, max_iterations: Int) -> Attempt {
     if not @trials.all(trial => trial.change.is_finite()) { return :overflowed }
     if revise_guesses(@levels, edit @trials) { continue }
     @accept(step)
-    return if @input_energy.is_finite() { :converged } else { :overflowed }
+    is_finite = @input_energy.is_finite() and @levels.all(level => level.peak_drift.is_finite())
+    return if is_finite { :converged } else { :overflowed }
   }
 
   :not_converged

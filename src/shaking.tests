@@ -190,6 +190,18 @@ test "shaking that overflows ends the run" {
   expect plan_for(hut(4.0, 1.0), kick).run(each(1e200, 1e308)).ending is :overflowed(_)
 }
 
+// The upper story's force overflows as it slips, while the floors' movements and energy still fit.
+test "a frame that overflows ends the run, before its drift stops being a number" {
+  stories = [
+    Story { mass: 1.0, stiffness: 1.0, strength: 1e100, damping: 0.0 },
+    Story { mass: 1.0, stiffness: 1e280, strength: 1.0, damping: 0.0 },
+  ]
+
+  run = plan_for(stories, [(0.0, 0.0), (1.0, 1e41), (2.0, -1e42), (3.0, 1e43)]).run(1.0)
+  expect run.ending is :overflowed(_)
+  expect run.levels.all(level => level.peak_drift > 1.0)
+}
+
 // A light top floor on a stiff story has a period of its own, and barely changes the hut's.
 test "the time step is 1/40 of the shortest period, between 1/4000 and 1/400 of the longest" {
   (period_ratio, steps_in_longest) =
