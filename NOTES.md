@@ -27,7 +27,8 @@
 - A run that went over the limit before it stopped counts as exceeding it. If a weaker run didn't
   finish, the conclusion says that the limit may be exceeded sooner.
 - If every run passes, the weakest story is the one with the largest drift in any run. A tie goes
-  to the lowest story. If runs are unfinished and none exceeds the limit, no story is named.
+  to the lowest story, and then to the lowest scale. If runs are unfinished and none exceeds the
+  limit, no story is named.
 - The ground's acceleration is linear between samples, and zero after the last. No baseline
   correction is made.
 - The time step is 1/40 of the shortest period, kept between 1/4000 and 1/400 of the longest, and

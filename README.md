@@ -42,18 +42,40 @@ be swaying after 200 periods. That run passes only if the energy that's left cou
 past the limit, and is otherwise unfinished.
 
 ## What's proved
-- A run that stopped early never passes, and a study exits with 0 only if every run passes.
-- A step counts only if it converged or both of its halves were taken. Otherwise it ends the run.
-  The test for convergence, and that the steps cover the whole record, are only tested.
-- A run's list of stories over the limit has each such story exactly once, and no other.
-- The scales increase, and the run that's picked as the first to exceed the limit is the first.
-- Samples are accepted as a record just when there are at least two, and their times increase.
-- A story's spring never carries more than its strength, and its permanent drift changes only
-  when it's at that strength.
+Each of these is followed by where its proof stops.
+
+- **The exit code.** Once the input is accepted and the report is written, the code is 1 if any
+  scale that was asked for exceeds `--limit-mm`, 0 if they all pass, and otherwise 3. The report is
+  made from those same runs and that limit. Reading the options and files, accepting valid ones and
+  wording the report are only tested.
+- **Passing.** A run passes just when no peak is over the limit, and it either came to rest or is
+  swaying with a reach that's within the limit. So a run that stopped early never passes.
+- **Finishing.** A run is at rest only if the energy that's left can't yield any story or take one
+  past its peak. If it's still swaying, its reach covers every story. The formulas for that energy
+  and for how far it could take a story are only tested, by swaying on after the run has ended.
+- **The record.** Samples are accepted as a record just when there are at least two, and their times
+  increase. A finished run has followed each interval once, in order and at its own scale, in equal
+  steps along the line between the two samples. How many steps an interval gets is only tested.
+- **The time step** follows the rule in NOTES.md, given the periods, which are only tested.
+- **Convergence.** A step counts only if it converged or both of its halves were taken. Otherwise it
+  ends the run. The test for convergence, the order of the halves and the limit on halving are only
+  tested.
+- **Yielding.** A story's spring never carries more than its strength, and its permanent drift
+  changes only when it's at that strength. Its peak never shrinks, and is never below its drift at
+  the end of a step. How far it slips is only tested.
+- **Stories over the limit.** A run's list has each such story exactly once, and no other. Printing
+  that list is only tested.
+- **The first excess.** The scales increase, and the run that's picked as the first to exceed the
+  limit is the first. A run's weakest story is the one that drifted furthest, or the lowest in a
+  tie, provided that no drift is NaN. Which run the conclusion speaks of is only tested.
 
 ## What's only tested
-All of the numbers, including how far a building that's still swaying could go. Periods are compared
-with closed forms, and drifts and energies with hand calculations, an energy balance and an
-independent explicit integrator (to 0.5%). Reading the files, handing the runs and the limit to the
-proved checks, choosing the weakest story and wording the report are also only tested. Overflow is
-checked at run time, and stops the run.
+All of the numbers. Periods are compared with closed forms. Drifts and energies are compared with
+hand calculations, a balance of energy and of forces, and an independent explicit integrator (to
+0.5%, and with a short step for unevenly spaced records). They haven't been compared with other
+software or a real record. The conclusion is compared with a plain model, on every study of three
+runs and two stories that can be made from four drifts and four endings.
+
+## What's checked at run time
+A drift or an input energy that overflows stops its run. A run that would take over ten billion
+steps is refused before it starts.
