@@ -350,3 +350,18 @@ test "spikes that almost cancel agree with the model once the step is short" {
   ground = List.filled_by(times.size, at => (times[at] / 1000.0, pulses[at] / 16.0))
   expect_like_model([[1, 1, 1, 1]], ground, Solver { max_step: 1.25e-4 })
 }
+
+// A tank slides on the hut's roof, held by a damper and almost no spring. Its period is 628 s.
+test "a very soft story doesn't spoil the drift of another" {
+  tank = Story { mass: 0.01, stiffness: 1e-6, strength: 0.1, damping: 1.0 }
+  stories = hut(4.0, 1.0) + [tank]
+  expected = model(stories, kick, 10)[0].peak
+  expect plan_for(stories, kick).run(1.0).levels[0].peak_drift.is_near(expected, 0.005 * expected)
+}
+
+// The ground moves by a × t² / 6 and stops again, long before a floor with a period of 8 s follows.
+test "a brief jolt drifts a slow building by as far as the ground moved" {
+  slow = Story { mass: 1.0, stiffness: 0.6, strength: 1.0, damping: 0.0 }
+  run = plan_for([slow], [(0.0, 9.0), (0.02, -9.0)]).run(1.0)
+  expect run.levels[0].peak_drift.is_near(0.0006, 0.005 * 0.0006)
+}
