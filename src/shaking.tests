@@ -296,16 +296,27 @@ fn model(stories: [Story], ground: [(F64, F64)], seconds: Int) -> List<ModelStor
 type Grade = Int where 1 <= it <= 4
 type StoryCount = Int where 1 <= it <= 4
 
-fn expect_like_model(grades: [[Grade; 4]], ground: [(F64, F64)], solver: Solver) {
-  stories = grades.map(grade => {
-    Story {
-      mass: 50.0 + 25.0 * F64(grade[0]),
-      stiffness: 4e4 * F64(grade[1]),
-      strength: 150.0 * F64(grade[2]),
-      damping: 500.0 + 300.0 * F64(grade[3]),
-    }
-  })
+fn graded_story(grade: [Grade; 4]) -> Story {
+  Story {
+    mass: 50.0 + 25.0 * F64(grade[0]),
+    stiffness: 4e4 * F64(grade[1]),
+    strength: 150.0 * F64(grade[2]),
+    damping: 500.0 + 300.0 * F64(grade[3]),
+  }
+}
 
+fn uneven_ground(start: F64, pulses: [(Grade, i8)]) -> List<(F64, F64)> {
+  var ground = List<(F64, F64)>(), time = start
+  for (gap, pulse) in pulses {
+    ground.push((time, F64(pulse) / 16.0))
+    time += 0.0005 * 8.0.powi(gap - 1)
+  }
+
+  ground
+}
+
+fn expect_like_model(grades: [[Grade; 4]], ground: [(F64, F64)], solver: Solver) {
+  stories = grades.map(graded_story)
   halved = ground.map(((time, acceleration)) => (time, acceleration / 2.0))
   run = plan_for(stories, halved, solver).run(2.0)
   expected = model(stories, ground, 10)
@@ -335,12 +346,7 @@ test "they agree too if the samples are unevenly spaced, and start at any time" 
   start: i8,
   pulses: [(Grade, i8); 12],
 ) {
-  var ground = List<(F64, F64)>(), time = F64(start)
-  for (gap, pulse) in pulses {
-    ground.push((time, F64(pulse) / 16.0))
-    time += 0.0005 * 8.0.powi(gap - 1)
-  }
-
+  ground = uneven_ground(F64(start), pulses)
   expect_like_model(grades[..count], ground, Solver { max_step: 1.25e-4 })
 }
 
@@ -364,4 +370,24 @@ test "a brief jolt drifts a slow building by as far as the ground moved" {
   slow = Story { mass: 1.0, stiffness: 0.6, strength: 1.0, damping: 0.0 }
   run = plan_for([slow], [(0.0, 9.0), (0.02, -9.0)]).run(1.0)
   expect run.levels[0].peak_drift.is_near(0.0006, 0.005 * 0.0006)
+}
+
+// The periods run from 30 ms to half an hour, and the gaps between samples from 0.5 ms to 256 ms. A
+// drift may be off by 0.5% of the peak, and by half of the last digit that's printed.
+test "the usual step agrees with the model, however slow the building and quick the record" (
+  count: StoryCount,
+  grades: [[Grade; 4]; 4],
+  pulses: [(Grade, i8); 6],
+) {
+  stories = grades[..count].map(grade => {
+    Story { ..graded_story(grade), stiffness: [1e-2, 1e2, 4e4, 1e6][grade[1] - 1] }
+  })
+
+  ground = uneven_ground(0.0, pulses)
+  expected = model(stories, ground, 20)
+  for index, level in plan_for(stories, ground).run(1.0).levels {
+    tolerance = 0.005 * expected[index].peak + 5e-6
+    expect level.peak_drift.is_near(expected[index].peak, tolerance)
+    expect level.frame.permanent_drift.is_near(expected[index].bend, tolerance)
+  }
 }
