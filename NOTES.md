@@ -31,8 +31,8 @@
   limit, no story is named.
 - The ground's acceleration is linear between samples, and zero after the last. No baseline
   correction is made.
-- The time step is 1/40 of the shortest period, kept between 1/4000 and 1/400 of the longest, and
-  never spans a sample. `--max-step` can only shorten it.
+- The time step is 1/40 of the shortest period, kept between 1/4000 and 1/400 of the longest. It's
+  never over 1 ms, and never spans a sample. `--max-step` can only shorten it.
 - Input that would need over ten billion steps in one run, or whose periods are out of a float's
   range, is refused.
 - Masses, stiffnesses, strengths, scales and the limit must be above zero. Damping may be zero.

@@ -10,14 +10,14 @@ That prints the natural periods and a table for each scale, and ends:
 
     Scale 1.5: OVER THE LIMIT in stories 1, 3
     Story  Peak drift (mm)  Permanent drift (mm)  Yielding (kJ)  Damping (kJ)
-        1            39.99                 20.35         268.33        161.78
-        2            20.14                  2.21          20.33        114.30
-        3            83.63                 57.92         293.50        128.12
-        4            12.51                  0.00           0.00         35.89
-    Absorbed 1022.25 kJ of the 1022.35 kJ put in.
+        1            40.00                 20.35         268.32        161.79
+        2            20.14                  2.21          20.31        114.31
+        3            83.63                 57.93         293.51        128.13
+        4            12.51                  0.00           0.00         35.90
+    Absorbed 1022.27 kJ of the 1022.37 kJ put in.
 
     The limit is first exceeded at scale 1.
-    The weakest is story 3, with a peak drift of 36.18 mm at scale 1.
+    The weakest is story 3, with a peak drift of 36.19 mm at scale 1.
 
 It exits with 0 if every run passes, 1 if the limit is exceeded, 3 if it wasn't seen to be exceeded
 but a run didn't finish, 2 for bad input, and 4 if the output was lost. `--help` lists the options.
@@ -38,8 +38,8 @@ strength or P-delta effect, so it can't predict a collapse.
 Each run starts from rest, and uses Newmark's average acceleration method with Newton's iteration.
 A step that won't converge is halved, up to 12 times over, and then ends the run. After the record,
 the building sways freely until its drifts can no longer change. One with little damping may still
-be swaying after 200 periods. That run passes only if the energy that's left couldn't take any story
-past the limit, and is otherwise unfinished.
+be swaying after 200 periods, or half an hour if that's sooner. That run passes only if the energy
+that's left couldn't take any story past the limit, and is otherwise unfinished.
 
 ## What's proved
 Each of these is followed by where its proof stops.

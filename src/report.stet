@@ -78,8 +78,8 @@ fn describe_ending(ending: Ending) -> Text {
   match ending {
     :at_rest => ""
     :still_swaying(reach) =>
-      "Still swaying {shaking.max_free_periods} periods after the record, so these figures may"
-        + " not be final. No drift can exceed {millimeters(reach)} mm from then on.\n"
+      "Still swaying long after the record, so these figures may not be final."
+        + " No drift can exceed {millimeters(reach)} mm from then on.\n"
     :not_converged(time) => describe_stop(time, "a step wouldn't converge")
     :overflowed(time) => describe_stop(time, "the numbers overflowed")
   }

@@ -4,8 +4,13 @@ import ./newmark { Level, Motion, Step }
 import ./periods { natural_periods }
 import ./record { Record, Sample }
 
-// A building that's still swaying after this many of its longest period is left at that.
-pub const max_free_periods = 200
+// However slow a building's first mode is, the ground and its other stories can move quickly.
+const max_step_seconds = 0.001
+
+// A building that's still swaying after this many of its longest period, or after this many seconds
+// if that's sooner, is left at that.
+const max_free_periods = 200.0
+const max_free_seconds = 1800.0
 
 // A building isn't at rest until its sway has less than this share of the input energy.
 const resting_energy_share = 1e-4
@@ -53,7 +58,7 @@ pub TooManySteps is Shown {
 
 // The rule in NOTES.md, with its own numbers, so that a change to the code's is noticed.
 spec fn usual_step(shortest: F64, longest: F64) -> F64 {
-  max(longest / 4000.0, min(shortest / 40.0, longest / 400.0))
+  min(max(longest / 4000.0, min(shortest / 40.0, longest / 400.0)), 0.001)
 }
 
 pub fn Plan.new(take stories: Building, take record: Record, solver: Solver) -> Plan {
@@ -74,9 +79,10 @@ pub fn Plan.new(take stories: Building, take record: Record, solver: Solver) -> 
   shortest = periods[periods.size - 1]
 
   // The method is stable at any step, so a nearly rigid story's own mode needn't be followed.
-  accurate_step = (shortest / 40.0).clamp(longest / 4000.0, longest / 400.0)
+  step_for_modes = (shortest / 40.0).clamp(longest / 4000.0, longest / 400.0)
+  accurate_step = min(step_for_modes, max_step_seconds)
   time_step = min(accurate_step, solver.max_step else accurate_step)
-  free_sway_time = F64(max_free_periods) * longest
+  free_sway_time = min(max_free_periods * longest, max_free_seconds)
   if not ((record.duration() + free_sway_time) / time_step <= F64(max_steps)) {
     fail TooManySteps { time_step }
   }

@@ -202,19 +202,24 @@ test "a frame that overflows ends the run, before its drift stops being a number
   expect run.levels.all(level => level.peak_drift > 1.0)
 }
 
-// A light top floor on a stiff story has a period of its own, and barely changes the hut's.
+// A light top floor on a stiff story has a period of its own, and barely changes the lower one's.
 test "the time step is 1/40 of the shortest period, between 1/4000 and 1/400 of the longest" {
   (period_ratio, steps_in_longest) =
     each((2.0, 400.0), (9.0, 400.0), (11.0, 440.0), (99.0, 3960.0), (101.0, 4000.0), (1e6, 4000.0))
   top = Story {
     mass: 1e-9,
-    stiffness: 1e-7 * period_ratio * period_ratio,
+    stiffness: 1e-5 * period_ratio * period_ratio,
     strength: 1.0,
     damping: 0.0,
   }
 
-  plan = plan_for(hut(4.0, 0.0) + [top], kick)
-  expect (tau / 10.0 / plan.time_step).is_near(steps_in_longest, 1e-3)
+  plan = plan_for([Story { mass: 1.0, stiffness: 1e4, strength: 4.0, damping: 0.0 }, top], kick)
+  expect (tau / 100.0 / plan.time_step).is_near(steps_in_longest, 1e-3)
+}
+
+test "the time step is never over a millisecond" {
+  slow = Story { mass: 1.0, stiffness: each(100.0, 1.0, 1e-20), strength: 1.0, damping: 0.0 }
+  expect plan_for([slow], kick).time_step == 0.001
 }
 
 test "an interval is cut into the fewest steps that are no longer than the time step" {
@@ -228,6 +233,14 @@ test "free sway lasts for 200 of the longest period" {
   run = plan_for(hut(1e-3, 0.0) + [top], kick).run(1.0)
   seconds = 200.0 * tau / 10.0
   expect run.levels[0].peak_drift.is_near(seconds - 0.5e-3 * seconds * seconds, 0.01)
+}
+
+// Almost nothing holds the floor, so it goes on at 1 m/s.
+test "free sway lasts for half an hour at most" {
+  run = plan_for([Story { mass: 1.0, stiffness: 1e-20, strength: 1.0, damping: 0.0 }], kick)
+    .run(1.0)
+  expect run.levels[0].peak_drift.is_near(1800.0, 0.01)
+  expect run.ending is :still_swaying(reach) and reach.is_near(1e10, 1e3)
 }
 
 // The free sway adds 126 s to the record.

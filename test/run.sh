@@ -22,7 +22,7 @@ Mode  Period (s)
    4      0.1349
 
 Record: 401 samples over 10.00 s, with a peak of 0.400 g at scale 1
-Time step: at most 1.6108 ms
+Time step: at most 1.0000 ms
 Drift limit: 30.00 mm
 END
 
@@ -30,14 +30,14 @@ tail -n 10 out > ending
 diff - ending <<'END'
 Scale 1.5: OVER THE LIMIT in stories 1, 3
 Story  Peak drift (mm)  Permanent drift (mm)  Yielding (kJ)  Damping (kJ)
-    1            39.99                 20.35         268.33        161.78
-    2            20.14                  2.21          20.33        114.30
-    3            83.63                 57.92         293.50        128.12
-    4            12.51                  0.00           0.00         35.89
-Absorbed 1022.25 kJ of the 1022.35 kJ put in.
+    1            40.00                 20.35         268.32        161.79
+    2            20.14                  2.21          20.31        114.31
+    3            83.63                 57.93         293.51        128.13
+    4            12.51                  0.00           0.00         35.90
+Absorbed 1022.27 kJ of the 1022.37 kJ put in.
 
 The limit is first exceeded at scale 1.
-The weakest is story 3, with a peak drift of 36.18 mm at scale 1.
+The weakest is story 3, with a peak drift of 36.19 mm at scale 1.
 END
 
 expect_exit 0 --limit-mm 30 --scales 0.5 > out
