@@ -404,3 +404,16 @@ test "the usual step agrees with the model, however slow the building and quick 
     expect level.frame.permanent_drift.is_near(expected[index].bend, tolerance)
   }
 }
+
+// Three blocks are stacked on the hut's roof. Each has to stick again whenever it stops sliding.
+// They're too stiff for `model`, so the peaks come from its method at 1e12, in steps of 0.1 µs.
+test "rigid stories slide and stick, without ending the run" {
+  stiffness = each(1e20, 1e12)
+  blocks = [9.0, 5.0, 4.0].map(strength => Story { mass: 1.0, stiffness, strength, damping: 0.0 })
+  run = plan_for(hut(1e3, 10.0) + blocks, kick).run(1.0)
+  expect run.ending is :at_rest | :still_swaying(_)
+  expect run.halvings == 0
+  for index, peak in [0.11872, 0.01619, 0.11071, 0.0] {
+    expect run.levels[index].peak_drift.is_near(peak, 0.005 * peak + 5e-6)
+  }
+}
