@@ -98,3 +98,21 @@ test "a step that converged leaves every floor's forces in balance" (
     }
   }
 }
+
+// The stiffnesses run from 100 to over 1e20, which is how an engineer enters a rigid story.
+test "a step converges without being halved, however stiff the stories" (
+  values: [([u8; 4], u8); 4],
+  steps: List<(u8, i8, i8)>,
+) {
+  stories = values.map(((properties, decades)) => {
+    story = story_from(properties)
+    Story { ..story, stiffness: story.stiffness * 10.0.powi(decades % 20) }
+  })
+
+  var motion = Motion.at_rest(stories)
+  for (milliseconds, start, end) in steps {
+    duration = (1.0 + F64(milliseconds)) / 1000.0
+    step = Step { duration, ground_start: F64(start), ground_end: F64(end) }
+    expect motion.attempt(step, 20) == :converged
+  }
+}
