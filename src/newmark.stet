@@ -148,7 +148,7 @@ fn solve(levels: [Level], step: Step, edit trials: [Trial]) {
   }
 }
 
-// Sets each guess about yielding to what the story really does under its trial change. Returns
+// Moves each guess about yielding towards what the story does under its trial change. Returns
 // true if any story's force isn't the one that `solve` supposed, so that it has to solve again.
 fn revise_guesses(levels: [Level], edit trials: [Trial]) -> Bool {
   var is_unbalanced = false
@@ -157,7 +157,10 @@ fn revise_guesses(levels: [Level], edit trials: [Trial]) -> Bool {
     supposed = trial.yield_force else (level.frame.force + level.frame.stiffness * trial.change)
     moved = level.frame.moved_by(trial.change)
     if (moved.force - supposed).abs() > force_tolerance * moved.strength { is_unbalanced = true }
-    trial.yield_force = if moved.is_at_strength() { moved.force } else { none }
+
+    // A stiff story's elastic range is so narrow that the guesses could jump across it forever.
+    is_reversed = trial.yield_force == -moved.force
+    trial.yield_force = if moved.is_at_strength() and not is_reversed { moved.force } else { none }
   }
 
   is_unbalanced
