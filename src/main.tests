@@ -84,6 +84,15 @@ test "every scale is reported in order, and they default to quarters up to 2" wi
   })
 }
 
+// By energy alone, the peak is 20 + 125 × scale² mm once the hut yields, and 25 mm at scale 0.25.
+test "the conclusion finds the first excess anywhere in a long study" with scenarios {
+  (limit, scale) = each((20, 0.25), (40, 0.5), (100, 1.0), (350, 1.75), (500, 2.0))
+  with_tool(() => {
+    lines = run_command("undamped.csv kick.csv --limit-mm {limit}").stdout.lines()
+    expect lines.has("The limit is first exceeded at scale {scale}.")
+  })
+}
+
 test "a bad file exits with 2, and prints no results" with scenarios {
   (files, message) = each(
     ("hut.csv repeated.csv", "repeated.csv: sample 3 repeats the time 1 s"),

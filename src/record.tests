@@ -13,6 +13,20 @@ test "a record is read in either unit, and its times needn't be evenly spaced" {
   expect in_g.peak_in_g() == 1.0
 }
 
+test "a record in g is the same as one in m/s² of 9.80665 times as much" (
+  start: i8,
+  values: [i8; 5],
+) {
+  var in_g = "time_s,acceleration_g\n", metric = "{header}"
+  for index, value in values {
+    time = F64(start) + 0.25 * F64(index)
+    in_g.add("{time},{value}\n")
+    metric.add("{time},{F64(value) * 9.80665}\n")
+  }
+
+  expect parse(in_g).samples == parse(metric).samples
+}
+
 fn refusal(rows: Str) -> Text {
   _ = parse("{header}{rows}") catch e { return "{e}" }
   "accepted"

@@ -39,6 +39,13 @@ test "an unfinished run says why" {
   expect text.starts_with("Scale 1: UNFINISHED, so it doesn't pass\n") and text.contains(reason)
 }
 
+test "a run that's still swaying says so, even if it passes or is already over the limit" {
+  text = describe_run(run_with([each(0.01, 0.03)], :still_swaying(0.015)), limit)
+  expect text.ends_with("may not be final. No drift can exceed 15.00 mm from then on.\n")
+}
+
+expect millimeters(-1e-9) == "0.00"
+
 test "the conclusion gives the first excess, and doubts it if a weaker run didn't finish" {
   stopped = run_with([0.0, 0.0], :not_converged(0.0), 1.0)
   first = run_with([0.03, 0.04], scale: 2.0)
