@@ -53,6 +53,8 @@ Each of these is followed by where its proof stops.
 - **Finishing.** A run is at rest only if the energy that's left can't yield any story or take one
   past its peak. If it's still swaying, its reach covers every story. The formulas for that energy
   and for how far it could take a story are only tested, by swaying on after the run has ended.
+- **The building.** A run has every story, in order, with the mass, stiffness, strength and damping
+  that were read. Solving their equations of motion is only tested.
 - **The record.** Samples are accepted as a record just when there are at least two, and their times
   increase. A finished run has followed each interval once, in order and at its own scale, in equal
   steps along the line between the two samples. How many steps an interval gets is only tested.

@@ -8,7 +8,7 @@
 //
 // where Δu is how far the floor moves, v is its velocity at the start, and Δd is the change in the
 // drift of the story below it. Only force_end isn't linear, so Newton's method iterates on that.
-import ./building { Building }
+import ./building { Building, Story }
 import ./frame { Frame }
 
 // A step has converged when no story's force is wrong by more than this share of its strength.
@@ -56,7 +56,19 @@ pub fn Step.second_half(self) -> Step {
 
 pub type Attempt = converged | not_converged | overflowed
 
+// Says that the levels are the building's stories, all in order and each as it was entered.
+pub spec fn is_building(levels: [Level], stories: [Story]) -> Bool {
+  levels.size == stories.size and every index, level in levels {
+    story = stories[index]
+    identical((level.mass, level.damping), (story.mass, story.damping))
+      and level.frame.stiffness == story.stiffness
+      and level.frame.strength == story.strength
+  }
+}
+
 pub fn Motion.at_rest(stories: Building) -> Motion {
+  claim is_building(result.levels, stories)
+
   Motion {
     levels: stories.map(story => {
       Level { mass: story.mass, damping: story.damping, frame: Frame(story) }
@@ -72,12 +84,16 @@ pub fn Motion.sway_energy(self) -> F64 {
   })
 }
 
-// A step leaves a story as it was entered, and takes nothing off its peak. Only a load of its full
-// strength changes how bent it is.
-spec fn can_follow(later: Level, earlier: Level) -> Bool {
+pub spec fn is_same_story(later: Level, earlier: Level) -> Bool {
   identical((later.mass, later.damping), (earlier.mass, earlier.damping))
     and later.frame.stiffness == earlier.frame.stiffness
     and later.frame.strength == earlier.frame.strength
+}
+
+// A step leaves a story as it was entered, and takes nothing off its peak. Only a load of its full
+// strength changes how bent it is.
+spec fn can_follow(later: Level, earlier: Level) -> Bool {
+  is_same_story(later, earlier)
     and not (later.peak_drift < earlier.peak_drift)
     and (later.frame.force.abs() == later.frame.strength
       or identical(later.frame.permanent_drift, earlier.frame.permanent_drift))

@@ -99,6 +99,7 @@ fn Plan.steps_in(self, duration: F64) -> Int {
 
 pub fn Plan.run(self, scale: F64) -> Run {
   claim identical(result.scale, scale)
+  claim newmark.is_building(result.levels, @stories)
   claim if result.ending is :at_rest | :still_swaying(_) {
     Progress.follow_record(_, self, scale) returned _ and Progress.sway_freely(_, self) returned _
   }
@@ -133,6 +134,13 @@ pub fn Plan.run(self, scale: F64) -> Run {
 }
 
 type Progress { motion: Motion, time: F64, halvings: Int = 0 }
+  claim every method { has_same_stories(@motion.levels, (old self).motion.levels) }
+
+spec fn has_same_stories(later: [Level], earlier: [Level]) -> Bool {
+  later.size == earlier.size
+    and every story, level in later { newmark.is_same_story(level, earlier[story]) }
+}
+
 type Stop = not_converged | overflowed
 
 // No step spans a sample, so none of the record's peaks is missed.
