@@ -9,6 +9,13 @@
   a ratio belongs to a mode and not to a story.
 - **Which story is the weakest?** The one that drifts furthest at the first strength of shaking that
   exceeds the limit. That needn't be the one with the least strength.
+- **How accurate must a drift be?** The spec doesn't say, so the step follows the fixed rule below,
+  and its error isn't estimated. A stiff story with little damping can be far off near resonance, as
+  README.md shows. Repeating each run at half the step would reveal that, for three times the work.
+- **Has a run finished if it's still swaying when time runs out?** It passes if the energy that's
+  left couldn't take any story past the limit. The conclusion may then quote a peak that isn't
+  final, as it may if such a run exceeds the limit, and only the run's own table says so. Calling
+  them all unfinished would keep an undamped building from passing.
 
 ## Rules that must always hold
 1. An unfinished run never counts as passing.
@@ -21,7 +28,8 @@
    ground puts in is accounted for.
 
 ## Other rules
-- A drift counts in either direction, and one that's exactly at the limit is within it.
+- A drift counts in either direction, and one that's exactly at the limit is within it. It's
+  judged before it's rounded to 0.01 mm, so one that prints as the limit may be over it.
 - A permanent drift has a sign, which is positive in the record's positive direction.
 - Every scale is run, even after one exceeds the limit. They default to 0.25 to 2, in quarters.
 - A run that went over the limit before it stopped counts as exceeding it. If a weaker run didn't

@@ -41,6 +41,11 @@ the building sways freely until its drifts can no longer change. One with little
 be swaying after 200 periods, or half an hour if that's sooner. That run passes only if the energy
 that's left couldn't take any story past the limit, and is otherwise unfinished.
 
+The step's error isn't estimated, so check a close result with a shorter step, such as
+`--max-step 0.0001`. That matters most for a stiff story with little damping. One with a period of
+39 ms, under a very soft one and shaken near resonance for 30 s, came out 2% high with 2% damping,
+15% high with 0.5%, and 63% high with none.
+
 ## What's proved
 Each of these is followed by where its proof stops.
 
@@ -74,9 +79,10 @@ Each of these is followed by where its proof stops.
 ## What's only tested
 All of the numbers. Periods are compared with closed forms. Drifts and energies are compared with
 hand calculations, a balance of energy and of forces, and an independent explicit integrator (to
-0.5%, and with a short step for unevenly spaced records). They haven't been compared with other
-software or a real record. The conclusion is compared with a plain model, on every study of three
-runs and two stories that can be made from four drifts and four endings.
+0.5%, on damped buildings and short records). For unevenly spaced records, that takes a short step
+or a further 0.005 mm. They haven't been compared with other software or a real record. Steps are
+tested to converge even if stories are rigid. The conclusion is compared with a plain model, on
+every study of three runs and two stories that can be made from four drifts and four endings.
 
 ## What's checked at run time
 A drift or an input energy that overflows stops its run. A run that would take over ten billion
