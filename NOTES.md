@@ -1,21 +1,9 @@
 # Notes
 
 ## Open questions about the spec
-- **Is the drift limit a length or a share of the story's height?** The spec has no heights, so it's
-  one length for every story.
-- **How does a story yield?** The spec gives only a stiffness and a strength, so it's
-  elastic-perfectly-plastic, with no hardening, no loss of strength and no P-delta effect.
-- **Is a story's damping a coefficient or a ratio?** It's the coefficient of a viscous damper, since
-  a ratio belongs to a mode and not to a story.
-- **Which story is the weakest?** The one that drifts furthest at the first strength of shaking that
-  exceeds the limit. That needn't be the one with the least strength.
 - **How accurate must a drift be?** The spec doesn't say, so the step follows the fixed rule below,
   and its error isn't estimated. A stiff story with little damping can be far off near resonance, as
   README.md shows. Repeating each run at half the step would reveal that, for three times the work.
-- **Has a run finished if it's still swaying when time runs out?** It passes if the energy that's
-  left couldn't take any story past the limit. The conclusion may then quote a peak that isn't
-  final, as it may if such a run exceeds the limit, and only the run's own table says so. Calling
-  them all unfinished would keep an undamped building from passing.
 
 ## Rules that must always hold
 1. An unfinished run never counts as passing.
@@ -28,6 +16,12 @@
    ground puts in is accounted for.
 
 ## Other rules
+- The drift limit is a length, and is the same for every story.
+- A story is elastic-perfectly-plastic, and its damping is the coefficient of a viscous damper.
+- The weakest story is the one that drifts furthest at the first strength of shaking that exceeds
+  the limit. That needn't be the one with the least strength.
+- A run that's still swaying when time runs out passes if the energy that's left couldn't take any
+  story past the limit.
 - A drift counts in either direction, and one that's exactly at the limit is within it. It's
   judged before it's rounded to 0.01 mm, so one that prints as the limit may be over it.
 - A permanent drift has a sign, which is positive in the record's positive direction.
