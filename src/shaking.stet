@@ -21,6 +21,10 @@ const max_steps = 10_000_000_000
 pub type Iterations = Int where it >= 1
 pub type Halvings = Int where 0 <= it <= 50  // Beyond that, a float can't tell the times apart.
 
+// A run cuts each of its plan's steps into this many equal ones.
+pub type Divisor = Int where 1 <= it <= max_divisor
+pub const max_divisor = 16
+
 pub const default_iterations = 20
 pub const default_halvings = 12
 
@@ -46,7 +50,14 @@ pub type Ending =
   | not_converged(time: F64)
   | overflowed(time: F64)
 
-pub data Run { scale: F64, ending: Ending, levels: List<Level>, input_energy: F64, halvings: Int }
+pub data Run {
+  scale: F64,
+  divisor: Divisor,
+  ending: Ending,
+  levels: List<Level>,
+  input_energy: F64,
+  halvings: Int,  // Of steps that wouldn't converge.
+}
 
 pub data TooManySteps { time_step: F64 }
 
@@ -97,11 +108,12 @@ fn Plan.steps_in(self, duration: F64) -> Int {
   max(steps, 1)
 }
 
-pub fn Plan.run(self, scale: F64) -> Run {
-  claim identical(result.scale, scale)
+pub fn Plan.run(self, scale: F64, divisor: Divisor = 1) -> Run {
+  claim identical(result.scale, scale) and result.divisor == divisor
   claim newmark.is_building(result.levels, @stories)
   claim if result.ending is :at_rest | :still_swaying(_) {
-    Progress.follow_record(_, self, scale) returned _ and Progress.sway_freely(_, self) returned _
+    Progress.follow_record(_, self, scale, divisor) returned _
+      and Progress.sway_freely(_, self, divisor) returned _
   }
 
   // The figures are the ones that the free sway ended with.
@@ -115,8 +127,8 @@ pub fn Plan.run(self, scale: F64) -> Run {
 
   var progress = Progress { motion: Motion.at_rest(@stories), time: @record.samples[0].time }
   ending = {
-    progress.follow_record(self, scale)
-    progress.sway_freely(self)
+    progress.follow_record(self, scale, divisor)
+    progress.sway_freely(self, divisor)
   } catch stop {
     match stop {
       :not_converged => Ending.not_converged(progress.time)
@@ -126,6 +138,7 @@ pub fn Plan.run(self, scale: F64) -> Run {
 
   Run {
     scale,
+    divisor,
     ending,
     levels: progress.motion.levels,
     input_energy: progress.motion.input_energy,
@@ -144,24 +157,27 @@ spec fn has_same_stories(later: [Level], earlier: [Level]) -> Bool {
 type Stop = not_converged | overflowed
 
 // No step spans a sample, so none of the record's peaks is missed.
-fn Progress.follow_record(edit self, plan: Plan, scale: F64) {
+fn Progress.follow_record(edit self, plan: Plan, scale: F64, divisor: Divisor) {
   claim if succeeds { Progress.advance never failed }
 
-  // Each interval between two samples is followed once, in order, and at this scale.
+  // Each interval between two samples is followed once, in order, and at this scale and step.
   claim if succeeds {
     Progress.follow_interval.calls.size == plan.record.samples.size - 1
   }
 
-  claim before Progress.follow_interval(_, _, from, to, factor) {
+  claim before Progress.follow_interval(_, _, from, to, factor, parts) {
     done = Progress.follow_interval.calls.size
     done + 1 < plan.record.samples.size
       and identical(from, plan.record.samples[done])
       and identical(to, plan.record.samples[done + 1])
       and identical(factor, scale)
+      and parts == divisor
   }
 
   samples = plan.record.samples
-  for at in 1..samples.size { @follow_interval(plan, samples[at - 1], samples[at], scale) }
+  for at in 1..samples.size {
+    @follow_interval(plan, samples[at - 1], samples[at], scale, divisor)
+  }
 }
 
 // Says that a step is part number `index` of `count` equal parts of the line between two samples.
@@ -173,27 +189,35 @@ spec fn is_part(step: Step, index: Int, count: Int, from: Sample, to: Sample, sc
     and identical(step.ground_end, start + rise * F64(index + 1))
 }
 
-fn Progress.follow_interval(edit self, plan: Plan, from: Sample, to: Sample, scale: F64) {
+fn Progress.follow_interval(
+  edit self,
+  plan: Plan,
+  from: Sample,
+  to: Sample,
+  scale: F64,
+  divisor: Divisor,
+) {
   claim if succeeds { Progress.advance never failed }
 
   // Each part of the interval is taken once, in order.
   claim if succeeds {
-    Progress.take_step.calls.size == plan.steps_in(to.time - from.time)
+    Progress.take_step.calls.size == divisor * plan.steps_in(to.time - from.time)
   }
 
   claim before Progress.take_step(_, step, _) {
     is_part(
       step,
       Progress.take_step.calls.size,
-      plan.steps_in(to.time - from.time),
+      divisor * plan.steps_in(to.time - from.time),
       from,
       to,
       scale,
     )
   }
 
+  // Just shortening the time step wouldn't cut an interval that's already shorter than it.
   interval = to.time - from.time
-  steps = plan.steps_in(interval)
+  steps = divisor * plan.steps_in(interval)
   start = scale * from.acceleration
   rise = (scale * to.acceleration - start) / F64(steps)
   for index in 0..steps {
@@ -221,15 +245,16 @@ spec fn is_finished_as(ending: Ending, motion: Motion) -> Bool {
 }
 
 // A story can yield or reach its peak after the ground has stopped, as it does after a short pulse.
-fn Progress.sway_freely(edit self, plan: Plan) -> Ending {
+fn Progress.sway_freely(edit self, plan: Plan, divisor: Divisor) -> Ending {
   claim if succeeds { Progress.advance never failed }
   claim if succeeds { is_finished_as(result, @motion) }
   claim before Progress.take_step(_, step, _) {
-    identical(step, Step { duration: plan.time_step, ground_start: 0.0, ground_end: 0.0 })
+    duration = plan.time_step / F64(divisor)
+    identical(step, Step { duration, ground_start: 0.0, ground_end: 0.0 })
   }
 
-  step = Step { duration: plan.time_step, ground_start: 0.0, ground_end: 0.0 }
-  for _ in 0..plan.steps_in(plan.free_sway_time) {
+  step = Step { duration: plan.time_step / F64(divisor), ground_start: 0.0, ground_end: 0.0 }
+  for _ in 0..divisor * plan.steps_in(plan.free_sway_time) {
     if is_at_rest(@motion) { return :at_rest }
     @take_step(step, plan.solver)
   }

@@ -45,8 +45,8 @@ test "a damped building comes to rest, and one that didn't yield is straight" {
 // Runs the plan, and then sways on for ten more periods to see if the ending told the truth.
 fn check_ending(plan: Plan) -> Ending {
   var progress = Progress { motion: Motion.at_rest(plan.stories), time: 0.0 }
-  progress.follow_record(plan, 1.0)
-  ending = progress.sway_freely(plan)
+  progress.follow_record(plan, 1.0, 1)
+  ending = progress.sway_freely(plan, 1)
   reported = progress.motion.levels
   still = Step { duration: plan.time_step, ground_start: 0.0, ground_end: 0.0 }
   for _ in 0..plan.steps_in(10.0 * plan.periods[0]) { progress.take_step(still, Solver {}) }
@@ -227,10 +227,34 @@ test "an interval is cut into the fewest steps that are no longer than the time 
   expect [1e-9, 1.0, 1.01, 2.0, 2.5].map(steps => plan.steps_in(steps / 1024.0)) == [1, 1, 2, 2, 3]
 }
 
+// The gaps are 1/4, 1 and 2.5 time steps, and so take 1, 1 and 3 steps. The story is so stiff that
+// any other steps would give other figures.
+test "cutting every step is the same as having a sample at each cut" {
+  divisor = each(1, 2, 4, 8, 16)
+  step = 1.0 / 1024.0
+  stories: Building = [Story { mass: 1.0, stiffness: 1e6, strength: 1e3, damping: 50.0 }]
+    + [Story { mass: 1.0, stiffness: 1.0, strength: 1e3, damping: 1.0 }]
+  var sparse: List<(F64, F64)> = [(0.0, 0.0)], dense: List<(F64, F64)> = [(0.0, 0.0)]
+  for (gap, steps, rise) in [(0.25, 1, 9.0), (1.0, 1, -14.0), (2.5, 3, 7.0)] {
+    (time, acceleration) = sparse[sparse.size - 1]
+    sparse.push((time + gap * step, acceleration + rise))
+    for cut in 1..=steps * divisor {
+      share = F64(cut) / F64(steps * divisor)
+      dense.push((time + share * gap * step, acceleration + share * rise))
+    }
+  }
+
+  run = plan_for(stories, sparse, Solver { max_step: step }).run(1.0, divisor)
+  expected = plan_for(stories, dense, Solver { max_step: step / F64(divisor) }).run(1.0)
+  for index, level in expected.levels {
+    expect run.levels[index].peak_drift.is_near(level.peak_drift, 1e-9 * level.peak_drift)
+  }
+}
+
 // The upper story's period is far shorter. The floors slide from 1 m/s, and slow by 1 mm/s².
-test "free sway lasts for 200 of the longest period" {
+test "free sway lasts for 200 of the longest period, however the steps are cut" {
   top = Story { mass: 1e-9, stiffness: 1e-5, strength: 1.0, damping: 0.0 }
-  run = plan_for(hut(1e-3, 0.0) + [top], kick).run(1.0)
+  run = plan_for(hut(1e-3, 0.0) + [top], kick).run(1.0, each(1, 2, 16))
   seconds = 200.0 * tau / 10.0
   expect run.levels[0].peak_drift.is_near(seconds - 0.5e-3 * seconds * seconds, 0.01)
 }
