@@ -8,6 +8,7 @@ fn with_tool(scene: fn()) {
   scenarios.run(main, autostart: false, () => {
     write_file("hut.csv", "{building_header}1,100,10000,400,100\n")
     write_file("undamped.csv", "{building_header}1,100,10000,400,0\n")
+    write_file("stiff.csv", "{building_header}1,1000,26000000,200000,300\n2,10,20,100,20\n")
     write_file("empty.csv", building_header)
     write_file("kick.csv", "time_s,acceleration_m/s2\n0,0\n0.0001,10000\n0.0002,0\n")
     write_file("swing.csv", "time_s,acceleration_m/s2\n0,0\n0.2,5\n0.4,5\n0.6,-10\n0.8,10\n1,0\n")
@@ -121,5 +122,84 @@ test "a bad option exits with 2, and prints no results" with scenarios {
   with_tool(() => {
     outcome = run_command("hut.csv kick.csv {options}")
     expect outcome.exit_code == 2 and outcome.stdout == ""
+  })
+}
+
+// Returns a record of two equal strikes, the second of which starts `delay` seconds after the
+// first.
+fn two_strikes(delay: F64, sample_gap: F64 = 0.02, peak: F64 = 10.0) -> Text {
+  var text = "time_s,acceleration_m/s2\n"
+  for start in [0.0, delay] {
+    for index, share in [0.0, 0.5, -1.0, 0.5, 0.0] {
+      text.add("{(start + F64(index) * sample_gap).to_fixed(3)},{share * peak}\n")
+    }
+  }
+
+  text
+}
+
+// The true peak is about 2.24 mm, and the starting step gives 1.90 mm.
+test "the time step doesn't pass a story that's over the limit" with scenarios {
+  with_tool(() => {
+    write_file("strikes.csv", two_strikes(4.012))
+    outcome = run_command("stiff.csv strikes.csv --limit-mm 2 --scales 1")
+    expect outcome.exit_code == 1
+    expect outcome.stdout == """
+      Natural periods
+      Mode  Period (s)
+         1      4.4429
+         2      0.0390
+
+      Record: 10 samples over 4.09 s, with a peak of 1.020 g at scale 1
+      Time step: at most 1.0000 ms
+      Drift limit: 2.00 mm
+
+      Scale 1: OVER THE LIMIT in story 2
+      Story  Peak drift (mm)  Permanent drift (mm)  Yielding (kJ)  Damping (kJ)
+          1             1.46                  0.00           0.00         32.91
+          2             2.22                  0.00           0.00          2.21
+      Absorbed 35.12 kJ of the 35.12 kJ put in.
+      Run at 1/4 of the time step.
+
+      The limit is first exceeded at scale 1.
+      The weakest is story 2, with a peak drift of 2.22 mm at scale 1.
+
+      """
+  })
+}
+
+// The true peak is about 2.08 mm, and the starting step gives 2.40 mm.
+test "the time step doesn't fail a story that's within the limit" with scenarios {
+  with_tool(() => {
+    write_file("strikes.csv", two_strikes(4.028))
+    outcome = run_command("stiff.csv strikes.csv --limit-mm 2.25 --scales 0.01,1")
+    expect outcome.exit_code == 0
+    expect outcome.stdout == """
+      Natural periods
+      Mode  Period (s)
+         1      4.4429
+         2      0.0390
+
+      Record: 10 samples over 4.11 s, with a peak of 1.020 g at scale 1
+      Time step: at most 1.0000 ms
+      Drift limit: 2.25 mm
+
+      Scale 0.01: passes
+      Story  Peak drift (mm)  Permanent drift (mm)  Yielding (kJ)  Damping (kJ)
+          1             0.01                  0.00           0.00          0.00
+          2             0.02                  0.00           0.00          0.00
+      Absorbed 0.00 kJ of the 0.00 kJ put in.
+
+      Scale 1: passes
+      Story  Peak drift (mm)  Permanent drift (mm)  Yielding (kJ)  Damping (kJ)
+          1             0.99                  0.00           0.00         14.85
+          2             2.11                  0.00           0.00          1.01
+      Absorbed 15.86 kJ of the 15.86 kJ put in.
+      Run at 1/4 of the time step.
+
+      The limit isn't exceeded at any tested scale.
+      The weakest is story 2, with a peak drift of 2.11 mm at scale 1.
+
+      """
   })
 }
