@@ -6,7 +6,7 @@ import ./building { Positive }
 import ./record
 import ./report
 import ./scales { Scales }
-import ./shaking { Plan, Solver }
+import ./shaking { Plan, Run, Solver }
 import ./verdict { Verdict }
 
 // Shakes a stack of floors with a ground motion record, harder and harder, and finds the weakest
@@ -85,7 +85,29 @@ spec fn is_outcome(code: u8, options: Options, plan: Plan) -> Bool {
     and io.printed() == report.describe_study(plan, runs, limit).bytes
 }
 
+// Says that the figures are those of one run of the plan, and that the same run at half its step
+// has the same peaks, to 1% and 0.01 mm. It has its own numbers, and shares no code with the check.
+spec fn is_confirmed(run: Run, plan: Plan) -> Bool {
+  if run.divisor > 8 { return false }
+  finer = plan.run(run.scale, 2 * run.divisor)
+  identical(run, plan.run(run.scale, run.divisor))
+    and finer.ending is :at_rest | :still_swaying(_)
+    and finer.levels.size == run.levels.size
+    and every story, level in finer.levels {
+      (run.levels[story].peak_drift - level.peak_drift).abs() <= 0.01 * level.peak_drift + 1e-5
+    }
+}
+
 fn main() -> u8 {
+  // No run is reported as passing, or as having finished, on the word of one time step.
+  claim before report.describe_study(plan, runs, limit) {
+    every run in runs {
+      if verdict.judge(run, limit) == :passes or run.ending is :at_rest | :still_swaying(_) {
+        is_confirmed(run, plan)
+      }
+    }
+  }
+
   // Once there are inputs to judge, only a pass exits with 0.
   claim if result == 0 {
     after read_plan(_) returned _ { verdict.judge_all returned :passes }
