@@ -1,9 +1,7 @@
 # Notes
 
 ## Open questions about the spec
-- **How accurate must a drift be?** The spec doesn't say, so the step follows the fixed rule below,
-  and its error isn't estimated. A stiff story with little damping can be far off near resonance, as
-  README.md shows. Repeating each run at half the step would reveal that, for three times the work.
+None.
 
 ## Rules that must always hold
 1. An unfinished run never counts as passing.
@@ -14,14 +12,15 @@
 6. No story's frame carries more than its strength, and a story that has yielded stays bent.
 7. The periods and drifts are those of the building that was entered, and all the energy that the
    ground puts in is accounted for.
+8. No run passes unless its peaks agreed with those of the same run at half its step.
 
 ## Other rules
 - The drift limit is a length, and is the same for every story.
 - A story is elastic-perfectly-plastic, and its damping is the coefficient of a viscous damper.
 - The weakest story is the one that drifts furthest at the first strength of shaking that exceeds
   the limit. That needn't be the one with the least strength.
-- A run that's still swaying when time runs out passes if the energy that's left couldn't take any
-  story past the limit.
+- A run that's still swaying when time runs out, and isn't unsettled, passes if the energy that's
+  left couldn't take any story past the limit.
 - A drift counts in either direction, and one that's exactly at the limit is within it. It's
   judged before it's rounded to 0.01 mm, so one that prints as the limit may be over it.
 - A permanent drift has a sign, which is positive in the record's positive direction.
@@ -33,9 +32,13 @@
   limit, no story is named.
 - The ground's acceleration is linear between samples, and zero after the last. No baseline
   correction is made.
-- The time step is 1/40 of the shortest period, kept between 1/4000 and 1/400 of the longest. It's
-  never over 1 ms, and never spans a sample. `--max-step` can only shorten it.
-- Input that would need over ten billion steps in one run, or whose periods are out of a float's
-  range, is refused.
+- The starting time step is 1/40 of the shortest period, kept between 1/4000 and 1/400 of the
+  longest. It's never over 1 ms, and never spans a sample. `--max-step` can only shorten it.
+- A repeat cuts the steps that were planned, in the record and in the free sway. It subdivides those
+  that won't converge for itself, with the whole of `--max-halvings`, and `Subdivided` counts only
+  those.
+- A repeat that stops early is judged by its own peaks, even if the coarser run went over the limit.
+- Input that would need over ten billion steps in one run at the starting step, or whose periods are
+  out of a float's range, is refused.
 - Masses, stiffnesses, strengths, scales and the limit must be above zero. Damping may be zero.
   Columns with other names are ignored.

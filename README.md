@@ -41,10 +41,26 @@ the building sways freely until its drifts can no longer change. One with little
 be swaying after 200 periods, or half an hour if that's sooner. That run passes only if the energy
 that's left couldn't take any story past the limit, and is otherwise unfinished.
 
-The step's error isn't estimated, so check a close result with a shorter step, such as
-`--max-step 0.0001`. That matters most for a stiff story with little damping. One with a period of
-39 ms, under a very soft one and shaken near resonance for 30 s, came out 2% high with 2% damping,
-15% high with 0.5%, and 63% high with none.
+## Checking the time step
+Each run is repeated with every step cut in half. The two agree if, in every story, their peak
+drifts differ by no more than 1% of the finer run's peak plus 0.01 mm, and then the coarser one is
+reported. Otherwise the finer one takes its place, and is checked in the same way. All of a scale's
+figures come from the one run that's reported, and a repeat says so: `Run at 1/4 of the time step.`
+
+If 1/8 and 1/16 of the step still disagree, the run at 1/16 is reported as unsettled: `The drifts
+still depend on the time step`. It exceeds the limit if one of its peaks does, and is otherwise
+unfinished. A run or a repeat that stops early is reported as stopped, and isn't repeated further.
+
+`--max-step` shortens the step that the check starts from, which is the one on the `Time step:` line.
+A scale takes three times the work of one run if it agrees at once, and up to 31 times if it doesn't.
+
+The check leaves two doubts, and a shorter `--max-step` helps with both.
+
+- **Two steps can agree by chance,** most of all for a stiff story with little damping. One with a
+  period of 39 ms, under a soft one and struck twice 4.004 s apart, agrees at once with a peak
+  that's 10% low.
+- **A drift within about 1% of the limit is still a close call.** The limit plays no part in the
+  check, so two runs that agree can be on either side of it.
 
 ## What's proved
 Each of these is followed by where its proof stops.
@@ -54,7 +70,12 @@ Each of these is followed by where its proof stops.
   made from those same runs and that limit. Reading the options and files, accepting valid ones and
   wording the report are only tested.
 - **Passing.** A run passes just when no peak is over the limit, and it either came to rest or is
-  swaying with a reach that's within the limit. So a run that stopped early never passes.
+  swaying with a reach that's within the limit. So a run that's unsettled or that stopped early
+  never passes.
+- **The check of the time step.** A reported run that passes, is at rest or is still swaying has
+  peaks that agree with those of the same run at half its step, which didn't stop early. A scale's
+  figures all come from one run, and only one at 1/16 can be unsettled. That it's the first run to
+  agree or to stop, and is unsettled only if none does, is only tested.
 - **Finishing.** A run is at rest only if the energy that's left can't yield any story or take one
   past its peak. If it's still swaying, its reach covers every story. The formulas for that energy
   and for how far it could take a story are only tested, by swaying on after the run has ended.
@@ -62,8 +83,9 @@ Each of these is followed by where its proof stops.
   that were read. Solving their equations of motion is only tested.
 - **The record.** Samples are accepted as a record just when there are at least two, and their times
   increase. A finished run has followed each interval once, in order and at its own scale, in equal
-  steps along the line between the two samples. How many steps an interval gets is only tested.
-- **The time step** follows the rule in NOTES.md, given the periods, which are only tested.
+  steps along the line between the two samples. A repeat at 1/n of the step gives each interval n
+  times as many. How many it gets to begin with is only tested.
+- **The starting step** follows the rule in NOTES.md, given the periods, which are only tested.
 - **Convergence.** A step counts only if it converged or both of its halves were taken. Otherwise it
   ends the run. The test for convergence, the order of the halves and the limit on halving are only
   tested.
@@ -86,4 +108,4 @@ every study of three runs and two stories that can be made from four drifts and 
 
 ## What's checked at run time
 A drift or an input energy that overflows stops its run. A run that would take over ten billion
-steps is refused before it starts.
+steps at the starting step is refused before it starts.

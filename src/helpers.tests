@@ -1,7 +1,13 @@
-import ./building { Story }
+import ./building { Building, Story }
 import ./frame { Frame }
 import ./newmark { Level }
-import ./shaking { Ending, Run }
+import ./record { Record, Sample }
+import ./shaking { Ending, Plan, Run, Solver }
+
+pub fn plan_for(stories: Building, samples: [(F64, F64)], solver: Solver = Solver {}) -> Plan {
+  record = Record(samples.map(((time, acceleration)) => Sample { time, acceleration }))
+  Plan(stories, record, solver)
+}
 
 // Makes up a run in which the stories reached these drifts. Each yields at a drift of 1 m.
 pub fn run_with(peaks: [F64], ending: Ending = :at_rest, scale: F64 = 1.0) -> Run {

@@ -6,7 +6,8 @@ import ./building { Positive }
 import ./record
 import ./report
 import ./scales { Scales }
-import ./shaking { Plan, Run, Solver }
+import ./shaking { Plan, Solver }
+import ./step_check { checked_run, is_confirmed }
 import ./verdict { Verdict }
 
 // Shakes a stack of floors with a ground motion record, harder and harder, and finds the weakest
@@ -78,24 +79,11 @@ fn read_plan(options: Options) -> Plan {
 // given. This works them out afresh, so that it shares no variable with main.
 spec fn is_outcome(code: u8, options: Options, plan: Plan) -> Bool {
   limit = options.limit_mm / 1000.0
-  runs = options.scales.factors.map(scale => plan.run(scale))
+  runs = options.scales.factors.map(scale => checked_run(plan, scale))
   is_exceeded = any run in runs { verdict.judge(run, limit) == :exceeds }
   is_passed = every run in runs { verdict.judge(run, limit) == :passes }
   code == (if is_exceeded { 1 } else if is_passed { 0 } else { 3 })
     and io.printed() == report.describe_study(plan, runs, limit).bytes
-}
-
-// Says that the figures are those of one run of the plan, and that the same run at half its step
-// has the same peaks, to 1% and 0.01 mm. It has its own numbers, and shares no code with the check.
-spec fn is_confirmed(run: Run, plan: Plan) -> Bool {
-  if run.divisor > 8 { return false }
-  finer = plan.run(run.scale, 2 * run.divisor)
-  identical(run, plan.run(run.scale, run.divisor))
-    and finer.ending is :at_rest | :still_swaying(_)
-    and finer.levels.size == run.levels.size
-    and every story, level in finer.levels {
-      (run.levels[story].peak_drift - level.peak_drift).abs() <= 0.01 * level.peak_drift + 1e-5
-    }
 }
 
 fn main() -> u8 {
@@ -127,7 +115,7 @@ fn main() -> u8 {
   }
 
   limit = options.limit_mm / 1000.0
-  runs = parallel.map(options.scales.factors, scale => plan.run(scale))
+  runs = parallel.map(options.scales.factors, scale => checked_run(plan, scale))
   io.write_stdout(report.describe_study(plan, runs, limit)) catch e {
     return io.report(lost_output_code, "sway: the output was lost: {e}")
   }

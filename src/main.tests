@@ -9,6 +9,7 @@ fn with_tool(scene: fn()) {
     write_file("hut.csv", "{building_header}1,100,10000,400,100\n")
     write_file("undamped.csv", "{building_header}1,100,10000,400,0\n")
     write_file("stiff.csv", "{building_header}1,1000,26000000,200000,300\n2,10,20,100,20\n")
+    write_file("stiffer.csv", "{building_header}1,100,40000000,2000000,80\n2,1,2,100,2\n")
     write_file("empty.csv", building_header)
     write_file("kick.csv", "time_s,acceleration_m/s2\n0,0\n0.0001,10000\n0.0002,0\n")
     write_file("swing.csv", "time_s,acceleration_m/s2\n0,0\n0.2,5\n0.4,5\n0.6,-10\n0.8,10\n1,0\n")
@@ -199,6 +200,113 @@ test "the time step doesn't fail a story that's within the limit" with scenarios
 
       The limit isn't exceeded at any tested scale.
       The weakest is story 2, with a peak drift of 2.11 mm at scale 1.
+
+      """
+  })
+}
+
+test "the check starts from --max-step" with scenarios {
+  with_tool(() => {
+    write_file("strikes.csv", two_strikes(4.012))
+    outcome = run_command("stiff.csv strikes.csv --limit-mm 2 --scales 1 --max-step 0.0005")
+    expect outcome.exit_code == 1
+    expect outcome.stdout == """
+      Natural periods
+      Mode  Period (s)
+         1      4.4429
+         2      0.0390
+
+      Record: 10 samples over 4.09 s, with a peak of 1.020 g at scale 1
+      Time step: at most 0.5000 ms
+      Drift limit: 2.00 mm
+
+      Scale 1: OVER THE LIMIT in story 2
+      Story  Peak drift (mm)  Permanent drift (mm)  Yielding (kJ)  Damping (kJ)
+          1             1.46                  0.00           0.00         32.91
+          2             2.22                  0.00           0.00          2.21
+      Absorbed 35.12 kJ of the 35.12 kJ put in.
+      Run at 1/2 of the time step.
+
+      The limit is first exceeded at scale 1.
+      The weakest is story 2, with a peak drift of 2.22 mm at scale 1.
+
+      """
+  })
+}
+
+test "a run that never agrees with its repeat doesn't pass" with scenarios {
+  with_tool(() => {
+    write_file("strikes.csv", two_strikes(2.0, sample_gap: 0.005, peak: 20.0))
+    outcome = run_command("stiffer.csv strikes.csv --limit-mm 10 --scales 25")
+    expect outcome.exit_code == 3
+    expect outcome.stdout == """
+      Natural periods
+      Mode  Period (s)
+         1      4.4429
+         2      0.0099
+
+      Record: 10 samples over 2.02 s, with a peak of 2.039 g at scale 1
+      Time step: at most 1.0000 ms
+      Drift limit: 10.00 mm
+
+      Scale 25: UNFINISHED, so it doesn't pass
+      Story  Peak drift (mm)  Permanent drift (mm)  Yielding (kJ)  Damping (kJ)
+          1             3.35                  0.00           0.00        346.43
+          2             7.02                  0.00           0.00          8.72
+      Absorbed 355.15 kJ of the 355.15 kJ put in.
+      Run at 1/16 of the time step.
+      The drifts still depend on the time step, so these figures may not be final.
+
+      No verdict: the limit wasn't seen to be exceeded, but scale 25 didn't finish.
+
+      """
+  })
+}
+
+test "runs that agree at once say nothing of the check" with scenarios {
+  with_tool(() => {
+    write_file(
+      "office.csv",
+      building_header + """
+        1,300,240000,4200,2400
+        2,300,210000,3700,2100
+        3,300,150000,2100,1500
+        4,200,130000,1700,1300
+        """,
+    )
+    write_file("pulse.csv", "time_s,acceleration_m/s2\n0,0\n0.125,6\n0.375,-6\n0.5,0\n")
+    outcome = run_command("office.csv pulse.csv --limit-mm 30 --scales 0.5,1.5")
+    expect outcome.exit_code == 1
+    expect outcome.stdout == """
+      Natural periods
+      Mode  Period (s)
+         1      0.6443
+         2      0.2484
+         3      0.1692
+         4      0.1349
+
+      Record: 4 samples over 0.50 s, with a peak of 0.612 g at scale 1
+      Time step: at most 1.0000 ms
+      Drift limit: 30.00 mm
+
+      Scale 0.5: OVER THE LIMIT in story 3
+      Story  Peak drift (mm)  Permanent drift (mm)  Yielding (kJ)  Damping (kJ)
+          1            19.16                  1.66           6.97         36.99
+          2            18.62                  1.00           3.69         33.52
+          3            37.52                 23.52          49.39         32.16
+          4             9.36                  0.00           0.00          6.85
+      Absorbed 169.58 kJ of the 169.60 kJ put in.
+
+      Scale 1.5: OVER THE LIMIT in stories 1, 3
+      Story  Peak drift (mm)  Permanent drift (mm)  Yielding (kJ)  Damping (kJ)
+          1            59.53                 -8.24         318.42        105.67
+          2            27.57                  9.33         108.17         55.80
+          3            60.79                 46.79         282.76        108.07
+          4            16.27                  3.20           5.43         13.52
+      Absorbed 997.86 kJ of the 997.96 kJ put in.
+
+      The limit is first exceeded at scale 0.5.
+      The weakest is story 3, with a peak drift of 37.52 mm at scale 0.5.
 
       """
   })

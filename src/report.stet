@@ -60,6 +60,7 @@ fn describe_run(run: Run, limit: F64) -> Text {
     text.add("Subdivided {run.halvings.with_noun("step", "steps")}.\n")
   }
 
+  if run.divisor > 1 { text.add("Run at 1/{run.divisor} of the time step.\n") }
   text + describe_ending(run.ending)
 }
 
@@ -80,6 +81,7 @@ fn describe_ending(ending: Ending) -> Text {
     :still_swaying(reach) =>
       "Still swaying long after the record, so these figures may not be final."
         + " No drift can exceed {millimeters(reach)} mm from then on.\n"
+    :unsettled => "The drifts still depend on the time step, so these figures may not be final.\n"
     :not_converged(time) => describe_stop(time, "a step wouldn't converge")
     :overflowed(time) => describe_stop(time, "the numbers overflowed")
   }

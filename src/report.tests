@@ -44,6 +44,18 @@ test "a run that's still swaying says so, even if it passes or is already over t
   expect text.ends_with("may not be final. No drift can exceed 15.00 mm from then on.\n")
 }
 
+test "a repeat gives its step after any subdividing, and before how it ended" {
+  (ending, last_line) = each(
+    (Ending.unsettled, "The drifts still depend on the time step"),
+    (Ending.still_swaying(0.015), "Still swaying"),
+    (Ending.not_converged(1.5), "Stopped at"),
+  )
+
+  lines = describe_run(Run { ..run_with([0.01], ending), divisor: 16, halvings: 3 }, limit).lines()
+  expect lines.size == 7 and lines[6].starts_with(last_line)
+  expect lines[4..6] == ["Subdivided 3 steps.", "Run at 1/16 of the time step."]
+}
+
 expect millimeters(-1e-9) == "0.00"
 
 test "the conclusion gives the first excess, and doubts it if a weaker run didn't finish" {

@@ -47,6 +47,7 @@ pub type Plan {
 pub type Ending =
   | at_rest
   | still_swaying(reach: F64)  // No story can drift further than `reach` from here on.
+  | unsettled                  // It ran to its end, but its peaks still depend on the time step.
   | not_converged(time: F64)
   | overflowed(time: F64)
 
@@ -240,7 +241,7 @@ spec fn is_finished_as(ending: Ending, motion: Motion) -> Bool {
     }
     :still_swaying(reach) => reach.is_nan()
       or every level in motion.levels { level.frame.reach(energy) <= reach }
-    :not_converged(_) | :overflowed(_) => false
+    :unsettled | :not_converged(_) | :overflowed(_) => false
   }
 }
 

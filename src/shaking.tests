@@ -1,10 +1,6 @@
 import math { tau }
 import ./building { NotNegative, Positive, Story }
-
-fn plan_for(stories: Building, samples: [(F64, F64)], solver: Solver = Solver {}) -> Plan {
-  record = Record(samples.map(((time, acceleration)) => Sample { time, acceleration }))
-  Plan(stories, record, solver)
-}
+import ./helpers { plan_for }
 
 // A single story with a circular frequency of 10 rad/s.
 fn hut(strength: Positive, damping: NotNegative) -> Building {

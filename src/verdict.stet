@@ -20,10 +20,10 @@ pub fn stories_over_limit(run: Run, limit: F64) -> List<Int> {
   over
 }
 
-// A run that stopped early still exceeds the limit if it had already done so.
+// A run that's unsettled or that stopped early still exceeds the limit if one of its peaks does.
 pub fn judge(run: Run, limit: F64) -> Verdict {
   claim (result == :exceeds) == any level in run.levels { level.peak_drift > limit }
-  claim if run.ending is :not_converged(_) | :overflowed(_) { result != :passes }
+  claim if run.ending is :unsettled | :not_converged(_) | :overflowed(_) { result != :passes }
   claim if run.ending is :still_swaying(reach) and reach > limit { result != :passes }
   claim if run.ending is :still_swaying(reach) {
     (result == :passes)
@@ -43,7 +43,7 @@ pub fn judge(run: Run, limit: F64) -> Verdict {
   is_finished = match run.ending {
     :at_rest => true
     :still_swaying(reach) => reach <= limit
-    :not_converged(_) | :overflowed(_) => false
+    :unsettled | :not_converged(_) | :overflowed(_) => false
   }
 
   if is_finished and run.levels.all(level => level.peak_drift <= limit) {

@@ -9,8 +9,8 @@ test "stories with equal drifts are each listed, and one at the limit isn't" {
   expect judge(run, 3.0) == :passes
 }
 
-test "a run that stopped early can exceed the limit but can't pass" {
-  ending = each(Ending.not_converged(1.0), Ending.overflowed(1.0))
+test "a run that's unsettled or stopped early can exceed the limit but can't pass" {
+  ending = each(Ending.unsettled, Ending.not_converged(1.0), Ending.overflowed(1.0))
   expect judge(run_with([0.0], ending), 2.0) == :unfinished
   expect judge(run_with([3.0], ending), 2.0) == :exceeds
 }
