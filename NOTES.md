@@ -13,6 +13,7 @@ None.
 7. The periods and drifts are those of the building that was entered, and all the energy that the
    ground puts in is accounted for.
 8. No run passes unless its peaks agreed with those of the same run at half its step.
+9. The conclusion never quotes a peak from an unsettled or still swaying run without its warning.
 
 ## Other rules
 - The drift limit is a length, and is the same for every story.

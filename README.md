@@ -50,6 +50,8 @@ figures come from the one run that's reported, and a repeat says so: `Run at 1/4
 If 1/8 and 1/16 of the step still disagree, the run at 1/16 is reported as unsettled: `The drifts
 still depend on the time step`. It exceeds the limit if one of its peaks does, and is otherwise
 unfinished. A run or a repeat that stops early is reported as stopped, and isn't repeated further.
+If the conclusion takes the weakest story from a run that's unsettled or still swaying, it ends with
+`That peak may not be final.`
 
 `--max-step` shortens the step that the check starts from, which is the one on the `Time step:` line.
 A scale takes three times the work of one run if it agrees at once, and up to 31 times if it doesn't.
@@ -97,6 +99,8 @@ Each of these is followed by where its proof stops.
 - **The first excess.** The scales increase, and the run that's picked as the first to exceed the
   limit is the first. A run's weakest story is the one that drifted furthest, or the lowest in a
   tie, provided that no drift is NaN. Which run the conclusion speaks of is only tested.
+- **The warning.** A conclusion that takes the weakest story from an unsettled or still swaying run
+  ends with its warning. That no other conclusion has it is only tested.
 
 ## What's only tested
 All of the numbers. Periods are compared with closed forms. Drifts and energies are compared with
@@ -104,7 +108,7 @@ hand calculations, a balance of energy and of forces, and an independent explici
 0.5%, on damped buildings and short records). For unevenly spaced records, that takes a short step
 or a further 0.005 mm. They haven't been compared with other software or a real record. Steps are
 tested to converge even if stories are rigid. The conclusion is compared with a plain model, on
-every study of three runs and two stories that can be made from four drifts and four endings.
+every study of three runs and two stories that can be made from four drifts and five endings.
 
 ## What's checked at run time
 A drift or an input energy that overflows stops its run. A run that would take over ten billion

@@ -311,3 +311,78 @@ test "runs that agree at once say nothing of the check" with scenarios {
       """
   })
 }
+
+test "the conclusion warns of a peak from an unsettled run" with scenarios {
+  with_tool(() => {
+    write_file("strikes.csv", two_strikes(2.0, sample_gap: 0.005, peak: 20.0))
+    outcome = run_command("stiffer.csv strikes.csv --limit-mm 10 --scales 25,50")
+    expect outcome.exit_code == 1
+    expect outcome.stdout == """
+      Natural periods
+      Mode  Period (s)
+         1      4.4429
+         2      0.0099
+
+      Record: 10 samples over 2.02 s, with a peak of 2.039 g at scale 1
+      Time step: at most 1.0000 ms
+      Drift limit: 10.00 mm
+
+      Scale 25: UNFINISHED, so it doesn't pass
+      Story  Peak drift (mm)  Permanent drift (mm)  Yielding (kJ)  Damping (kJ)
+          1             3.35                  0.00           0.00        346.43
+          2             7.02                  0.00           0.00          8.72
+      Absorbed 355.15 kJ of the 355.15 kJ put in.
+      Run at 1/16 of the time step.
+      The drifts still depend on the time step, so these figures may not be final.
+
+      Scale 50: OVER THE LIMIT in story 2
+      Story  Peak drift (mm)  Permanent drift (mm)  Yielding (kJ)  Damping (kJ)
+          1             6.71                  0.00           0.00       1385.71
+          2            14.05                  0.00           0.00         34.89
+      Absorbed 1420.60 kJ of the 1420.60 kJ put in.
+      Run at 1/16 of the time step.
+      The drifts still depend on the time step, so these figures may not be final.
+
+      The limit is first exceeded at scale 50.
+      It may be exceeded sooner, as scale 25 didn't finish.
+      The weakest is story 2, with a peak drift of 14.05 mm at scale 50.
+      That peak may not be final.
+
+      """
+  })
+}
+
+test "the conclusion warns of a peak from a run that's still swaying" with scenarios {
+  with_tool(() => {
+    write_file("shed.csv", "{building_header}1,100,16000,400,0\n")
+    write_file("pulse.csv", "time_s,acceleration_m/s2\n0,0\n0.125,2\n0.25,0\n")
+    outcome = run_command("shed.csv pulse.csv --limit-mm 60 --scales 1,2")
+    expect outcome.exit_code == 0
+    expect outcome.stdout == """
+      Natural periods
+      Mode  Period (s)
+         1      0.4967
+
+      Record: 3 samples over 0.25 s, with a peak of 0.204 g at scale 1
+      Time step: at most 1.0000 ms
+      Drift limit: 60.00 mm
+
+      Scale 1: passes
+      Story  Peak drift (mm)  Permanent drift (mm)  Yielding (kJ)  Damping (kJ)
+          1            15.97                  0.00           0.00          0.00
+      Absorbed 0.00 kJ of the 2.04 kJ put in.
+      Still swaying long after the record, so these figures may not be final. No drift can exceed 15.97 mm from then on.
+
+      Scale 2: passes
+      Story  Peak drift (mm)  Permanent drift (mm)  Yielding (kJ)  Damping (kJ)
+          1            33.02                 -8.02           3.21          0.00
+      Absorbed 3.21 kJ of the 8.21 kJ put in.
+      Still swaying long after the record, so these figures may not be final. No drift can exceed 33.02 mm from then on.
+
+      The limit isn't exceeded at any tested scale.
+      The weakest is story 1, with a peak drift of 33.02 mm at scale 2.
+      That peak may not be final.
+
+      """
+  })
+}

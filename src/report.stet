@@ -93,6 +93,14 @@ fn describe_stop(time: F64, cause: Str) -> Text {
 
 // The runs are in order of increasing scale, and there's at least one.
 fn conclude(runs: [Run], limit: F64) -> Text {
+  // Only describe_weakest quotes a peak, and if that may not be final, the warning comes last.
+  claim never uses millimeters except [describe_weakest]
+  claim every describe_weakest(run) returned _ {
+    if run.ending is :unsettled | :still_swaying(_) {
+      result.ends_with("That peak may not be final.\n")
+    }
+  }
+
   if verdict.first_exceeding(runs, limit) is some(first) {
     var text = "The limit is first exceeded at scale {runs[first].scale}.\n"
     if verdict.judge_all(runs[..first], limit) == :unfinished {
@@ -129,5 +137,6 @@ fn describe_weakest(run: Run) -> Text {
       + " which had drifted {drift} mm when that run stopped.\n"
   }
 
-  "The weakest is story {story + 1}, with a peak drift of {drift} mm at scale {run.scale}.\n"
+  text = "The weakest is story {story + 1}, with a peak drift of {drift} mm at scale {run.scale}.\n"
+  if run.ending is :at_rest { text } else { text + "That peak may not be final.\n" }
 }

@@ -96,7 +96,7 @@ table Drift | mm: Int {
   far_over  | 40
 }
 
-type Outcome = rested | swaying_within | swaying_beyond | stopped
+type Outcome = rested | swaying_within | swaying_beyond | unsettled | stopped
 
 // Words the conclusion from NOTES.md, with none of verdict.stet. The scales are 1, 2, 3 and so on.
 fn model_conclusion(study: [([Drift; 2], Outcome)]) -> Text {
@@ -120,9 +120,10 @@ fn model_conclusion(study: [([Drift; 2], Outcome)]) -> Text {
       }
 
       return "The limit is first exceeded at scale {scale}.\n{doubt}{named}"
+        + model_warning(outcome)
     }
 
-    if outcome is :swaying_beyond | :stopped { unfinished.push("{scale}") }
+    if outcome is :swaying_beyond | :unsettled | :stopped { unfinished.push("{scale}") }
     if mm > weakest.0 or (mm == weakest.0 and story < weakest.1) { weakest = (mm, story, scale) }
   }
 
@@ -133,6 +134,12 @@ fn model_conclusion(study: [([Drift; 2], Outcome)]) -> Text {
   (mm, story, scale) = weakest
   "The limit isn't exceeded at any tested scale.\n"
     + "The weakest is story {story}, with a peak drift of {mm}.00 mm at scale {scale}.\n"
+    + model_warning(study[scale - 1].1)
+}
+
+table model_warning(outcome: Outcome) -> Str {
+  :swaying_within or :swaying_beyond or :unsettled => "That peak may not be final.\n"
+  :rested or :stopped                              => ""
 }
 
 fn model_doubt(scales: [Text]) -> Text {
@@ -161,6 +168,7 @@ fn expect_like_model(study: [([Drift; 2], Outcome)]) {
       :rested => :at_rest
       :swaying_within => :still_swaying(limit)
       :swaying_beyond => :still_swaying(0.03)
+      :unsettled => :unsettled
       :stopped => :not_converged(1.0)
     }
 
