@@ -53,8 +53,9 @@ unfinished. A run or a repeat that stops early is reported as stopped, and isn't
 If the conclusion takes the weakest story from a run that's unsettled or still swaying, it ends with
 `That peak may not be final.`
 
-`--max-step` shortens the step that the check starts from, which is the one on the `Time step:` line.
-A scale takes three times the work of one run if it agrees at once, and up to 31 times if it doesn't.
+`--max-step` shortens the step that the check starts from, which is the one on the `Time step:`
+line. A scale takes about three times the work of one run if it agrees at once, and about 31 times
+if it goes on to 1/16.
 
 The check leaves two doubts, and a shorter `--max-step` helps with both.
 
