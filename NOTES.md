@@ -6,24 +6,28 @@ None.
 ## Rules that must always hold
 1. An unfinished run never counts as passing.
 2. A step that won't converge is subdivided or ends the run. It's never accepted or skipped.
-3. Every story over the limit is listed exactly once, and no other story is.
+3. Every story that collapsed or is over its own limit is listed exactly once, and no other is.
 4. The strength that's reported is the first tested one that exceeds the limit.
 5. A record with a repeated or backward time is refused.
 6. No story's frame carries more than its strength, and a story that has yielded stays bent.
 7. The periods and drifts are those of the building that was entered, and all the energy that the
-   ground puts in is accounted for.
+   ground and the weight put in is accounted for.
 8. No run passes unless its peaks agreed with those of the same run at half its step.
 9. The conclusion never quotes a peak from an unsettled or still swaying run without its warning.
+10. A run in which a story collapsed, or still could, never passes, whatever the limit.
+11. Without `--limit-percent` and `--p-delta`, a study's report owes nothing to heights or weight.
 
 ## Other rules
-- The drift limit is a length, and is the same for every story.
+- The drift limit is either one length for every story, or one share of each story's own height.
 - A story is elastic-perfectly-plastic, and its damping is the coefficient of a viscous damper.
 - The weakest story is the one that drifts furthest at the first strength of shaking that exceeds
-  the limit. That needn't be the one with the least strength.
+  the limit. That needn't be the one with the least strength. With `--limit-percent`, drifts are
+  ranked as shares of height. If that run collapsed, it's the lowest story that did.
 - A run that's still swaying when time runs out, and isn't unsettled, passes if the energy that's
-  left couldn't take any story past the limit.
+  left couldn't take any story past its own limit, or collapse one.
 - A drift counts in either direction, and one that's exactly at the limit is within it. It's
-  judged before it's rounded to 0.01 mm, so one that prints as the limit may be over it.
+  judged before it's rounded to 0.01 mm or 0.01%, so one that prints as the limit may be over it.
+  One that's exactly at the collapse drift hasn't collapsed.
 - A permanent drift has a sign, which is positive in the record's positive direction.
 - Every scale is run, even after one exceeds the limit. They default to 0.25 to 2, in quarters.
 - A run that went over the limit before it stopped counts as exceeding it. If a weaker run didn't
@@ -42,4 +46,10 @@ None.
 - Input that would need over ten billion steps in one run at the starting step, or whose periods are
   out of a float's range, is refused.
 - Masses, stiffnesses, strengths, scales and the limit must be above zero. Damping may be zero.
-  Columns with other names are ignored.
+  Columns with other names are ignored, and so is `height_m` unless an option needs it.
+- With `--p-delta`, the lowest story whose stability ratio is 1 or more is named as bad input. A
+  ratio within 1e-12 of 1 counts as 1, since rounding can take an exact 1 just below it.
+- A collapse is timed at the end of its step, which may be a subdivided one. Every story that's
+  beyond its collapse drift then has collapsed, and sentences name the lowest. If that step also
+  overflowed, the run is reported as a collapse.
+- The other stories of a collapsed run give the permanent drift of their slip so far.
