@@ -15,3 +15,8 @@ pub fn run_with(peaks: [F64], ending: Ending = :at_rest, scale: F64 = 1.0) -> Ru
   levels = peaks.map(peak_drift => Level { mass: 1.0, damping: 0.0, frame, peak_drift })
   Run { scale, divisor: 1, ending, levels, input_energy: 0.0, halvings: 0 }
 }
+
+// Leaves just enough energy to take one of `run_with`'s stories this far.
+pub fn swaying_to(reach: F64) -> Ending {
+  :still_swaying(if reach <= 1.0 { 0.5 * reach * reach } else { reach - 0.5 })
+}

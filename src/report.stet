@@ -1,6 +1,6 @@
 // Words the results for a person to read.
 import unicode
-import ./shaking { Ending, Plan, Run }
+import ./shaking { Plan, Run }
 import ./verdict
 
 pub fn describe_study(plan: Plan, runs: [Run], limit: F64) -> Text {
@@ -61,7 +61,7 @@ fn describe_run(run: Run, limit: F64) -> Text {
   }
 
   if run.divisor > 1 { text.add("Run at 1/{run.divisor} of the time step.\n") }
-  text + describe_ending(run.ending)
+  text + describe_ending(run)
 }
 
 fn describe_verdict(run: Run, limit: F64) -> Text {
@@ -75,16 +75,22 @@ fn describe_verdict(run: Run, limit: F64) -> Text {
   }
 }
 
-fn describe_ending(ending: Ending) -> Text {
-  match ending {
+fn describe_ending(run: Run) -> Text {
+  match run.ending {
     :at_rest => ""
-    :still_swaying(reach) =>
+    :still_swaying(energy) =>
       "Still swaying long after the record, so these figures may not be final."
-        + " No drift can exceed {millimeters(reach)} mm from then on.\n"
+        + " {describe_reach(run, energy)}\n"
     :unsettled => "The drifts still depend on the time step, so these figures may not be final.\n"
     :not_converged(time) => describe_stop(time, "a step wouldn't converge")
     :overflowed(time) => describe_stop(time, "the numbers overflowed")
   }
+}
+
+fn describe_reach(run: Run, energy: F64) -> Text {
+  var furthest = 0.0
+  for level in run.levels { furthest = max(furthest, level.frame.reach(energy)) }
+  "No drift can exceed {millimeters(furthest)} mm from then on."
 }
 
 fn describe_stop(time: F64, cause: Str) -> Text {

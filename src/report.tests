@@ -1,4 +1,5 @@
-import ./helpers { run_with }
+import ./helpers { run_with, swaying_to }
+import ./shaking { Ending }
 
 const limit = 0.02
 
@@ -32,7 +33,7 @@ test "an unfinished run says why" {
   (ending, reason) = each(
     (Ending.not_converged(1.5), "Stopped at 1.500 s because a step wouldn't converge."),
     (Ending.overflowed(1.5), "Stopped at 1.500 s because the numbers overflowed."),
-    (Ending.still_swaying(0.03), "No drift can exceed 30.00 mm"),
+    (swaying_to(0.03), "No drift can exceed 30.00 mm"),
   )
 
   text = describe_run(run_with([0.01], ending), limit)
@@ -40,14 +41,14 @@ test "an unfinished run says why" {
 }
 
 test "a run that's still swaying says so, even if it passes or is already over the limit" {
-  text = describe_run(run_with([each(0.01, 0.03)], :still_swaying(0.015)), limit)
+  text = describe_run(run_with([each(0.01, 0.03)], swaying_to(0.015)), limit)
   expect text.ends_with("may not be final. No drift can exceed 15.00 mm from then on.\n")
 }
 
 test "a repeat gives its step after any subdividing, and before how it ended" {
   (ending, last_line) = each(
     (Ending.unsettled, "The drifts still depend on the time step"),
-    (Ending.still_swaying(0.015), "Still swaying"),
+    (swaying_to(0.015), "Still swaying"),
     (Ending.not_converged(1.5), "Stopped at"),
   )
 
@@ -166,8 +167,8 @@ fn expect_like_model(study: [([Drift; 2], Outcome)]) {
     (drifts, outcome) = study[index]
     ending: Ending = match outcome {
       :rested => :at_rest
-      :swaying_within => :still_swaying(limit)
-      :swaying_beyond => :still_swaying(0.03)
+      :swaying_within => swaying_to(limit)
+      :swaying_beyond => swaying_to(0.03)
       :unsettled => :unsettled
       :stopped => :not_converged(1.0)
     }

@@ -46,8 +46,8 @@ pub type Plan {
 
 pub type Ending =
   | at_rest
-  | still_swaying(reach: F64)  // No story can drift further than `reach` from here on.
-  | unsettled                  // It ran to its end, but its peaks still depend on the time step.
+  | still_swaying(energy: F64)  // The energy that's left limits how far each story can yet drift.
+  | unsettled                   // It ran to its end, but its peaks still depend on the time step.
   | not_converged(time: F64)
   | overflowed(time: F64)
 
@@ -232,15 +232,14 @@ fn Progress.follow_interval(
   }
 }
 
-// What an ending promises of every story, if all the energy that's left were to go into that one.
+// Rest is promised of every story, even if all the energy that's left were to go into that one.
 spec fn is_finished_as(ending: Ending, motion: Motion) -> Bool {
   energy = motion.sway_energy()
   match ending {
     :at_rest => every level in motion.levels {
       energy <= level.frame.energy_to_yield() and level.frame.reach(energy) <= level.peak_drift
     }
-    :still_swaying(reach) => reach.is_nan()
-      or every level in motion.levels { level.frame.reach(energy) <= reach }
+    :still_swaying(left) => identical(left, energy)
     :unsettled | :not_converged(_) | :overflowed(_) => false
   }
 }
@@ -260,10 +259,7 @@ fn Progress.sway_freely(edit self, plan: Plan, divisor: Divisor) -> Ending {
     @take_step(step, plan.solver)
   }
 
-  energy = @motion.sway_energy()
-  var reach = 0.0
-  for level in @motion.levels { reach = max(reach, level.frame.reach(energy)) }
-  :still_swaying(reach)
+  :still_swaying(@motion.sway_energy())
 }
 
 // On still ground the sway's energy never grows, so if it's too little to yield any story or to

@@ -10,13 +10,19 @@ fn hut(strength: Positive, damping: NotNegative) -> Building {
 // This gives the ground a velocity of 1 m/s, almost at once.
 const kick = [(0.0, 0.0), (1e-4, 1e4), (2e-4, 0.0)]
 
+// Returns how far a story of a run that's still swaying could yet drift.
+fn reach_of(run: Run, story: Int = 0) -> F64 {
+  :still_swaying(energy) = run.ending else panic("the run isn't swaying")
+  run.levels[story].frame.reach(energy)
+}
+
 // Of the kick's 0.5 kJ, 0.08 takes the story to its yield drift of 0.04 m, and the rest bends it.
 test "a story yields and peaks after a short record has ended" {
   run = plan_for(hut(4.0, 0.0), kick).run(1.0)
   expect run.levels[0].peak_drift.is_near(0.145, 1e-5)
   expect run.levels[0].frame.permanent_drift.is_near(-0.105, 1e-5)
   expect run.levels[0].yielding_energy.is_near(0.42, 1e-5)
-  expect run.ending is :still_swaying(reach) and reach.is_near(0.145, 1e-5)
+  expect reach_of(run).is_near(0.145, 1e-5)
 }
 
 test "a kick between long stretches of still ground does what the kick alone does" {
@@ -28,7 +34,7 @@ test "a kick between long stretches of still ground does what the kick alone doe
 test "a story that's still sliding when time runs out reports how far it will get" {
   run = plan_for(hut(1e-3, 0.0), kick).run(1.0)
   expect run.levels[0].peak_drift < 120.0
-  expect run.ending is :still_swaying(reach) and reach.is_near(500.0, 0.01)
+  expect reach_of(run).is_near(500.0, 0.01)
 }
 
 test "a damped building comes to rest, and one that didn't yield is straight" {
@@ -47,7 +53,8 @@ fn check_ending(plan: Plan) -> Ending {
   still = Step { duration: plan.time_step, ground_start: 0.0, ground_end: 0.0 }
   for _ in 0..plan.steps_in(10.0 * plan.periods[0]) { progress.take_step(still, Solver {}) }
   for index, level in progress.motion.levels {
-    if ending is :still_swaying(reach) {
+    if ending is :still_swaying(energy) {
+      reach = reported[index].frame.reach(energy)
       expect level.peak_drift <= max(reported[index].peak_drift, reach * (1.0 + 1e-9))
     } else {
       expect level.peak_drift == reported[index].peak_drift
@@ -79,8 +86,9 @@ test "the reach of a swaying building covers a sliding story, on any floor" {
   weak = each(0..3)
   var stories = List.filled(3, Story { mass: 1.0, stiffness: 100.0, strength: 1e3, damping: 0.0 })
   stories[weak].strength = 1e-3
-  expect check_ending(plan_for(stories, kick)) is :still_swaying(reach)
-    and reach >= 499.0 * F64(3 - weak)
+  plan = plan_for(stories, kick)
+  expect check_ending(plan) is :still_swaying(_)
+  expect reach_of(plan.run(1.0), weak) >= 499.0 * F64(3 - weak)
 }
 
 test "no story goes further than its run's ending says" (
@@ -260,7 +268,7 @@ test "free sway lasts for half an hour at most" {
   run = plan_for([Story { mass: 1.0, stiffness: 1e-20, strength: 1.0, damping: 0.0 }], kick)
     .run(1.0)
   expect run.levels[0].peak_drift.is_near(1800.0, 0.01)
-  expect run.ending is :still_swaying(reach) and reach.is_near(1e10, 1e3)
+  expect reach_of(run).is_near(1e10, 1e3)
 }
 
 // The free sway adds 126 s to the record.

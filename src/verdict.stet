@@ -24,10 +24,10 @@ pub fn stories_over_limit(run: Run, limit: F64) -> List<Int> {
 pub fn judge(run: Run, limit: F64) -> Verdict {
   claim (result == :exceeds) == any level in run.levels { level.peak_drift > limit }
   claim if run.ending is :unsettled | :not_converged(_) | :overflowed(_) { result != :passes }
-  claim if run.ending is :still_swaying(reach) and reach > limit { result != :passes }
-  claim if run.ending is :still_swaying(reach) {
-    (result == :passes)
-      == (reach <= limit and every level in run.levels { level.peak_drift <= limit })
+  claim if run.ending is :still_swaying(energy) {
+    (result == :passes) == every level in run.levels {
+      level.peak_drift <= limit and level.frame.reach(energy) <= limit
+    }
   }
 
   claim if run.ending is :at_rest and every level in run.levels { level.peak_drift <= limit } {
@@ -42,7 +42,7 @@ pub fn judge(run: Run, limit: F64) -> Verdict {
   if run.levels.any(level => level.peak_drift > limit) { return :exceeds }
   is_finished = match run.ending {
     :at_rest => true
-    :still_swaying(reach) => reach <= limit
+    :still_swaying(energy) => run.levels.all(level => level.frame.reach(energy) <= limit)
     :unsettled | :not_converged(_) | :overflowed(_) => false
   }
 

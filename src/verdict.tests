@@ -1,4 +1,4 @@
-import ./helpers { run_with }
+import ./helpers { run_with, swaying_to }
 import ./shaking { Ending }
 
 test "stories with equal drifts are each listed, and one at the limit isn't" {
@@ -16,8 +16,16 @@ test "a run that's unsettled or stopped early can exceed the limit but can't pas
 }
 
 test "a building that's still swaying passes only if it can't reach the limit" {
-  expect judge(run_with([1.0], :still_swaying(2.0)), 2.0) == :passes
-  expect judge(run_with([1.0], :still_swaying(each(2.1, F64.nan()))), 2.0) == :unfinished
+  expect judge(run_with([1.0], swaying_to(2.0)), 2.0) == :passes
+  expect judge(run_with([1.0], swaying_to(each(2.1, F64.nan()))), 2.0) == :unfinished
+}
+
+test "any one story's reach keeps a swaying building from passing" {
+  var run = run_with([1.0, 1.0, 1.0], swaying_to(2.0))
+  edit level = run.levels[each(0..3)]
+  level.frame = level.frame.moved_by(-1.5).moved_by(1.0)
+  expect judge(run, 2.4) == :unfinished
+  expect judge(run, 2.5) == :passes
 }
 
 test "a later pass hides neither an excess nor an unfinished run" {
