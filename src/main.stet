@@ -3,6 +3,7 @@ import io
 import parallel
 import system
 import ./building { Positive }
+import ./drift_limit { Limit }
 import ./record
 import ./report
 import ./scales { Scales }
@@ -78,7 +79,7 @@ fn read_plan(options: Options) -> Plan {
 // The code and the report are those of every scale that was asked for, against the limit that was
 // given. This works them out afresh, so that it shares no variable with main.
 spec fn is_outcome(code: u8, options: Options, plan: Plan) -> Bool {
-  limit = options.limit_mm / 1000.0
+  limit = Limit.length(options.limit_mm / 1000.0)
   runs = options.scales.factors.map(scale => checked_run(plan, scale))
   is_exceeded = any run in runs { verdict.judge(run, limit) == :exceeds }
   is_passed = every run in runs { verdict.judge(run, limit) == :passes }
@@ -114,7 +115,7 @@ fn main() -> u8 {
     return io.report(bad_input_code, "sway: {system.unquoted_line(e.message)}")
   }
 
-  limit = options.limit_mm / 1000.0
+  limit = Limit.length(options.limit_mm / 1000.0)
   runs = parallel.map(options.scales.factors, scale => checked_run(plan, scale))
   io.write_stdout(report.describe_study(plan, runs, limit)) catch e {
     return io.report(lost_output_code, "sway: the output was lost: {e}")

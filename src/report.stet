@@ -1,23 +1,29 @@
 // Words the results for a person to read.
 import unicode
+import ./drift_limit { Limit }
 import ./shaking { Plan, Run }
 import ./verdict
 
-pub fn describe_study(plan: Plan, runs: [Run], limit: F64) -> Text {
+pub fn describe_study(plan: Plan, runs: [Run], limit: Limit) -> Text {
   var sections: List<Text> = [describe_periods(plan.periods), describe_inputs(plan, limit)]
   for run in runs { sections.push(describe_run(run, limit)) }
   sections.push(conclude(runs, limit))
   sections.join("\n")
 }
 
-fn describe_inputs(plan: Plan, limit: F64) -> Text {
+fn describe_inputs(plan: Plan, limit: Limit) -> Text {
   record = plan.record
   duration = two_places(record.duration())
   peak = record.peak_in_g().to_fixed(3)
+  amount = match limit {
+    :length(meters) => "{millimeters(meters)} mm"
+    :share(percent, _) => "{two_places(percent)}% of story height"
+  }
+
   """
     Record: {record.samples.size} samples over {duration} s, with a peak of {peak} g at scale 1
     Time step: at most {(1000.0 * plan.time_step).to_fixed(4)} ms
-    Drift limit: {millimeters(limit)} mm
+    Drift limit: {amount}
 
     """
 }
@@ -38,22 +44,22 @@ fn two_places(value: F64) -> Text { value.round_to(2).to_fixed(2) }
 
 fn millimeters(meters: F64) -> Text { two_places(1000.0 * meters) }
 
-fn describe_run(run: Run, limit: F64) -> Text {
-  var rows: List<List<Text>> = [
-    ["Story", "Peak drift (mm)", "Permanent drift (mm)", "Yielding (kJ)", "Damping (kJ)"],
-  ]
-
-  for index, level in run.levels {
-    rows.push([
-      "{index + 1}",
-      millimeters(level.peak_drift),
-      millimeters(level.frame.permanent_drift),
-      two_places(level.yielding_energy),
-      two_places(level.damping_energy),
-    ])
+fn describe_stories(run: Run, limit: Limit) -> Text {
+  var heading: List<Text> = ["Story", "Peak drift (mm)"]
+  if limit is :share(_, _) { heading.push("Peak drift (%)") }
+  var rows: List<List<Text>> = [heading + ["Permanent drift (mm)", "Yielding (kJ)", "Damping (kJ)"]]
+  for story, level in run.levels {
+    var row: List<Text> = ["{story + 1}", millimeters(level.peak_drift)]
+    if limit is :share(_, _) { row.push(two_places(limit.measure(story, level.peak_drift))) }
+    row.push(millimeters(level.frame.permanent_drift))
+    rows.push(row + [two_places(level.yielding_energy), two_places(level.damping_energy)])
   }
 
-  var text = "Scale {run.scale}: {describe_verdict(run, limit)}\n{format_table(rows)}"
+  format_table(rows)
+}
+
+fn describe_run(run: Run, limit: Limit) -> Text {
+  var text = "Scale {run.scale}: {describe_verdict(run, limit)}\n{describe_stories(run, limit)}"
   absorbed = run.levels.sum(level => level.yielding_energy + level.damping_energy)
   text.add("Absorbed {two_places(absorbed)} kJ of the {two_places(run.input_energy)} kJ put in.\n")
   if run.halvings > 0 {
@@ -61,10 +67,10 @@ fn describe_run(run: Run, limit: F64) -> Text {
   }
 
   if run.divisor > 1 { text.add("Run at 1/{run.divisor} of the time step.\n") }
-  text + describe_ending(run)
+  text + describe_ending(run, limit)
 }
 
-fn describe_verdict(run: Run, limit: F64) -> Text {
+fn describe_verdict(run: Run, limit: Limit) -> Text {
   match verdict.judge(run, limit) {
     :passes => "passes"
     :unfinished => "UNFINISHED, so it doesn't pass"
@@ -75,22 +81,30 @@ fn describe_verdict(run: Run, limit: F64) -> Text {
   }
 }
 
-fn describe_ending(run: Run) -> Text {
+fn describe_ending(run: Run, limit: Limit) -> Text {
   match run.ending {
     :at_rest => ""
     :still_swaying(energy) =>
       "Still swaying long after the record, so these figures may not be final."
-        + " {describe_reach(run, energy)}\n"
+        + " {describe_reach(run, energy, limit)}\n"
     :unsettled => "The drifts still depend on the time step, so these figures may not be final.\n"
     :not_converged(time) => describe_stop(time, "a step wouldn't converge")
     :overflowed(time) => describe_stop(time, "the numbers overflowed")
   }
 }
 
-fn describe_reach(run: Run, energy: F64) -> Text {
+fn describe_reach(run: Run, energy: F64, limit: Limit) -> Text {
   var furthest = 0.0
-  for level in run.levels { furthest = max(furthest, level.frame.reach(energy)) }
-  "No drift can exceed {millimeters(furthest)} mm from then on."
+  for story, level in run.levels {
+    furthest = max(furthest, limit.measure(story, level.frame.reach(energy)))
+  }
+
+  amount = match limit {
+    :length(_) => "{millimeters(furthest)} mm"
+    :share(_, _) => "{two_places(furthest)}%"
+  }
+
+  "No drift can exceed {amount} from then on."
 }
 
 fn describe_stop(time: F64, cause: Str) -> Text {
@@ -98,10 +112,10 @@ fn describe_stop(time: F64, cause: Str) -> Text {
 }
 
 // The runs are in order of increasing scale, and there's at least one.
-fn conclude(runs: [Run], limit: F64) -> Text {
+fn conclude(runs: [Run], limit: Limit) -> Text {
   // Only describe_weakest quotes a peak, and if that may not be final, the warning comes last.
-  claim never uses millimeters except [describe_weakest]
-  claim every describe_weakest(run) returned _ {
+  claim never uses two_places except [describe_weakest]
+  claim every describe_weakest(run, _) returned _ {
     if run.ending is :unsettled | :still_swaying(_) {
       result.ends_with("That peak may not be final.\n")
     }
@@ -113,7 +127,7 @@ fn conclude(runs: [Run], limit: F64) -> Text {
       text.add("It may be exceeded sooner, as {describe_unfinished(runs[..first], limit)}.\n")
     }
 
-    return text + describe_weakest(runs[first])
+    return text + describe_weakest(runs[first], limit)
   }
 
   if verdict.judge_all(runs, limit) == :unfinished {
@@ -123,26 +137,28 @@ fn conclude(runs: [Run], limit: F64) -> Text {
 
   // A tie between two runs goes to the lowest story, as it does within one.
   closest = runs.max_by(run => {
-    story = verdict.weakest_story(run)
-    (run.levels[story].peak_drift, -story)
+    story = verdict.weakest_story(run, limit)
+    (limit.measure(story, run.levels[story].peak_drift), -story)
   }) else panic("there's at least one run")
 
-  "The limit isn't exceeded at any tested scale.\n{describe_weakest(closest)}"
+  "The limit isn't exceeded at any tested scale.\n{describe_weakest(closest, limit)}"
 }
 
-fn describe_unfinished(runs: [Run], limit: F64) -> Text {
+fn describe_unfinished(runs: [Run], limit: Limit) -> Text {
   scales = runs.filter(run => verdict.judge(run, limit) == :unfinished).map(run => "{run.scale}")
   "{if scales.size == 1 { "scale" } else { "scales" }} {scales.join(", ")} didn't finish"
 }
 
-fn describe_weakest(run: Run) -> Text {
-  story = verdict.weakest_story(run)
-  drift = millimeters(run.levels[story].peak_drift)
+fn describe_weakest(run: Run, limit: Limit) -> Text {
+  story = verdict.weakest_story(run, limit)
+  peak = run.levels[story].peak_drift
+  var drift = "{millimeters(peak)} mm"
+  if limit is :share(_, _) { drift.add(" ({two_places(limit.measure(story, peak))}%)") }
   if run.ending is :not_converged(_) | :overflowed(_) {
     return "The weakest so far is story {story + 1},"
-      + " which had drifted {drift} mm when that run stopped.\n"
+      + " which had drifted {drift} when that run stopped.\n"
   }
 
-  text = "The weakest is story {story + 1}, with a peak drift of {drift} mm at scale {run.scale}.\n"
+  text = "The weakest is story {story + 1}, with a peak drift of {drift} at scale {run.scale}.\n"
   if run.ending is :at_rest { text } else { text + "That peak may not be final.\n" }
 }

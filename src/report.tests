@@ -1,7 +1,7 @@
 import ./helpers { run_with, swaying_to }
 import ./shaking { Ending }
 
-const limit = 0.02
+const limit = Limit.length(0.02)
 
 test "a run's table has each story's drifts and energies" {
   var run = Run { ..run_with([0.0125, 1.5], scale: 0.5), input_energy: 7.0, halvings: 3 }
@@ -20,7 +20,7 @@ test "a run's table has each story's drifts and energies" {
 }
 
 test "a run's heading names just the stories that are over the limit" (is_over: List<Bool>) {
-  run = run_with(([true, true] + is_over).map(over => if over { 0.03 } else { limit }))
+  run = run_with(([true, true] + is_over).map(over => if over { 0.03 } else { 0.02 }))
   var expected = "Scale 1: OVER THE LIMIT in stories 1, 2"
   for index, over in is_over {
     if over { expected.add(", {index + 3}") }
@@ -87,6 +87,29 @@ test "a tie between runs that pass goes to the lowest story" {
   runs = [run_with([0.01, 0.015]), run_with([0.015, 0.01], scale: 2.0)]
   expect conclude(runs, limit)
     .ends_with("The weakest is story 1, with a peak drift of 15.00 mm at scale 2.\n")
+}
+
+// The limits are 50 and 20 mm.
+const one_percent = Limit.share(1.0, [5.0, 2.0])
+
+test "with a share of height, the table and the reach give shares" {
+  expect describe_run(run_with([0.04, 0.01], swaying_to(0.015)), one_percent) == """
+    Scale 1: passes
+    Story  Peak drift (mm)  Peak drift (%)  Permanent drift (mm)  Yielding (kJ)  Damping (kJ)
+        1            40.00            0.80                  0.00           0.00          0.00
+        2            10.00            0.50                  0.00           0.00          0.00
+    Absorbed 0.00 kJ of the 0.00 kJ put in.
+    Still swaying long after the record, so these figures may not be final. No drift can exceed 0.75% from then on.
+
+    """
+}
+
+test "with a share of height, the conclusion picks the largest share and quotes it" {
+  runs = [run_with([0.04, 0.01]), run_with([0.03, 0.018], scale: 2.0)]
+  expect conclude(runs, one_percent)
+    .ends_with("The weakest is story 2, with a peak drift of 18.00 mm (0.90%) at scale 2.\n")
+  expect conclude([run_with([0.06, 0.03], :not_converged(1.0))], one_percent)
+    .ends_with("so far is story 2, which had drifted 30.00 mm (1.50%) when that run stopped.\n")
 }
 
 // The limit is 20 mm, and so few drifts make ties common.
@@ -167,7 +190,7 @@ fn expect_like_model(study: [([Drift; 2], Outcome)]) {
     (drifts, outcome) = study[index]
     ending: Ending = match outcome {
       :rested => :at_rest
-      :swaying_within => swaying_to(limit)
+      :swaying_within => swaying_to(0.02)
       :swaying_beyond => swaying_to(0.03)
       :unsettled => :unsettled
       :stopped => :not_converged(1.0)
