@@ -32,6 +32,10 @@ Row is csv.Csv {
   damping as "damping_kNs/m"
 }
 
+data HeightRow { height_m: Positive }
+
+HeightRow is csv.Csv
+
 pub type Problem = no_stories | misnumbered(expected: Int, found: Int)
 
 pub Problem is Shown {
@@ -55,4 +59,13 @@ pub fn parse(text: Str) -> Building {
 
   if stories.is_empty() { fail Problem.no_stories }
   stories
+}
+
+// Reads the heights from the same file. They're apart from the rest, since most studies ignore
+// them.
+pub fn parse_heights(text: Str) -> List<Positive> {
+  // `parse` refuses a short row, but wouldn't say that it's the height that's missing.
+  options = csv.Options { header_rules: csv.HeaderRules { allow_short_rows: true } }
+  csv.decode_with<HeightRow>(text, options, records: csv.RecordOptions { trim_cells: true })
+    .map(row => row.height_m)
 }

@@ -33,3 +33,20 @@ test "a value that isn't a finite number is refused" {
 test "a column in other units is refused" {
   expect parse("{header.replace("mass_t", "mass_kg")}1,1,1,1,1") fails csv.RecordError { .. }
 }
+
+const tall_header = header.replace("\n", ",height_m\n")
+
+test "heights are read from the ground up" {
+  expect parse_heights("{tall_header}1,1,1,1,1, 5.5\r\n\n2,1,1,1,1,3\n") == [5.5, 3.0]
+}
+
+test "a bad or missing height is refused by name, but only when heights are read" {
+  text = "{tall_header}1,1,1,1,1,3\n2,1,1,1,1,{each("0", "-3", "nan", "inf", "1e999", "", "tbc")}"
+  expect parse_heights(text) fails csv.RecordError { column: "height_m", line: 3, .. }
+  expect parse(text).size == 2
+}
+
+test "so is a row or a file that has no cell for the height" {
+  text = "{each(header, tall_header)}1,1,1,1,1"
+  expect parse_heights(text) fails csv.RecordError { column: "height_m", .. }
+}

@@ -2,7 +2,7 @@ import cli
 import io
 import parallel
 import system
-import ./building { Positive }
+import ./building { Building, Positive }
 import ./drift_limit { Limit }
 import ./record
 import ./report
@@ -15,19 +15,23 @@ import ./verdict { Verdict }
 // story. Exits with 0 if every run passes, 1 if the limit is exceeded, 2 for bad input, or 3 if a
 // run didn't finish.
 data Options {
-  building: cli.File,  // CSV of story,mass_t,stiffness_kN/m,strength_kN,damping_kNs/m
+  building: cli.File,  // CSV of story,mass_t,stiffness_kN/m,strength_kN,damping_kNs/m,height_m
   record: cli.File,  // CSV of time_s, and acceleration_g or acceleration_m/s2
-  limit_mm: Positive,  // the most that any story may drift
+  limit_mm: Positive?,  // the most that any story may drift
+  limit_percent: Positive?,  // or the most as a share of its own height_m
   scales: Scales = Scales.standard(),  // increasing factors on the record
   max_step: Positive?,  // shorten the time step to this
   max_iterations: shaking.Iterations = shaking.default_iterations,  // before a step is halved
   max_halvings: shaking.Halvings = shaking.default_halvings,  // of one step, before the run ends
 }
+  where (limit_mm is none) != (limit_percent is none),
+    "exactly one of --limit-mm and --limit-percent is required"
 
 Options is cli.Cli {
   building as "BUILDING"
   record as "RECORD"
   limit_mm as "--limit-mm MM"
+  limit_percent as "--limit-percent P"
   scales as "--scales LIST"
   max_step as "--max-step SECONDS"
 }
@@ -47,12 +51,34 @@ fn read_text(file: cli.File) -> Text {
   io.read_text(file.path()) catch e { fail BadInput { message: e.unquoted() } }
 }
 
-fn read_plan(options: Options) -> Plan {
+data Study { plan: Plan, limit: Limit }
+
+fn read_building(options: Options) -> (Building, List<Positive>) {
+  claim if succeeds {
+    any building.parse(_) returned parsed { identical(parsed, result.0) }
+  }
+
+  claim if succeeds and options.limit_percent is not none {
+    any building.parse_heights(_) returned parsed { identical(parsed, result.1) }
+  }
+
+  text = read_text(options.building)
+  {
+    heights = if options.limit_percent is none { [] } else { building.parse_heights(text) }
+    (building.parse(text), heights)
+  } catch e {
+    fail BadInput { message: "{options.building}: {e}" }
+  }
+}
+
+fn read_study(options: Options) -> Study {
   // The plan is made from what the two files were read as, and from the options as they were given.
   claim if succeeds {
     any Plan.new(stories, ground_motion, solver) returned plan {
-      identical(result, plan)
-        and any building.parse(_) returned parsed { identical(parsed, stories) }
+      identical(result.plan, plan)
+        and any read_building(given) returned parsed {
+          identical(given, options) and identical(parsed.0, stories)
+        }
         and any record.parse(_) returned parsed { identical(parsed, ground_motion) }
         and identical(solver.max_step, options.max_step)
         and solver.max_iterations == options.max_iterations
@@ -60,26 +86,41 @@ fn read_plan(options: Options) -> Plan {
     }
   }
 
-  building_text = read_text(options.building)
-  stories = building.parse(building_text) catch e {
-    fail BadInput { message: "{options.building}: {e}" }
+  // The limit is the one that was given, and a share is of the heights that were read.
+  claim if succeeds {
+    match result.limit {
+      :length(meters) => options.limit_mm is some(mm) and meters == mm / 1000.0
+      :share(percent, heights) => options.limit_percent == percent
+        and any read_building(given) returned parsed {
+          identical(given, options) and identical(parsed.1, heights)
+        }
+    }
   }
 
+  (stories, heights) = read_building(options)
   record_text = read_text(options.record)
   ground_motion = record.parse(record_text) catch e {
     fail BadInput { message: "{options.record}: {e}" }
   }
 
   Options { max_step, max_iterations, max_halvings, .. } = options
-  Plan(stories, ground_motion, Solver { max_step, max_iterations, max_halvings }) catch e {
+  plan = Plan(stories, ground_motion, Solver { max_step, max_iterations, max_halvings }) catch e {
     fail BadInput { message: "{e}" }
   }
+
+  limit: Limit = if options.limit_percent is some(percent) {
+    :share(percent, heights)
+  } else {
+    :length((options.limit_mm else panic("Options has one of the limits")) / 1000.0)
+  }
+
+  Study { plan, limit }
 }
 
 // The code and the report are those of every scale that was asked for, against the limit that was
 // given. This works them out afresh, so that it shares no variable with main.
-spec fn is_outcome(code: u8, options: Options, plan: Plan) -> Bool {
-  limit = Limit.length(options.limit_mm / 1000.0)
+spec fn is_outcome(code: u8, options: Options, study: Study) -> Bool {
+  Study { plan, limit } = study
   runs = options.scales.factors.map(scale => checked_run(plan, scale))
   is_exceeded = any run in runs { verdict.judge(run, limit) == :exceeds }
   is_passed = every run in runs { verdict.judge(run, limit) == :passes }
@@ -99,23 +140,22 @@ fn main() -> u8 {
 
   // Once there are inputs to judge, only a pass exits with 0.
   claim if result == 0 {
-    after read_plan(_) returned _ { verdict.judge_all returned :passes }
+    after read_study(_) returned _ { verdict.judge_all returned :passes }
   }
 
   claim cli.read<Options> failed _ or any cli.read<Options> returned options {
-    (result == 2 and read_plan(options) failed _)
+    (result == 2 and read_study(options) failed _)
       or (result == 4 and io.write_stdout failed _)
-      or any read_plan(given) returned plan {
-        identical(given, options) and is_outcome(result, options, plan)
+      or any read_study(given) returned study {
+        identical(given, options) and is_outcome(result, options, study)
       }
   }
 
   options = cli.read<Options>("sway") catch e { return cli.report(e) }
-  plan = read_plan(options) catch e {
+  Study { plan, limit } = read_study(options) catch e {
     return io.report(bad_input_code, "sway: {system.unquoted_line(e.message)}")
   }
 
-  limit = Limit.length(options.limit_mm / 1000.0)
   runs = parallel.map(options.scales.factors, scale => checked_run(plan, scale))
   io.write_stdout(report.describe_study(plan, runs, limit)) catch e {
     return io.report(lost_output_code, "sway: the output was lost: {e}")

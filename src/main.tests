@@ -2,17 +2,21 @@
 import server/scenarios { CommandResult, run_command, write_file }
 
 const building_header = "story,mass_t,stiffness_kN/m,strength_kN,damping_kNs/m\n"
+const tall_header = "story,mass_t,stiffness_kN/m,strength_kN,damping_kNs/m,height_m\n"
+const record_header = "time_s,acceleration_m/s2\n"
 
 // The hut yields at a drift of 40 mm. The kick gives the ground a velocity of 1 m/s almost at once.
 fn with_tool(scene: fn()) {
   scenarios.run(main, autostart: false, () => {
     write_file("hut.csv", "{building_header}1,100,10000,400,100\n")
+    write_file("tall_hut.csv", "{tall_header}1,100,10000,400,100,4\n")
     write_file("undamped.csv", "{building_header}1,100,10000,400,0\n")
     write_file("stiff.csv", "{building_header}1,1000,26000000,200000,300\n2,10,20,100,20\n")
     write_file("stiffer.csv", "{building_header}1,100,40000000,2000000,80\n2,1,2,100,2\n")
     write_file("empty.csv", building_header)
     write_file("kick.csv", "time_s,acceleration_m/s2\n0,0\n0.0001,10000\n0.0002,0\n")
     write_file("swing.csv", "time_s,acceleration_m/s2\n0,0\n0.2,5\n0.4,5\n0.6,-10\n0.8,10\n1,0\n")
+    write_file("waves.csv", "{record_header}0,0\n0.25,3\n0.5,0\n0.75,-4\n1,0\n1.25,1\n1.5,0\n")
     write_file("repeated.csv", "time_s,acceleration_g\n0,0\n1,0\n1,0\n")
     write_file("backward.csv", "time_s,acceleration_g\n0,0\n2,0\n1,0\n")
     scene()
@@ -114,6 +118,11 @@ test "a bad option exits with 2, and prints no results" with scenarios {
     "--scales 1",
     "--limit-mm 0",
     "--limit-mm inf",
+    "--limit-percent 0",
+    "--limit-percent -1",
+    "--limit-percent nan",
+    "--limit-percent inf",
+    "--limit-mm 50 --limit-percent 1",
     "--limit-mm 50 --scales 2,1",
     "--limit-mm 50 --max-step 0",
     "--limit-mm 50 --max-step 1e-15",
@@ -121,7 +130,7 @@ test "a bad option exits with 2, and prints no results" with scenarios {
   )
 
   with_tool(() => {
-    outcome = run_command("hut.csv kick.csv {options}")
+    outcome = run_command("tall_hut.csv kick.csv {options}")
     expect outcome.exit_code == 2 and outcome.stdout == ""
   })
 }
@@ -384,5 +393,144 @@ test "the conclusion warns of a peak from a run that's still swaying" with scena
       That peak may not be final.
 
       """
+  })
+}
+
+test "a limit in percent judges and ranks each story by its own height" with scenarios {
+  with_tool(() => {
+    write_file(
+      "office.csv",
+      tall_header + """
+        1,300,170000,3600,2400,5.5
+        2,300,210000,3700,2100,3.3
+        3,300,150000,1900,1500,3
+        4,200,130000,1700,1300,3
+        """,
+    )
+    outcome = run_command("office.csv waves.csv --limit-percent 1.05 --scales 0.5,0.8,1.2")
+    expect outcome.exit_code == 1
+    expect outcome.stdout == """
+      Natural periods
+      Mode  Period (s)
+         1      0.6930
+         2      0.2627
+         3      0.1728
+         4      0.1380
+
+      Record: 7 samples over 1.50 s, with a peak of 0.408 g at scale 1
+      Time step: at most 1.0000 ms
+      Drift limit: 1.05% of story height
+
+      Scale 0.5: passes
+      Story  Peak drift (mm)  Peak drift (%)  Permanent drift (mm)  Yielding (kJ)  Damping (kJ)
+          1            23.01            0.42                  1.83           6.60         43.75
+          2            14.28            0.43                  0.00           0.00         17.57
+          3            14.53            0.48                  1.86           3.54         12.16
+          4             6.43            0.21                  0.00           0.00          2.58
+      Absorbed 86.20 kJ of the 86.21 kJ put in.
+
+      Scale 0.8: OVER THE LIMIT in story 3
+      Story  Peak drift (mm)  Peak drift (%)  Permanent drift (mm)  Yielding (kJ)  Damping (kJ)
+          1            57.12            1.04                 35.55         130.79         85.00
+          2            16.77            0.51                  0.00           0.00         28.56
+          3            32.91            1.10                 17.80          43.12         22.91
+          4             7.57            0.25                  0.00           0.00          4.29
+      Absorbed 314.67 kJ of the 314.70 kJ put in.
+
+      Scale 1.2: OVER THE LIMIT in stories 1, 3
+      Story  Peak drift (mm)  Peak drift (%)  Permanent drift (mm)  Yielding (kJ)  Damping (kJ)
+          1           100.91            1.83                 72.55         427.70        163.38
+          2            19.04            0.58                  1.42           5.27         34.66
+          3            57.16            1.91                 32.23         153.40         41.74
+          4             8.52            0.28                  0.00           0.00          5.56
+      Absorbed 831.71 kJ of the 831.80 kJ put in.
+
+      The limit is first exceeded at scale 0.8.
+      The weakest is story 3, with a peak drift of 32.91 mm (1.10%) at scale 0.8.
+
+      """
+  })
+}
+
+test "heights are ignored unless an option needs them" with scenarios {
+  with_tool(() => {
+    write_file(
+      "office.csv",
+      tall_header + """
+        1,300,170000,3600,2400,5.5
+        2,300,210000,3700,2100,
+        3,300,150000,1900,1500,0
+        4,200,130000,1700,1300,tbc
+        """,
+    )
+    outcome = run_command("office.csv waves.csv --limit-mm 35 --scales 0.8")
+    expect outcome.exit_code == 1
+    expect outcome.stdout == """
+      Natural periods
+      Mode  Period (s)
+         1      0.6930
+         2      0.2627
+         3      0.1728
+         4      0.1380
+
+      Record: 7 samples over 1.50 s, with a peak of 0.408 g at scale 1
+      Time step: at most 1.0000 ms
+      Drift limit: 35.00 mm
+
+      Scale 0.8: OVER THE LIMIT in story 1
+      Story  Peak drift (mm)  Permanent drift (mm)  Yielding (kJ)  Damping (kJ)
+          1            57.12                 35.55         130.79         85.00
+          2            16.77                  0.00           0.00         28.56
+          3            32.91                 17.80          43.12         22.91
+          4             7.57                  0.00           0.00          4.29
+      Absorbed 314.67 kJ of the 314.70 kJ put in.
+
+      The limit is first exceeded at scale 0.8.
+      The weakest is story 1, with a peak drift of 57.12 mm at scale 0.8.
+
+      """
+  })
+}
+
+test "a swaying run gives the largest share that any story could reach" with scenarios {
+  with_tool(() => {
+    write_file("shed.csv", "{tall_header}1,10,4000,300,0,5\n2,10,3000,200,0,2.5\n")
+    write_file("pulse.csv", "{record_header}0,0\n0.125,2\n0.25,0\n")
+    outcome = run_command("shed.csv pulse.csv --limit-percent 1 --scales 1")
+    expect outcome.exit_code == 0
+    expect outcome.stdout == """
+      Natural periods
+      Mode  Period (s)
+         1      0.5321
+         2      0.2142
+
+      Record: 3 samples over 0.25 s, with a peak of 0.204 g at scale 1
+      Time step: at most 1.0000 ms
+      Drift limit: 1.00% of story height
+
+      Scale 1: passes
+      Story  Peak drift (mm)  Peak drift (%)  Permanent drift (mm)  Yielding (kJ)  Damping (kJ)
+          1            12.09            0.24                  0.00           0.00          0.00
+          2            11.07            0.44                  0.00           0.00          0.00
+      Absorbed 0.00 kJ of the 0.40 kJ put in.
+      Still swaying long after the record, so these figures may not be final. No drift can exceed 0.65% from then on.
+
+      The limit isn't exceeded at any tested scale.
+      The weakest is story 2, with a peak drift of 11.07 mm (0.44%) at scale 1.
+      That peak may not be final.
+
+      """
+  })
+}
+
+test "an option that needs heights refuses a missing or bad one, by name" with scenarios {
+  options = "--limit-percent 2"
+  text =
+    each("{building_header}1,1,100,4,1", "{tall_header}1,1,100,4,1{each("", ",", ",0", ",tbc")}")
+  with_tool(() => {
+    write_file("bad.csv", text)
+    outcome = run_command("bad.csv kick.csv {options}")
+    expect outcome.exit_code == 2 and outcome.stdout == ""
+    expect outcome.stderr.starts_with("sway: bad.csv: ") and outcome.stderr.contains("height_m")
   })
 }
