@@ -6,13 +6,24 @@ pub type Finite = F64 where it.is_finite(), "must be a finite number"
 pub type Positive = Finite where it > 0.0, "must be above zero"
 pub type NotNegative = Finite where it >= 0.0, "can't be negative"
 
+pub const standard_gravity = 9.80665
+
+// Rounding can take a stability ratio of exactly 1 to just below it.
+const max_stability_ratio = 1.0 - 1e-12
+
 // One story, and the floor on top of it.
 pub data Story {
   mass: Positive,
   stiffness: Positive,
   strength: Positive,  // The sideways force at which the story yields.
   damping: NotNegative,
-}
+
+  // The sideways push of the weight that it carries, for each meter that it leans. That's W / h, or
+  // zero in a study without P-delta.
+  softening: NotNegative = 0.0,
+} where softening < stiffness
+
+pub fn Story.net_stiffness(self) -> F64 { @stiffness - @softening }
 
 pub type Building = List<Story> where it.size > 0
 
@@ -36,7 +47,7 @@ data HeightRow { height_m: Positive }
 
 HeightRow is csv.Csv
 
-pub type Problem = no_stories | misnumbered(expected: Int, found: Int)
+pub type Problem = no_stories | misnumbered(expected: Int, found: Int) | unstable(story: Int)
 
 pub Problem is Shown {
   fn text(self) -> Text {
@@ -44,6 +55,7 @@ pub Problem is Shown {
       :no_stories => "the building has no stories"
       :misnumbered(expected, found) =>
         "expected story {expected} but found {found}: list them from the ground up, starting at 1"
+      :unstable(story) => "story {story} can't stand under the weight that it carries"
     }
   }
 }
@@ -68,4 +80,29 @@ pub fn parse_heights(text: Str) -> List<Positive> {
   options = csv.Options { header_rules: csv.HeaderRules { allow_short_rows: true } }
   csv.decode_with<HeightRow>(text, options, records: csv.RecordOptions { trim_cells: true })
     .map(row => row.height_m)
+}
+
+// Returns the same stories, each softened by the weight of its own floor and all above.
+pub fn under_weight(stories: Building, heights: [Positive]) -> Building {
+  require heights.size == stories.size
+  claim if succeeds {
+    result.size == stories.size and every index, story in result {
+      identical(story, Story { ..stories[index], softening: story.softening })
+    }
+  }
+
+  var weights = List.filled(stories.size, 0.0), mass = 0.0
+  for index, story in reverse stories {
+    mass += story.mass
+    weights[index] = mass * standard_gravity
+  }
+
+  var softened = List<Story>()
+  for index, story in stories {
+    softening = weights[index] / heights[index]
+    if not (softening / story.stiffness < max_stability_ratio) { fail Problem.unstable(index + 1) }
+    softened.push(Story { ..story, softening })
+  }
+
+  softened
 }

@@ -1,49 +1,77 @@
 // The part of a story that resists drift. It's a spring until its force reaches its strength, and
-// then it slips at that force, and stays bent by as much as it slipped.
-import ./building { Positive, Story }
+// then it slips at that force, and stays bent by as much as it slipped. The weight on it pushes
+// it further the more that it leans, so what it resists with is its force less that push.
+import ./building { NotNegative, Positive, Story }
 
 pub type Frame {
   pub readonly stiffness: Positive,
   pub readonly strength: Positive,
+  pub readonly softening: NotNegative,
   pub readonly force: F64 = 0.0,
-  pub readonly permanent_drift: F64 = 0.0,  // The drift that's left once the force is gone.
+  pub readonly slip: F64 = 0.0,  // The drift that would be left with no force and no weight.
 }
   claim -@strength <= @force <= @strength
 
 pub fn Frame.new(story: Story) -> Frame {
-  Frame { stiffness: story.stiffness, strength: story.strength }
+  Frame { stiffness: story.stiffness, strength: story.strength, softening: story.softening }
 }
 
-pub fn Frame.drift(self) -> F64 { @permanent_drift + @force / @stiffness }
+pub fn Frame.drift(self) -> F64 { @slip + @force / @stiffness }
+
+pub fn Frame.stability_ratio(self) -> F64 { @softening / @stiffness }
+
+// Where the story would stand at rest under its weight.
+pub fn Frame.permanent_drift(self) -> F64 { @slip / (1.0 - @stability_ratio()) }
+
+// The sideways force of the weight, in the direction of the drift.
+pub fn Frame.push(self) -> F64 { @softening * @drift() }
 
 pub fn Frame.is_at_strength(self) -> Bool { @force.abs() == @strength }
 
 // Returns the frame as it would be after its drift had changed by this much.
 pub fn Frame.moved_by(self, change: F64) -> Frame {
   claim result.stiffness == @stiffness and result.strength == @strength
+  claim result.softening == @softening
 
   // Nothing but a load of the frame's full strength can bend it, or straighten it again.
-  claim result.force.abs() == @strength or identical(result.permanent_drift, @permanent_drift)
+  claim result.force.abs() == @strength or identical(result.slip, @slip)
 
   elastic_force = @force + @stiffness * change
   if -@strength <= elastic_force <= @strength { return Frame { ..self, force: elastic_force } }
   force = if elastic_force > 0.0 { @strength } else { -@strength }
-  Frame { ..self, force, permanent_drift: @permanent_drift + (elastic_force - force) / @stiffness }
+  Frame { ..self, force, slip: @slip + (elastic_force - force) / @stiffness }
 }
 
-// The energy that the frame would give back if it were unloaded.
-pub fn Frame.stored_energy(self) -> F64 { 0.5 * @force * (@force / @stiffness) }
+// The energy that the story would give back if it returned to its permanent drift.
+pub fn Frame.sway_energy(self) -> F64 {
+  resistance = @force - @push()
+  0.5 * resistance * (resistance / (@stiffness - @softening))
+}
 
-pub fn Frame.energy_to_yield(self) -> F64 { 0.5 * @strength * (@strength / @stiffness) }
+// From rest, the story yields most easily the way that it already leans. Returns how far it has to
+// go, and what it resists with when it gets there.
+fn Frame.nearest_yield(self) -> (F64, F64) {
+  spare_strength = @strength - @softening * @permanent_drift().abs()
+  (spare_strength / @stiffness, spare_strength * (1.0 - @stability_ratio()))
+}
 
-// Returns the largest drift that this much energy could take the frame to, starting from unloaded.
-pub fn Frame.reach(self, energy: F64) -> F64 {
+pub fn Frame.energy_to_yield(self) -> F64 {
+  (travel, resistance) = @nearest_yield()
+  0.5 * resistance * travel
+}
+
+// Returns the largest drift that this much energy could take the story to, starting from rest, or
+// none if it could topple it.
+pub fn Frame.reach(self, energy: F64) -> F64? {
   spare_energy = energy - @energy_to_yield()
-  travel = if spare_energy <= 0.0 {
-    (2.0 * energy / @stiffness).sqrt()
-  } else {
-    @strength / @stiffness + spare_energy / @strength
+  if spare_energy <= 0.0 {
+    return @permanent_drift().abs() + (2.0 * energy / (@stiffness - @softening)).sqrt()
   }
 
-  @permanent_drift.abs() + travel
+  // As it slips, its resistance falls along a straight line, and it topples where none is left.
+  (travel, resistance) = @nearest_yield()
+  energy_to_topple = 0.5 * resistance * (resistance / @softening)
+  if spare_energy > energy_to_topple { return none }
+  last_resistance = resistance * (1.0 - spare_energy / energy_to_topple).sqrt()
+  @permanent_drift().abs() + (travel + spare_energy / (0.5 * resistance + 0.5 * last_resistance))
 }

@@ -4,10 +4,10 @@
 // of length h removes its acceleration, and leaves
 //
 //     (4 m / h²) Δu + V - V_above = 4 m v / h - m (ground_start + ground_end)
-//     V = force_start + force_end + (2 c / h) Δd
+//     V = force_start + force_end + (2 c / h) Δd - softening (2 d + Δd)
 //
 // where Δu is how far the floor moves, v is its velocity at the start, and Δd is the change in the
-// drift of the story below it. Only force_end isn't linear, so Newton's method iterates on that.
+// drift d of the story below it. Only force_end isn't linear, so Newton's method iterates on that.
 import ./building { Building, Story }
 import ./frame { Frame }
 
@@ -35,7 +35,7 @@ data Trial {
 
 pub type Motion {
   pub readonly levels: List<Level>,
-  pub readonly input_energy: F64 = 0.0,  // The work that the ground has done on the building.
+  pub readonly input_energy: F64 = 0.0,  // The work that the ground and the weight have done.
   trials: List<Trial>,                   // This is only kept so that a step needn't allocate.
 }
   // No story has drifted beyond the peak that's kept for it.
@@ -63,6 +63,7 @@ pub spec fn is_building(levels: [Level], stories: [Story]) -> Bool {
     identical((level.mass, level.damping), (story.mass, story.damping))
       and level.frame.stiffness == story.stiffness
       and level.frame.strength == story.strength
+      and level.frame.softening == story.softening
   }
 }
 
@@ -77,10 +78,10 @@ pub fn Motion.at_rest(stories: Building) -> Motion {
   }
 }
 
-// The kinetic and elastic energy that's in the building now.
+// The energy that the building has beyond what it would have at rest, at its permanent drifts.
 pub fn Motion.sway_energy(self) -> F64 {
   @levels.sum(level => {
-    0.5 * level.mass * level.velocity * level.velocity + level.frame.stored_energy()
+    0.5 * level.mass * level.velocity * level.velocity + level.frame.sway_energy()
   })
 }
 
@@ -88,6 +89,7 @@ pub spec fn is_same_story(later: Level, earlier: Level) -> Bool {
   identical((later.mass, later.damping), (earlier.mass, earlier.damping))
     and later.frame.stiffness == earlier.frame.stiffness
     and later.frame.strength == earlier.frame.strength
+    and later.frame.softening == earlier.frame.softening
 }
 
 // A step leaves a story as it was entered, and takes nothing off its peak. Only a load of its full
@@ -96,7 +98,7 @@ spec fn can_follow(later: Level, earlier: Level) -> Bool {
   is_same_story(later, earlier)
     and not (later.peak_drift < earlier.peak_drift)
     and (later.frame.force.abs() == later.frame.strength
-      or identical(later.frame.permanent_drift, earlier.frame.permanent_drift))
+      or identical(later.frame.slip, earlier.frame.slip))
 }
 
 pub fn Motion.attempt(edit self, step: Step, max_iterations: Int) -> Attempt {
@@ -148,9 +150,10 @@ fn solve(levels: [Level], step: Step, edit trials: [Trial]) {
     stiffness += level.mass * rate * rate
 
     // The story's V is `shear + slope * change`.
-    shear = level.frame.force + (trial.yield_force else level.frame.force)
+    shear =
+      level.frame.force + (trial.yield_force else level.frame.force) - 2.0 * level.frame.push()
     tangent = if trial.yield_force is none { level.frame.stiffness } else { 0.0 }
-    slope = tangent + rate * level.damping
+    slope = tangent - level.frame.softening + rate * level.damping
     trial.free_change = (load - shear) / (slope + stiffness)
     trial.coupling = stiffness / (slope + stiffness)
     load = shear + slope * trial.free_change
@@ -190,11 +193,12 @@ fn Motion.accept(edit self, step: Step) {
     change = @trials[index].change
     movement += change
     moved = level.frame.moved_by(change)
-    slip = moved.permanent_drift - level.frame.permanent_drift
+    slip = moved.slip - level.frame.slip
     level.yielding_energy += 0.5 * (level.frame.force + moved.force) * slip
     level.damping_energy += 0.5 * rate * level.damping * change * change
     level.velocity = rate * movement - level.velocity
     level.peak_drift = max(level.peak_drift, moved.drift().abs())
+    @input_energy += (level.frame.push() + 0.5 * moved.softening * change) * change
     level.frame = moved
     @input_energy -= level.mass * step.ground_middle() * movement
   }

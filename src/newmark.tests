@@ -21,7 +21,7 @@ test "a sudden push overshoots the static drift by the textbook's amount" {
   push(edit motion, 1.0)
   overshoot = (-pi * ratio / (1.0 - ratio * ratio).sqrt()).exp()
   expect motion.levels[0].peak_drift.is_near(0.01 * (1.0 + overshoot), 1e-8)
-  expect motion.levels[0].frame.permanent_drift == 0.0
+  expect motion.levels[0].frame.permanent_drift() == 0.0
 }
 
 // By work and energy, the peak is the yield drift divided by 2 (1 - load / strength).
@@ -29,7 +29,7 @@ test "a sudden push of 3/4 of the strength doubles the yield drift, against the 
   var motion = hut(4.0, 0.0)
   push(edit motion, 3.0)
   expect motion.levels[0].peak_drift.is_near(0.08, 1e-6)
-  expect motion.levels[0].frame.permanent_drift.is_near(-0.04, 1e-6)
+  expect motion.levels[0].frame.permanent_drift().is_near(-0.04, 1e-6)
   expect motion.levels[0].yielding_energy.is_near(0.16, 1e-6)
 }
 
@@ -52,6 +52,38 @@ fn story_from(values: [u8; 4]) -> Story {
     stiffness: 100.0 * (1.0 + F64(values[1])),
     strength: 1.0 + F64(values[2]),
     damping: F64(values[3]),
+  }
+}
+
+// The stability ratios run from 0 to over a half.
+fn weighted_story_from(values: [u8; 4]) -> Story {
+  Story { ..story_from(values), softening: F64(values[0] % 64) }
+}
+
+test "under weight, the input includes W d² / 2h, and is all in motion, frames or absorbed" (
+  values: [[u8; 4]; 3],
+  steps: List<(u8, i8, i8)>,
+) {
+  stories = values.map(weighted_story_from)
+  var motion = Motion.at_rest(stories), ground_work = 0.0, largest_input = 0.0
+  for (milliseconds, start, end) in steps {
+    earlier = motion.levels
+    duration = (1.0 + F64(milliseconds)) / 10000.0
+    step = Step { duration, ground_start: F64(start), ground_end: F64(end) }
+    if motion.attempt(step, 20) == :not_converged { continue }
+    var movement = 0.0, weight_work = 0.0, found = 0.0
+    for index, level in motion.levels {
+      drift = level.frame.drift()
+      movement += drift - earlier[index].frame.drift()
+      ground_work -= level.mass * movement * (F64(start) + F64(end)) / 2.0
+      weight_work += stories[index].softening * drift * drift / 2.0
+      found += level.mass * level.velocity.powi(2) / 2.0 + level.damping_energy
+      found += level.frame.force.powi(2) / level.frame.stiffness / 2.0 + level.yielding_energy
+    }
+
+    largest_input = max(largest_input, motion.input_energy)
+    expect motion.input_energy.is_near(ground_work + weight_work, 1e-8 * largest_input)
+    expect found.is_near(motion.input_energy, 1e-8 * largest_input)
   }
 }
 

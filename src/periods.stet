@@ -1,5 +1,5 @@
-// Finds the natural periods of a building that hasn't yielded. Each comes from an eigenvalue, the
-// square of a circular frequency, which is found by bisection.
+// Finds the natural periods of a building that hasn't yielded, softened by any weight. Each comes
+// from an eigenvalue, the square of a circular frequency, which is found by bisection.
 import math { tau }
 import ./building { Building }
 
@@ -23,10 +23,15 @@ pub fn natural_periods(stories: Building) -> List<F64> {
 fn eigenvalue_bounds(stories: Building) -> (F64, F64) {
   var flexibility = 0.0, dunkerley = 0.0, gershgorin = 0.0, total_mass = 0.0
   for index, story in stories {
-    flexibility += 1.0 / story.stiffness
+    flexibility += 1.0 / story.net_stiffness()
     dunkerley += story.mass * flexibility
-    stiffness_above = if index + 1 < stories.size { stories[index + 1].stiffness } else { 0.0 }
-    gershgorin = max(gershgorin, 2.0 * (story.stiffness + stiffness_above) / story.mass)
+    stiffness_above = if index + 1 < stories.size {
+      stories[index + 1].net_stiffness()
+    } else {
+      0.0
+    }
+
+    gershgorin = max(gershgorin, 2.0 * (story.net_stiffness() + stiffness_above) / story.mass)
     total_mass += story.mass
   }
 
@@ -57,10 +62,10 @@ fn modes_below(stories: Building, trial: F64) -> Int {
   var count = 0, stiffness_above = 0.0
   for story in reverse stories {
     carried = stiffness_above - trial * story.mass
-    var pivot = story.stiffness + carried
-    if pivot == 0.0 { pivot = -story.stiffness * F64.epsilon() }
+    var pivot = story.net_stiffness() + carried
+    if pivot == 0.0 { pivot = -story.net_stiffness() * F64.epsilon() }
     if pivot < 0.0 { count += 1 }
-    stiffness_above = carried * (story.stiffness / pivot)
+    stiffness_above = carried * (story.net_stiffness() / pivot)
   }
 
   count

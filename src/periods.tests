@@ -21,6 +21,14 @@ test "a frame whose lower story is twice as heavy and stiff has eigenvalues of 1
   expect is_close(found[1], tau / 2.0.sqrt())
 }
 
+test "the periods are those of the stiffness that the weight leaves" {
+  softened: Building = [
+    Story { ..story(2.0, 1e3), softening: 998.0 },
+    Story { ..story(1.0, 4.0), softening: 3.0 },
+  ]
+  expect natural_periods(softened) == natural_periods([story(2.0, 2.0), story(1.0, 1.0)])
+}
+
 test "a rigid story joins two floors into one" {
   expect is_close(natural_periods([story(1.0, 3.0), story(2.0, 1e20)])[0], tau)
 }

@@ -51,7 +51,7 @@ fn describe_stories(run: Run, limit: Limit) -> Text {
   for story, level in run.levels {
     var row: List<Text> = ["{story + 1}", millimeters(level.peak_drift)]
     if limit is :share(_, _) { row.push(two_places(limit.measure(story, level.peak_drift))) }
-    row.push(millimeters(level.frame.permanent_drift))
+    row.push(millimeters(level.frame.permanent_drift()))
     rows.push(row + [two_places(level.yielding_energy), two_places(level.damping_energy)])
   }
 
@@ -96,7 +96,8 @@ fn describe_ending(run: Run, limit: Limit) -> Text {
 fn describe_reach(run: Run, energy: F64, limit: Limit) -> Text {
   var furthest = 0.0
   for story, level in run.levels {
-    furthest = max(furthest, limit.measure(story, level.frame.reach(energy)))
+    reach = level.frame.reach(energy) else return "It could still collapse."
+    furthest = max(furthest, limit.measure(story, reach))
   }
 
   amount = match limit {

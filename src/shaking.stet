@@ -237,7 +237,9 @@ spec fn is_finished_as(ending: Ending, motion: Motion) -> Bool {
   energy = motion.sway_energy()
   match ending {
     :at_rest => every level in motion.levels {
-      energy <= level.frame.energy_to_yield() and level.frame.reach(energy) <= level.peak_drift
+      energy <= level.frame.energy_to_yield()
+        and level.frame.reach(energy) is some(reach)
+        and reach <= level.peak_drift
     }
     :still_swaying(left) => identical(left, energy)
     :unsettled | :not_converged(_) | :overflowed(_) => false
@@ -267,7 +269,9 @@ fn Progress.sway_freely(edit self, plan: Plan, divisor: Divisor) -> Ending {
 fn is_at_rest(motion: Motion) -> Bool {
   energy = motion.sway_energy()
   energy <= resting_energy_share * motion.input_energy and motion.levels.all(level => {
-    energy <= level.frame.energy_to_yield() and level.frame.reach(energy) <= level.peak_drift
+    energy <= level.frame.energy_to_yield()
+      and level.frame.reach(energy) is some(reach)
+      and reach <= level.peak_drift
   })
 }
 

@@ -13,14 +13,14 @@ const kick = [(0.0, 0.0), (1e-4, 1e4), (2e-4, 0.0)]
 // Returns how far a story of a run that's still swaying could yet drift.
 fn reach_of(run: Run, story: Int = 0) -> F64 {
   :still_swaying(energy) = run.ending else panic("the run isn't swaying")
-  run.levels[story].frame.reach(energy)
+  run.levels[story].frame.reach(energy) else panic("it could collapse")
 }
 
 // Of the kick's 0.5 kJ, 0.08 takes the story to its yield drift of 0.04 m, and the rest bends it.
 test "a story yields and peaks after a short record has ended" {
   run = plan_for(hut(4.0, 0.0), kick).run(1.0)
   expect run.levels[0].peak_drift.is_near(0.145, 1e-5)
-  expect run.levels[0].frame.permanent_drift.is_near(-0.105, 1e-5)
+  expect run.levels[0].frame.permanent_drift().is_near(-0.105, 1e-5)
   expect run.levels[0].yielding_energy.is_near(0.42, 1e-5)
   expect reach_of(run).is_near(0.145, 1e-5)
 }
@@ -40,7 +40,7 @@ test "a story that's still sliding when time runs out reports how far it will ge
 test "a damped building comes to rest, and one that didn't yield is straight" {
   run = plan_for(hut(1e3, 1.0), kick).run(2.0)
   expect run.ending == :at_rest
-  expect run.levels[0].frame.permanent_drift == 0.0
+  expect run.levels[0].frame.permanent_drift() == 0.0
   expect run.levels[0].damping_energy.is_near(2.0, 1e-3)
 }
 
@@ -54,11 +54,11 @@ fn check_ending(plan: Plan) -> Ending {
   for _ in 0..plan.steps_in(10.0 * plan.periods[0]) { progress.take_step(still, Solver {}) }
   for index, level in progress.motion.levels {
     if ending is :still_swaying(energy) {
-      reach = reported[index].frame.reach(energy)
+      reach = reported[index].frame.reach(energy) else return ending
       expect level.peak_drift <= max(reported[index].peak_drift, reach * (1.0 + 1e-9))
     } else {
       expect level.peak_drift == reported[index].peak_drift
-      expect level.frame.permanent_drift == reported[index].frame.permanent_drift
+      expect level.frame.permanent_drift() == reported[index].frame.permanent_drift()
     }
   }
 
@@ -120,7 +120,7 @@ test "a step that won't converge ends the run, at the time when it began" {
 
   // A push of the story's own strength yields it after a quarter of a period.
   expect run.ending is :not_converged(time) and time.is_near(5.0 + tau / 40.0, 0.002)
-  expect run.levels[0].frame.permanent_drift == 0.0
+  expect run.levels[0].frame.permanent_drift() == 0.0
   expect run.halvings == halvings
 }
 
@@ -365,7 +365,7 @@ fn expect_like_model(grades: [[Grade; 4]], ground: [(F64, F64)], solver: Solver)
   for index, level in run.levels {
     tolerance = 0.005 * expected[index].peak
     expect level.peak_drift.is_near(expected[index].peak, tolerance)
-    expect level.frame.permanent_drift.is_near(expected[index].bend, tolerance)
+    expect level.frame.permanent_drift().is_near(expected[index].bend, tolerance)
     expect level.yielding_energy.is_near(expected[index].yielding, 0.005 * run.input_energy)
   }
 }
@@ -429,7 +429,7 @@ test "the usual step agrees with the model, however slow the building and quick 
   for index, level in plan_for(stories, ground).run(1.0).levels {
     tolerance = 0.005 * expected[index].peak + 5e-6
     expect level.peak_drift.is_near(expected[index].peak, tolerance)
-    expect level.frame.permanent_drift.is_near(expected[index].bend, tolerance)
+    expect level.frame.permanent_drift().is_near(expected[index].bend, tolerance)
   }
 }
 

@@ -33,7 +33,9 @@ pub fn judge(run: Run, limit: Limit) -> Verdict {
   claim if run.ending is :unsettled | :not_converged(_) | :overflowed(_) { result != :passes }
   claim if run.ending is :still_swaying(energy) {
     (result == :passes) == every story, level in run.levels {
-      limit.allows(story, level.peak_drift) and limit.allows(story, level.frame.reach(energy))
+      limit.allows(story, level.peak_drift)
+        and level.frame.reach(energy) is some(reach)
+        and limit.allows(story, reach)
     }
   }
 
@@ -47,8 +49,10 @@ pub fn judge(run: Run, limit: Limit) -> Verdict {
   for story, level in run.levels {
     if is_over(story, level, limit) { return :exceeds }
     if not limit.allows(story, level.peak_drift) { is_passing = false }
-    if run.ending is :still_swaying(energy) and not limit.allows(story, level.frame.reach(energy)) {
-      is_passing = false
+    if run.ending is :still_swaying(energy) {
+      if not (level.frame.reach(energy) is some(reach) and limit.allows(story, reach)) {
+        is_passing = false
+      }
     }
   }
 
