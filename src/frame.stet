@@ -20,6 +20,10 @@ pub fn Frame.drift(self) -> F64 { @slip + @force / @stiffness }
 
 pub fn Frame.stability_ratio(self) -> F64 { @softening / @stiffness }
 
+// Beyond this drift, the weight pushes harder than the frame's strength. It's infinite with no
+// weight.
+pub fn Frame.collapse_drift(self) -> F64 { @strength / @softening }
+
 // Where the story would stand at rest under its weight.
 pub fn Frame.permanent_drift(self) -> F64 { @slip / (1.0 - @stability_ratio()) }
 

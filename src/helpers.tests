@@ -1,4 +1,4 @@
-import ./building { Building, Story }
+import ./building { Building, Positive, Story }
 import ./frame { Frame }
 import ./newmark { Level }
 import ./record { Record, Sample }
@@ -19,4 +19,16 @@ pub fn run_with(peaks: [F64], ending: Ending = :at_rest, scale: F64 = 1.0) -> Ru
 // Leaves just enough energy to take one of `run_with`'s stories this far.
 pub fn swaying_to(reach: F64) -> Ending {
   :still_swaying(if reach <= 1.0 { 0.5 * reach * reach } else { reach - 0.5 })
+}
+
+// Puts enough weight on one of `run_with`'s stories to collapse it beyond this drift, and leaves
+// its stiffness net of that weight at 1.
+pub fn weigh_down(edit run: Run, story: Int, collapse_drift: Positive) {
+  run.levels[story].frame = Frame(Story {
+    mass: 1.0,
+    stiffness: 2.0,
+    strength: collapse_drift,
+    damping: 0.0,
+    softening: 1.0,
+  })
 }

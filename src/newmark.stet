@@ -25,6 +25,8 @@ pub data Level {
   damping_energy: F64 = 0.0,
 }
 
+pub fn Level.has_collapsed(self) -> Bool { @peak_drift > @frame.collapse_drift() }
+
 // One story's part in the iteration.
 data Trial {
   yield_force: F64? = none,  // The force that it's taken to yield at, or none if it's elastic.
@@ -54,7 +56,7 @@ pub fn Step.second_half(self) -> Step {
   Step { ..self, duration: 0.5 * @duration, ground_start: @ground_middle() }
 }
 
-pub type Attempt = converged | not_converged | overflowed
+pub type Attempt = converged | not_converged | overflowed | collapsed
 
 // Says that the levels are the building's stories, all in order and each as it was entered.
 pub spec fn is_building(levels: [Level], stories: [Story]) -> Bool {
@@ -106,7 +108,7 @@ pub fn Motion.attempt(edit self, step: Step, max_iterations: Int) -> Attempt {
   claim every story, level in @levels { can_follow(level, (old @levels)[story]) }
 
   // A step is taken once if it converged, and only when its latest forces were found to balance.
-  claim if result == :converged { Motion.accept.calls.size == 1 }
+  claim if result is :converged | :collapsed { Motion.accept.calls.size == 1 }
   claim before Motion.accept(_, taken) {
     identical(taken, step) and last revise_guesses returned false
   }
@@ -114,6 +116,18 @@ pub fn Motion.attempt(edit self, step: Step, max_iterations: Int) -> Attempt {
   // A drift that isn't a number would be neither over the limit nor within it.
   claim if result == :converged {
     @input_energy.is_finite() and every level in @levels { level.peak_drift.is_finite() }
+  }
+
+  // Nothing goes on from a step that leaves a story beyond its collapse drift, either way.
+  claim if result == :converged {
+    every level in @levels {
+      not level.has_collapsed()
+        and not (level.frame.drift().abs() > level.frame.strength / level.frame.softening)
+    }
+  }
+
+  claim if result == :collapsed {
+    any level in @levels { level.has_collapsed() }
   }
 
   // A step that didn't converge leaves no trace, so it can be tried again in smaller parts.
@@ -128,6 +142,7 @@ pub fn Motion.attempt(edit self, step: Step, max_iterations: Int) -> Attempt {
     if not @trials.all(trial => trial.change.is_finite()) { return :overflowed }
     if revise_guesses(@levels, edit @trials) { continue }
     @accept(step)
+    if @levels.any(level => level.has_collapsed()) { return :collapsed }
     is_finite = @input_energy.is_finite() and @levels.all(level => level.peak_drift.is_finite())
     return if is_finite { :converged } else { :overflowed }
   }

@@ -51,7 +51,9 @@ fn describe_stories(run: Run, limit: Limit) -> Text {
   for story, level in run.levels {
     var row: List<Text> = ["{story + 1}", millimeters(level.peak_drift)]
     if limit is :share(_, _) { row.push(two_places(limit.measure(story, level.peak_drift))) }
-    row.push(millimeters(level.frame.permanent_drift()))
+    row.push(
+      if level.has_collapsed() { "collapsed" } else { millimeters(level.frame.permanent_drift()) }
+    )
     rows.push(row + [two_places(level.yielding_energy), two_places(level.damping_energy)])
   }
 
@@ -90,7 +92,12 @@ fn describe_ending(run: Run, limit: Limit) -> Text {
     :unsettled => "The drifts still depend on the time step, so these figures may not be final.\n"
     :not_converged(time) => describe_stop(time, "a step wouldn't converge")
     :overflowed(time) => describe_stop(time, "the numbers overflowed")
+    :collapsed(time) => describe_stop(time, "story {collapsed_story(run) + 1} collapsed")
   }
+}
+
+fn collapsed_story(run: Run) -> Int {
+  verdict.lowest_collapsed(run) else panic("only a story's collapse ends a run that way")
 }
 
 fn describe_reach(run: Run, energy: F64, limit: Limit) -> Text {
@@ -123,7 +130,8 @@ fn conclude(runs: [Run], limit: Limit) -> Text {
   }
 
   if verdict.first_exceeding(runs, limit) is some(first) {
-    var text = "The limit is first exceeded at scale {runs[first].scale}.\n"
+    var text = describe_first_collapse(runs)
+    text.add("The limit is first exceeded at scale {runs[first].scale}.\n")
     if verdict.judge_all(runs[..first], limit) == :unfinished {
       text.add("It may be exceeded sooner, as {describe_unfinished(runs[..first], limit)}.\n")
     }
@@ -145,12 +153,26 @@ fn conclude(runs: [Run], limit: Limit) -> Text {
   "The limit isn't exceeded at any tested scale.\n{describe_weakest(closest, limit)}"
 }
 
+fn describe_first_collapse(runs: [Run]) -> Text {
+  for run in runs {
+    if verdict.lowest_collapsed(run) is some(story) {
+      return "The first collapse seen is at scale {run.scale}, in story {story + 1}.\n"
+    }
+  }
+
+  ""
+}
+
 fn describe_unfinished(runs: [Run], limit: Limit) -> Text {
   scales = runs.filter(run => verdict.judge(run, limit) == :unfinished).map(run => "{run.scale}")
   "{if scales.size == 1 { "scale" } else { "scales" }} {scales.join(", ")} didn't finish"
 }
 
 fn describe_weakest(run: Run, limit: Limit) -> Text {
+  if run.ending is :collapsed(_) {
+    return "The weakest is story {collapsed_story(run) + 1}, which collapses at scale {run.scale}.\n"
+  }
+
   story = verdict.weakest_story(run, limit)
   peak = run.levels[story].peak_drift
   var drift = "{millimeters(peak)} mm"

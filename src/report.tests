@@ -1,4 +1,4 @@
-import ./helpers { run_with, swaying_to }
+import ./helpers { run_with, swaying_to, weigh_down }
 import ./shaking { Ending }
 
 const limit = Limit.length(0.02)
@@ -87,6 +87,34 @@ test "a tie between runs that pass goes to the lowest story" {
   runs = [run_with([0.01, 0.015]), run_with([0.015, 0.01], scale: 2.0)]
   expect conclude(runs, limit)
     .ends_with("The weakest is story 1, with a peak drift of 15.00 mm at scale 2.\n")
+}
+
+test "every story that collapsed in the last step says so, and sentences name the lowest" {
+  var run = run_with([0.03, 0.011, 0.015], :collapsed(1.5), 2.0)
+  for story in [1, 2] { weigh_down(edit run, story, 0.01) }
+  expect describe_run(run, limit) == """
+    Scale 2: OVER THE LIMIT in stories 1, 2, 3
+    Story  Peak drift (mm)  Permanent drift (mm)  Yielding (kJ)  Damping (kJ)
+        1            30.00                  0.00           0.00          0.00
+        2            11.00             collapsed           0.00          0.00
+        3            15.00             collapsed           0.00          0.00
+    Absorbed 0.00 kJ of the 0.00 kJ put in.
+    Stopped at 1.500 s because story 2 collapsed. These figures only go that far.
+
+    """
+  expect conclude([run_with([0.0, 0.0, 0.0], :unsettled), run], limit) == """
+    The first collapse seen is at scale 2, in story 2.
+    The limit is first exceeded at scale 2.
+    It may be exceeded sooner, as scale 1 didn't finish.
+    The weakest is story 2, which collapses at scale 2.
+
+    """
+}
+
+test "a run that could still collapse promises no drift, even if it's already over the limit" {
+  var run = run_with([each(0.01, 0.03), 0.0], :still_swaying(1.01))
+  weigh_down(edit run, each(0..2), 2.0)
+  expect describe_run(run, limit).ends_with("may not be final. It could still collapse.\n")
 }
 
 // The limits are 50 and 20 mm.

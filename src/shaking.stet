@@ -50,6 +50,7 @@ pub type Ending =
   | unsettled                   // It ran to its end, but its peaks still depend on the time step.
   | not_converged(time: F64)
   | overflowed(time: F64)
+  | collapsed(time: F64)
 
 pub data Run {
   scale: F64,
@@ -134,6 +135,7 @@ pub fn Plan.run(self, scale: F64, divisor: Divisor = 1) -> Run {
     match stop {
       :not_converged => Ending.not_converged(progress.time)
       :overflowed => Ending.overflowed(progress.time)
+      :collapsed => Ending.collapsed(progress.time)
     }
   }
 
@@ -155,7 +157,7 @@ spec fn has_same_stories(later: [Level], earlier: [Level]) -> Bool {
     and every story, level in later { newmark.is_same_story(level, earlier[story]) }
 }
 
-type Stop = not_converged | overflowed
+type Stop = not_converged | overflowed | collapsed
 
 // No step spans a sample, so none of the record's peaks is missed.
 fn Progress.follow_record(edit self, plan: Plan, scale: F64, divisor: Divisor) {
@@ -242,7 +244,7 @@ spec fn is_finished_as(ending: Ending, motion: Motion) -> Bool {
         and reach <= level.peak_drift
     }
     :still_swaying(left) => identical(left, energy)
-    :unsettled | :not_converged(_) | :overflowed(_) => false
+    :unsettled | :not_converged(_) | :overflowed(_) | :collapsed(_) => false
   }
 }
 
@@ -298,6 +300,10 @@ fn Progress.advance(edit self, step: Step, max_iterations: Int, halvings_left: H
   match @motion.attempt(step, max_iterations) {
     :converged => @time += step.duration
     :overflowed => fail Stop.overflowed
+    :collapsed => {
+      @time += step.duration
+      fail Stop.collapsed
+    }
     :not_converged => {
       if halvings_left == 0 { fail Stop.not_converged }
       @halvings += 1

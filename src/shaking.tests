@@ -445,3 +445,32 @@ test "rigid stories slide and stick, without ending the run" {
     expect run.levels[index].peak_drift.is_near(peak, 0.005 * peak + 5e-6)
   }
 }
+
+// This one yields at 0.04 m, and collapses beyond 0.16 m.
+fn weighted_hut(damping: NotNegative) -> Building {
+  [Story { ..hut(4.0, damping)[0], softening: 25.0 }]
+}
+
+// It takes 0.06 kJ to yield the hut, and 0.24 kJ in all to topple it. A kick gives 0.5 × scale².
+test "a story collapses just if a kick has the energy to topple it, either way" {
+  plan = plan_for(weighted_hut(0.0), kick)
+  side = each(-1.0, 1.0)
+  fallen = plan.run(side * (2.0 * 0.2401).sqrt())
+  expect fallen.ending is :collapsed(_) and 0.16 < fallen.levels[0].peak_drift < 0.1601
+  standing = plan.run(side * (2.0 * 0.195).sqrt())
+  expect standing.levels[0].peak_drift.is_near(0.1, 1e-4)
+  expect standing.levels[0].frame.permanent_drift().is_near(-side * 0.08, 1e-4)
+  expect reach_of(standing).is_near(0.1, 1e-4)
+  expect plan.run(side * (2.0 * 0.2399).sqrt()).ending is :still_swaying(_)
+}
+
+// The frame hardly matters at 1e6 m/s², so the drift passes 0.16 m after 0.57 ms.
+test "a collapse during the record stops the run at the end of that step" {
+  run = plan_for(weighted_hut(0.0), [(5.0, 1e6), (6.0, 1e6)], Solver { max_step: 1e-4 }).run(1.0)
+  expect run.ending is :collapsed(time) and time.is_near(5.0006, 1e-9)
+  expect run.levels[0].peak_drift.is_near(0.18, 1e-4)
+}
+
+test "a step that both collapses a story and overflows is a collapse" {
+  expect plan_for(weighted_hut(1.0), kick).run(1e200).ending is :collapsed(_)
+}

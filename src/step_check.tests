@@ -22,7 +22,10 @@ test "peaks agree within 1% of the finer one plus 0.01 mm, and have to in every 
 test "a repeat that's still swaying can confirm a run, but one that stopped can't" {
   run = run_with([0.01])
   expect confirms(run_with([0.01], :still_swaying(1.0)), run)
-  expect not confirms(run_with([0.01], each(Ending.not_converged(1.0), :overflowed(1.0))), run)
+  expect not confirms(
+    run_with([0.01], each(Ending.not_converged(1.0), :overflowed(1.0), :collapsed(1.0))),
+    run,
+  )
 }
 
 const soft = Story { mass: 0.01, stiffness: 0.02, strength: 1e3, damping: 0.02 }
@@ -51,10 +54,25 @@ test "a repeat that stops early is reported as stopped, even if it's the last" {
   expect run.ending is :not_converged(_) and run == plan.run(scale, divisor)
 }
 
+// The block's period is under 3 ms, and long steps fall short of its true peak.
+test "a collapse is reported from the first run or repeat that sees it" {
+  block = Story { mass: 1.0, stiffness: 6e6, strength: 6e4, damping: 100.0, softening: 1e6 }
+  plan = plan_for([block, soft], [(0.0, 0.0), (0.001, 1e4), (0.002, 0.0)])
+  var seen = Set<Int>()
+  for tenths in 60..160 {
+    scale = F64(tenths) / 10.0
+    run = checked_run(plan, scale)
+    expect run == model(plan, scale)
+    if run.ending is :collapsed(_) { seen.add(run.divisor) }
+  }
+
+  expect seen.has(1) and seen.has(2)
+}
+
 // Picks from all five runs by the rules in README.md, with none of step_check.stet.
 fn model(plan: Plan, scale: F64) -> Run {
   runs = [1, 2, 4, 8, 16].map(divisor => plan.run(scale, divisor))
-  is_stopped = runs.map(run => run.ending is :not_converged(_) | :overflowed(_))
+  is_stopped = runs.map(run => run.ending is :not_converged(_) | :overflowed(_) | :collapsed(_))
   peaks_mm = runs.map(run => run.levels.map(level => 1000.0 * level.peak_drift))
   for at in 0..4 {
     var is_agreed = not is_stopped[at + 1]

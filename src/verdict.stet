@@ -6,14 +6,15 @@ import ./shaking { Run }
 
 pub type Verdict = passes | exceeds | unfinished
 
+// A story that collapsed is over the limit, however large that is.
 fn is_over(story: Int, level: Level, limit: Limit) -> Bool {
-  limit.is_exceeded_by(story, level.peak_drift)
+  level.has_collapsed() or limit.is_exceeded_by(story, level.peak_drift)
 }
 
 pub fn stories_over_limit(run: Run, limit: Limit) -> List<Int> {
   claim every story, level in run.levels {
     result.count(listed => listed == story)
-      == if limit.is_exceeded_by(story, level.peak_drift) { 1 } else { 0 }
+      == if level.has_collapsed() or limit.is_exceeded_by(story, level.peak_drift) { 1 } else { 0 }
   }
 
   claim every listed in result { 0 <= listed < run.levels.size }
@@ -28,12 +29,26 @@ pub fn stories_over_limit(run: Run, limit: Limit) -> List<Int> {
 
 // A run that's unsettled or that stopped early still exceeds the limit if one of its peaks does.
 pub fn judge(run: Run, limit: Limit) -> Verdict {
-  claim (result == :exceeds)
-    == any story, level in run.levels { limit.is_exceeded_by(story, level.peak_drift) }
-  claim if run.ending is :unsettled | :not_converged(_) | :overflowed(_) { result != :passes }
+  claim (result == :exceeds) == any story, level in run.levels {
+    level.has_collapsed() or limit.is_exceeded_by(story, level.peak_drift)
+  }
+
+  claim if run.ending is :unsettled | :not_converged(_) | :overflowed(_) | :collapsed(_) {
+    result != :passes
+  }
+
+  // Whatever the limit, nothing passes that has fallen or still could.
+  claim if result == :passes {
+    every level in run.levels {
+      not (level.peak_drift > level.frame.strength / level.frame.softening)
+        and not (run.ending is :still_swaying(energy) and level.frame.reach(energy) is none)
+    }
+  }
+
   claim if run.ending is :still_swaying(energy) {
     (result == :passes) == every story, level in run.levels {
       limit.allows(story, level.peak_drift)
+        and not level.has_collapsed()
         and level.frame.reach(energy) is some(reach)
         and limit.allows(story, reach)
     }
@@ -41,8 +56,9 @@ pub fn judge(run: Run, limit: Limit) -> Verdict {
 
   // Not even a drift that isn't a number can pass.
   claim if run.ending is :at_rest {
-    (result == :passes)
-      == every story, level in run.levels { limit.allows(story, level.peak_drift) }
+    (result == :passes) == every story, level in run.levels {
+      limit.allows(story, level.peak_drift) and not level.has_collapsed()
+    }
   }
 
   var is_passing = run.ending is :at_rest | :still_swaying(_)
@@ -77,6 +93,17 @@ pub fn judge_all(runs: [Run], limit: Limit) -> Verdict {
 
   if first_exceeding(runs, limit) is not none { return :exceeds }
   if runs.all(run => judge(run, limit) == :passes) { :passes } else { :unfinished }
+}
+
+pub fn lowest_collapsed(run: Run) -> Int? {
+  claim (result is none) == every level in run.levels { not level.has_collapsed() }
+  claim if result is some(story) {
+    0 <= story < run.levels.size
+      and run.levels[story].has_collapsed()
+      and every lower in 0..story { not run.levels[lower].has_collapsed() }
+  }
+
+  run.levels.find_where(level => level.has_collapsed())
 }
 
 // Returns the story that drifted furthest by the limit's measure, or the lowest of them in a tie.
