@@ -19,6 +19,7 @@ data Options {
   record: cli.File,  // CSV of time_s, and acceleration_g or acceleration_m/s2
   limit_mm: Positive?,  // the most that any story may drift
   limit_percent: Positive?,  // or the most as a share of its own height_m
+  p_delta: Bool,  // let weight push a leaning story further, which needs height_m
   scales: Scales = Scales.standard(),  // increasing factors on the record
   max_step: Positive?,  // shorten the time step to this
   max_iterations: shaking.Iterations = shaking.default_iterations,  // before a step is halved
@@ -53,19 +54,29 @@ fn read_text(file: cli.File) -> Text {
 
 data Study { plan: Plan, limit: Limit }
 
+// Returns the stories and their heights, which are only read if an option needs them.
 fn read_building(options: Options) -> (Building, List<Positive>) {
+  // The stories are under their weight just when that was asked for.
   claim if succeeds {
-    any building.parse(_) returned parsed { identical(parsed, result.0) }
+    any building.parse(_) returned parsed {
+      if options.p_delta {
+        identical(result.0, building.under_weight(parsed, result.1))
+      } else {
+        identical(result.0, parsed)
+      }
+    }
   }
 
-  claim if succeeds and options.limit_percent is not none {
+  claim if succeeds and (options.p_delta or options.limit_percent is not none) {
     any building.parse_heights(_) returned parsed { identical(parsed, result.1) }
   }
 
   text = read_text(options.building)
+  needs_heights = options.p_delta or options.limit_percent is not none
   {
-    heights = if options.limit_percent is none { [] } else { building.parse_heights(text) }
-    (building.parse(text), heights)
+    heights = if needs_heights { building.parse_heights(text) } else { [] }
+    stories = building.parse(text)
+    (if options.p_delta { building.under_weight(stories, heights) } else { stories }, heights)
   } catch e {
     fail BadInput { message: "{options.building}: {e}" }
   }

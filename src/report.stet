@@ -1,11 +1,18 @@
 // Words the results for a person to read.
 import unicode
+import ./building { Story }
 import ./drift_limit { Limit }
+import ./frame { Frame }
 import ./shaking { Plan, Run }
 import ./verdict
 
 pub fn describe_study(plan: Plan, runs: [Run], limit: Limit) -> Text {
-  var sections: List<Text> = [describe_periods(plan.periods), describe_inputs(plan, limit)]
+  var sections: List<Text> = [describe_periods(plan.periods)]
+  if plan.stories.any(story => story.softening > 0.0) {
+    sections.push(describe_p_delta(plan.stories))
+  }
+
+  sections.push(describe_inputs(plan, limit))
   for run in runs { sections.push(describe_run(run, limit)) }
   sections.push(conclude(runs, limit))
   sections.join("\n")
@@ -37,6 +44,20 @@ fn describe_periods(periods: [F64]) -> Text {
   var rows: List<List<Text>> = [["Mode", "Period (s)"]]
   for index, period in periods { rows.push(["{index + 1}", period.to_fixed(4)]) }
   "Natural periods\n{format_table(rows)}"
+}
+
+fn describe_p_delta(stories: [Story]) -> Text {
+  var rows: List<List<Text>> = [["Story", "Stability ratio", "Collapse drift (mm)"]]
+  for index, story in stories {
+    upright = Frame(story)
+    rows.push([
+      "{index + 1}",
+      upright.stability_ratio().to_fixed(4),
+      millimeters(upright.collapse_drift()),
+    ])
+  }
+
+  "P-delta\n{format_table(rows)}"
 }
 
 // Rounding first keeps a tiny negative number from being shown as -0.00.
