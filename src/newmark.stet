@@ -27,6 +27,8 @@ pub data Level {
 
 pub fn Level.has_collapsed(self) -> Bool { @peak_drift > @frame.collapse_drift() }
 
+pub fn Level.kinetic_energy(self) -> F64 { 0.5 * @mass * @velocity * @velocity }
+
 // One story's part in the iteration.
 data Trial {
   yield_force: F64? = none,  // The force that it's taken to yield at, or none if it's elastic.
@@ -38,8 +40,11 @@ data Trial {
 pub type Motion {
   pub readonly levels: List<Level>,
   pub readonly input_energy: F64 = 0.0,  // The work that the ground and the weight have done.
-  trials: List<Trial>,                   // This is only kept so that a step needn't allocate.
+  trials: List<Trial>,  // This is only kept so that a step needn't allocate.
+  has_weight: Bool,  // This is only kept so that a step can skip P-delta's work.
 }
+  claim @has_weight or every level in @levels { level.frame.softening == 0.0 }
+
   // No story has drifted beyond the peak that's kept for it.
   claim every level in @levels { not (level.frame.drift().abs() > level.peak_drift) }
 
@@ -77,14 +82,13 @@ pub fn Motion.at_rest(stories: Building) -> Motion {
       Level { mass: story.mass, damping: story.damping, frame: Frame(story) }
     }),
     trials: List.filled(stories.size, Trial {}),
+    has_weight: stories.any(story => story.softening > 0.0),
   }
 }
 
 // The energy that the building has beyond what it would have at rest, at its permanent drifts.
 pub fn Motion.sway_energy(self) -> F64 {
-  @levels.sum(level => {
-    0.5 * level.mass * level.velocity * level.velocity + level.frame.sway_energy()
-  })
+  @levels.sum(level => level.kinetic_energy() + level.frame.sway_energy())
 }
 
 pub spec fn is_same_story(later: Level, earlier: Level) -> Bool {
@@ -138,11 +142,11 @@ pub fn Motion.attempt(edit self, step: Step, max_iterations: Int) -> Attempt {
   // Starting from the last step's yielding would overshoot whenever a story unloads.
   for edit trial in @trials { trial.yield_force = none }
   for _ in 0..max_iterations {
-    solve(@levels, step, edit @trials)
+    solve(@levels, @has_weight, step, edit @trials)
     if not @trials.all(trial => trial.change.is_finite()) { return :overflowed }
     if revise_guesses(@levels, edit @trials) { continue }
     @accept(step)
-    if @levels.any(level => level.has_collapsed()) { return :collapsed }
+    if @has_weight and @levels.any(level => level.has_collapsed()) { return :collapsed }
     is_finite = @input_energy.is_finite() and @levels.all(level => level.peak_drift.is_finite())
     return if is_finite { :converged } else { :overflowed }
   }
@@ -153,7 +157,7 @@ pub fn Motion.attempt(edit self, step: Step, max_iterations: Int) -> Attempt {
 // Finds each story's change in drift, supposing that the trials are right about which ones yield.
 // It solves for drifts and not for displacements, since a stiff story's drift would be the
 // difference of two displacements that are almost equal.
-fn solve(levels: [Level], step: Step, edit trials: [Trial]) {
+fn solve(levels: [Level], has_weight: Bool, step: Step, edit trials: [Trial]) {
   rate = 2.0 / step.duration
   ground = step.ground_start + step.ground_end
 
@@ -165,10 +169,14 @@ fn solve(levels: [Level], step: Step, edit trials: [Trial]) {
     stiffness += level.mass * rate * rate
 
     // The story's V is `shear + slope * change`.
-    shear =
-      level.frame.force + (trial.yield_force else level.frame.force) - 2.0 * level.frame.push()
+    var shear = level.frame.force + (trial.yield_force else level.frame.force)
     tangent = if trial.yield_force is none { level.frame.stiffness } else { 0.0 }
-    slope = tangent - level.frame.softening + rate * level.damping
+    var slope = tangent + rate * level.damping
+    if has_weight {
+      shear -= 2.0 * level.frame.push()
+      slope -= level.frame.softening
+    }
+
     trial.free_change = (load - shear) / (slope + stiffness)
     trial.coupling = stiffness / (slope + stiffness)
     load = shear + slope * trial.free_change
@@ -213,7 +221,10 @@ fn Motion.accept(edit self, step: Step) {
     level.damping_energy += 0.5 * rate * level.damping * change * change
     level.velocity = rate * movement - level.velocity
     level.peak_drift = max(level.peak_drift, moved.drift().abs())
-    @input_energy += (level.frame.push() + 0.5 * moved.softening * change) * change
+    if @has_weight {
+      @input_energy += (level.frame.push() + 0.5 * moved.softening * change) * change
+    }
+
     level.frame = moved
     @input_energy -= level.mass * step.ground_middle() * movement
   }

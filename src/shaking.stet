@@ -269,8 +269,12 @@ fn Progress.sway_freely(edit self, plan: Plan, divisor: Divisor) -> Ending {
 // On still ground the sway's energy never grows, so if it's too little to yield any story or to
 // take one past its peak, the drifts are final.
 fn is_at_rest(motion: Motion) -> Bool {
+  allowance = resting_energy_share * motion.input_energy
+
+  // This is asked at every step, and the floors' motion alone usually answers it.
+  if motion.levels.sum(level => level.kinetic_energy()) > allowance { return false }
   energy = motion.sway_energy()
-  energy <= resting_energy_share * motion.input_energy and motion.levels.all(level => {
+  energy <= allowance and motion.levels.all(level => {
     energy <= level.frame.energy_to_yield()
       and level.frame.reach(energy) is some(reach)
       and reach <= level.peak_drift
