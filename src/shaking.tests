@@ -1,4 +1,5 @@
 import math { tau }
+import random
 import ./building { NotNegative, Positive, Story }
 import ./helpers { plan_for }
 
@@ -291,11 +292,22 @@ data ModelStory {
   bend: F64 = 0.0,
   peak: F64 = 0.0,
   yielding: F64 = 0.0,
+  collapse_time: F64? = none,
+}
+
+fn model_weight(stories: [Story], index: Int) -> F64 {
+  stories[index..].sum(story => 9.80665 * story.mass)
 }
 
 // A plain model that shares no code with the solver: Newton's second law in tiny explicit steps.
-// Each sample of the ground's motion is a time and an acceleration.
-fn model(stories: [Story], ground: [(F64, F64)], seconds: Int) -> List<ModelStory> {
+// Each sample of the ground's motion is a time and an acceleration. Heights bring in P-delta.
+fn model(
+  stories: [Story],
+  ground: [(F64, F64)],
+  seconds: Int,
+  heights: [Positive] = [],
+) -> List<ModelStory> {
+  weights = List.filled_by(stories.size, index => model_weight(stories, index))
   steps_per_second = 20_000
   dt = 1.0 / F64(steps_per_second)
   var state = List.filled(stories.size, ModelStory {})
@@ -322,9 +334,15 @@ fn model(stories: [Story], ground: [(F64, F64)], seconds: Int) -> List<ModelStor
       now.peak = max(now.peak, drift.abs())
       shears[index] =
         story.stiffness * (drift - bend) + story.damping * (now.velocity - below.velocity)
+      if heights.get(index) is some(height) {
+        shears[index] -= weights[index] * drift / height
+        if drift.abs() > story.strength * height / weights[index] { now.collapse_time = time }
+      }
+
       below = now
     }
 
+    if state.any(story => story.collapse_time is not none) { break }
     for index, edit now in state {
       now.velocity += dt * ((shears[index + 1] - shears[index]) / stories[index].mass - shake)
       now.displacement += dt * now.velocity
@@ -473,4 +491,104 @@ test "a collapse during the record stops the run at the end of that step" {
 
 test "a step that both collapses a story and overflows is a collapse" {
   expect plan_for(weighted_hut(1.0), kick).run(1e200).ending is :collapsed(_)
+}
+
+// The seed is fixed, since a run that only just stands or falls would magnify any difference.
+test "with P-delta, drifts and collapses agree with the model" {
+  var rng = random.new(1), collapses = 0, leaners = 0
+  for _ in 0..60 {
+    count = 1 + rng.below(4)
+    stories = List.filled_by(count, _ => {
+      graded_story([1 + rng.below(4), 1 + rng.below(4), 1 + rng.below(4), 1 + rng.below(4)])
+    })
+
+    heights: List<Positive> = List.filled_by(count, _ => 0.5 + 3.0 * rng.float())
+    ground = List.filled_by(12, at => (0.1 * F64(at), 16.0 * rng.float() - 8.0))
+    run = plan_for(building.under_weight(stories, heights), ground).run(1.0)
+    expected = model(stories, ground, 30, heights)
+    if run.ending is :collapsed(time) {
+      collapses += 1
+      for index, level in run.levels {
+        expect level.has_collapsed() == (expected[index].collapse_time is not none)
+        if expected[index].collapse_time is some(model_time) {
+          expect time.is_near(model_time, 0.005)
+        }
+      }
+
+      continue
+    }
+
+    expect run.ending == :at_rest and expected.all(story => story.collapse_time is none)
+    if run.levels.any(level => level.frame.permanent_drift().abs() > 0.01) { leaners += 1 }
+
+    // The model has swayed to a stop, so its drifts are the permanent ones.
+    var below = 0.0
+    for index, level in run.levels {
+      tolerance = 0.005 * expected[index].peak
+      expect level.peak_drift.is_near(expected[index].peak, tolerance)
+      expect level.frame.permanent_drift().is_near(expected[index].displacement - below, tolerance)
+      below = expected[index].displacement
+    }
+  }
+
+  expect collapses >= 10 and leaners >= 10
+}
+
+// Stops the sway at any moment, and then goes on with it to see what the energy really does.
+test "under weight, no story goes beyond its reach, or collapses unless it was said that it could" (
+  grades: [[Grade; 4]; 3],
+  count: StoryCount,
+  pulses: [i8; 4],
+  pause: u8,
+) {
+  stories = grades.first_items(count).map(grade => {
+    stiffness = 100.0 * F64(grade[0])
+    Story {
+      mass: 1.0,
+      stiffness,
+      strength: [1.0, 4.0, 10.0, 1e3][grade[1] - 1],
+      damping: [0.0, 0.1, 1.0, 20.0][grade[2] - 1],
+      softening: stiffness * [0.01, 0.05, 0.3, 0.8][grade[3] - 1],
+    }
+  })
+
+  plan = plan_for(stories, List.filled_by(4, at => (0.1 * F64(at), F64(pulses[at]) / 16.0)))
+  var progress = Progress { motion: Motion.at_rest(stories), time: 0.0 }
+  still = Step { duration: 0.001, ground_start: 0.0, ground_end: 0.0 }
+  {
+    progress.follow_record(plan, 1.0, 1)
+    for _ in 0..4 * Int(pause) { progress.take_step(still, Solver {}) }
+  } catch :collapsed {
+    return
+  }
+
+  earlier = progress.motion.levels
+  energy = progress.motion.sway_energy()
+  {
+    for _ in 0..5000 { progress.take_step(still, Solver {}) }
+  } catch :collapsed {}
+
+  for index, level in progress.motion.levels {
+    reach = earlier[index].frame.reach(energy) else continue
+    expect not level.has_collapsed()
+    expect level.peak_drift <= max(earlier[index].peak_drift, reach * (1.0 + 1e-4))
+    if energy <= earlier[index].frame.energy_to_yield() {
+      expect level.frame.slip == earlier[index].frame.slip
+    }
+  }
+}
+
+// The strongest kick that it survives leaves it creeping, with almost no energy, to its collapse
+// drift.
+test "a story that leans far isn't at rest while it could still yield" {
+  plan = plan_for(weighted_hut(0.1), kick)
+  var standing = 0.5, fallen = 1.0
+  for _ in 0..30 {
+    middle = 0.5 * (standing + fallen)
+    if plan.run(middle).ending is :collapsed(_) { fallen = middle } else { standing = middle }
+  }
+
+  strongest = plan_for(weighted_hut(0.1), kick.map(((time, ground)) => (time, standing * ground)))
+  expect check_ending(strongest) == :at_rest
+  expect strongest.run(1.0).levels[0].frame.permanent_drift().is_near(-0.16, 1e-4)
 }
