@@ -148,72 +148,118 @@ table Drift | mm: Int {
   far_over  | 40
 }
 
-type Outcome = rested | swaying_within | swaying_beyond | unsettled | stopped
+// `fallen` is the lowest story that collapsed, or 0.
+table Outcome     | fallen: Int {
+  rested          | 0
+  swaying_within  | 0
+  swaying_beyond  | 0
+  unsettled       | 0
+  stopped         | 0
+  could_collapse  | 0
+  lower_collapsed | 1
+  upper_collapsed | 2
+  both_collapsed  | 1
+}
 
 // Words the conclusion from NOTES.md, with none of verdict.stet. The scales are 1, 2, 3 and so on.
-fn model_conclusion(study: [([Drift; 2], Outcome)]) -> Text {
-  var unfinished = List<Text>(), weakest = (0, 0, 0)  // Its drift, story and scale.
+// A limit in percent is 1% of stories that are 2 m and 4 m high.
+fn model_conclusion(study: [([Drift; 2], Outcome)], in_percent: Bool) -> Text {
+  var opening = ""
+  for index, (_, outcome) in reverse study {
+    if outcome.fallen > 0 {
+      opening = "The first collapse seen is at scale {index + 1}, in story {outcome.fallen}.\n"
+    }
+  }
+
+  var unfinished = List<Text>(), weakest = (0, 0, 0)  // Its percent of its limit, story and scale.
   for index, (drifts, outcome) in study {
     scale = index + 1
-    peaks = drifts.map(drift => drift.mm)
-    mm = peaks.max() else panic("there are two stories")
-    story = 1 + (peaks.find(mm) else panic("it's one of them"))
-    if mm > 20 {
+    shares = [100 * drifts[0].mm / 20, 100 * drifts[1].mm / if in_percent { 40 } else { 20 }]
+    share = shares.max() else panic("there are two stories")
+    story = 1 + (shares.find(share) else panic("it's one of them"))
+    drift = model_drift(drifts[story - 1], share, in_percent)
+    if share > 100 or outcome.fallen > 0 {
       doubt = if unfinished.is_empty() {
         ""
       } else {
         "It may be exceeded sooner, as {model_doubt(unfinished)}.\n"
       }
 
-      named = if outcome == :stopped {
-        "The weakest so far is story {story}, which had drifted {mm}.00 mm when that run stopped.\n"
+      named = if outcome.fallen > 0 {
+        "The weakest is story {outcome.fallen}, which collapses at scale {scale}.\n"
+      } else if outcome == :stopped {
+        "The weakest so far is story {story}, which had drifted {drift} when that run stopped.\n"
       } else {
-        "The weakest is story {story}, with a peak drift of {mm}.00 mm at scale {scale}.\n"
+        "The weakest is story {story}, with a peak drift of {drift} at scale {scale}.\n"
       }
 
-      return "The limit is first exceeded at scale {scale}.\n{doubt}{named}"
+      return "{opening}The limit is first exceeded at scale {scale}.\n{doubt}{named}"
         + model_warning(outcome)
     }
 
-    if outcome is :swaying_beyond | :unsettled | :stopped { unfinished.push("{scale}") }
-    if mm > weakest.0 or (mm == weakest.0 and story < weakest.1) { weakest = (mm, story, scale) }
+    if outcome is :swaying_beyond | :unsettled | :stopped | :could_collapse {
+      unfinished.push("{scale}")
+    }
+
+    if share > weakest.0 or (share == weakest.0 and story < weakest.1) {
+      weakest = (share, story, scale)
+    }
   }
 
   if not unfinished.is_empty() {
     return "No verdict: the limit wasn't seen to be exceeded, but {model_doubt(unfinished)}.\n"
   }
 
-  (mm, story, scale) = weakest
+  (share, story, scale) = weakest
+  drift = model_drift(study[scale - 1].0[story - 1], share, in_percent)
   "The limit isn't exceeded at any tested scale.\n"
-    + "The weakest is story {story}, with a peak drift of {mm}.00 mm at scale {scale}.\n"
+    + "The weakest is story {story}, with a peak drift of {drift} at scale {scale}.\n"
     + model_warning(study[scale - 1].1)
 }
 
+fn model_drift(drift: Drift, share: Int, in_percent: Bool) -> Text {
+  percent = " ({share / 100}.{(share % 100).zero_pad(2)}%)"
+  "{drift.mm}.00 mm{if in_percent { percent } else { "" }}"
+}
+
 table model_warning(outcome: Outcome) -> Str {
-  :swaying_within or :swaying_beyond or :unsettled => "That peak may not be final.\n"
-  :rested or :stopped                              => ""
+  :swaying_within or :swaying_beyond or :unsettled or :could_collapse => "That peak may not be final.\n"
+  else => ""
 }
 
 fn model_doubt(scales: [Text]) -> Text {
   "scale{if scales.size > 1 { "s" } else { "" }} {scales.join(", ")} didn't finish"
 }
 
-test "the conclusion of every small study agrees with a plain model" {
+fn runs_that_end_in(outcomes: [Outcome]) -> List<([Drift; 2], Outcome)> {
   var cases = List<([Drift; 2], Outcome)>()
   for lower in Drift.all {
     for upper in Drift.all {
-      for outcome in Outcome.all { cases.push(([lower, upper], outcome)) }
+      for outcome in outcomes { cases.push(([lower, upper], outcome)) }
     }
   }
 
+  cases
+}
+
+test "the conclusion of every small study agrees with a plain model" {
+  cases = runs_that_end_in([:rested, :swaying_within, :swaying_beyond, :unsettled, :stopped])
   for first in cases {
     for second in cases {
-      for third in cases { expect_like_model([first, second, third]) }
+      for third in cases { expect_like_model([first, second, third], false) }
     }
   }
 }
 
-fn expect_like_model(study: [([Drift; 2], Outcome)]) {
+test "so does that of every pair of runs that may collapse, with either kind of limit" {
+  in_percent = each(false, true)
+  cases = runs_that_end_in(Outcome.all)
+  for first in cases {
+    for second in cases { expect_like_model([first, second], in_percent) }
+  }
+}
+
+fn expect_like_model(study: [([Drift; 2], Outcome)], in_percent: Bool) {
   runs = List.filled_by(study.size, index => {
     (drifts, outcome) = study[index]
     ending: Ending = match outcome {
@@ -222,10 +268,17 @@ fn expect_like_model(study: [([Drift; 2], Outcome)]) {
       :swaying_beyond => swaying_to(0.03)
       :unsettled => :unsettled
       :stopped => :not_converged(1.0)
+      :could_collapse => swaying_to(0.05)
+      :lower_collapsed | :upper_collapsed | :both_collapsed => :collapsed(1.0)
     }
 
-    run_with(drifts.map(drift => F64(drift.mm) / 1000.0), ending, F64(index + 1))
+    var run = run_with(drifts.map(drift => F64(drift.mm) / 1000.0), ending, F64(index + 1))
+    if outcome == :could_collapse { weigh_down(edit run, 1, 0.045) }
+    if outcome is :lower_collapsed | :both_collapsed { weigh_down(edit run, 0, 0.005) }
+    if outcome is :upper_collapsed | :both_collapsed { weigh_down(edit run, 1, 0.005) }
+    run
   })
 
-  expect conclude(runs, limit) == model_conclusion(study)
+  given = if in_percent { Limit.share(1.0, [2.0, 4.0]) } else { limit }
+  expect conclude(runs, given) == model_conclusion(study, in_percent)
 }
