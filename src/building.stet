@@ -82,17 +82,29 @@ pub fn parse_heights(text: Str) -> List<Positive> {
     .map(row => row.height_m)
 }
 
+spec fn carried_mass(stories: [Story], index: Int) -> F64 {
+  if not (0 <= index < stories.size) { return 0.0 }
+  carried_mass(stories, index + 1) + stories[index].mass
+}
+
 // Returns the same stories, each softened by the weight of its own floor and all above.
 pub fn under_weight(stories: Building, heights: [Positive]) -> Building {
   require heights.size == stories.size
   claim if succeeds {
     result.size == stories.size and every index, story in result {
       identical(story, Story { ..stories[index], softening: story.softening })
+        and story.softening == carried_mass(stories, index) * 9.80665 / heights[index]
+        and story.softening / story.stiffness < 1.0
     }
   }
 
   var weights = List.filled(stories.size, 0.0), mass = 0.0
   for index, story in reverse stories {
+    invariant identical(mass, carried_mass(stories, index))
+    invariant every above in index..stories.size {
+      identical(weights[above], carried_mass(stories, above) * 9.80665)
+    }
+
     mass += story.mass
     weights[index] = mass * standard_gravity
   }

@@ -20,9 +20,13 @@ pub fn Frame.drift(self) -> F64 { @slip + @force / @stiffness }
 
 pub fn Frame.stability_ratio(self) -> F64 { @softening / @stiffness }
 
-// Beyond this drift, the weight pushes harder than the frame's strength. It's infinite with no
-// weight.
-pub fn Frame.collapse_drift(self) -> F64 { @strength / @softening }
+// Returns how far the story has to lean for its weight to push with this force.
+fn Frame.lean_for(self, push: F64) -> F64 {
+  if @softening > 0.0 { push / @softening } else { F64.infinity() }
+}
+
+// Beyond this drift, the weight pushes harder than the frame's strength.
+pub fn Frame.collapse_drift(self) -> F64 { @lean_for(@strength) }
 
 // Where the story would stand at rest under its weight.
 pub fn Frame.permanent_drift(self) -> F64 { @slip / (1.0 - @stability_ratio()) }
@@ -74,7 +78,7 @@ pub fn Frame.reach(self, energy: F64) -> F64? {
 
   // As it slips, its resistance falls along a straight line, and it topples where none is left.
   (travel, resistance) = @nearest_yield()
-  energy_to_topple = 0.5 * resistance * (resistance / @softening)
+  energy_to_topple = 0.5 * resistance * @lean_for(resistance)
   if spare_energy > energy_to_topple { return none }
   last_resistance = resistance * (1.0 - spare_energy / energy_to_topple).sqrt()
   @permanent_drift().abs() + (travel + spare_energy / (0.5 * resistance + 0.5 * last_resistance))

@@ -59,3 +59,9 @@ test "a story that already leans takes less energy to yield or topple" {
   expect [0.0, 0.375, 1.5, 4.875, 6.0, 6.1].map(energy => leaning.reach(energy))
     == [4.0, 4.5, 5.0, 6.5, 8.0, none]
 }
+
+test "a story with no weight on it can't topple, whichever sign the zero has" {
+  softening = each(0.0, -0.0)
+  frame = Frame(Story { mass: 1.0, stiffness: 4.0, strength: 8.0, damping: 0.0, softening })
+  expect frame.collapse_drift() == F64.infinity() and frame.reach(1e300) is not none
+}

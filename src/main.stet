@@ -140,12 +140,11 @@ spec fn is_outcome(code: u8, options: Options, study: Study) -> Bool {
 }
 
 fn main() -> u8 {
-  // No run is reported as passing, or as having finished, on the word of one time step.
-  claim before report.describe_study(plan, runs, limit) {
+  // No run is reported as passing, or as having finished, on the word of one time step. `judge`
+  // claims that only these two endings can pass.
+  claim before report.describe_study(plan, runs, _) {
     every run in runs {
-      if verdict.judge(run, limit) == :passes or run.ending is :at_rest | :still_swaying(_) {
-        is_confirmed(run, plan)
-      }
+      if run.ending is :at_rest | :still_swaying(_) { is_confirmed(run, plan) }
     }
   }
 

@@ -25,7 +25,16 @@ pub data Level {
   damping_energy: F64 = 0.0,
 }
 
-pub fn Level.has_collapsed(self) -> Bool { @peak_drift > @frame.collapse_drift() }
+// The collapse drift is strength × h / W.
+pub spec fn is_beyond_collapse(frame: Frame, drift: F64) -> Bool {
+  frame.softening > 0.0 and drift > frame.strength / frame.softening
+}
+
+pub fn Level.has_collapsed(self) -> Bool {
+  claim result == is_beyond_collapse(@frame, @peak_drift)
+
+  @peak_drift > @frame.collapse_drift()
+}
 
 pub fn Level.kinetic_energy(self) -> F64 { 0.5 * @mass * @velocity * @velocity }
 
@@ -125,8 +134,7 @@ pub fn Motion.attempt(edit self, step: Step, max_iterations: Int) -> Attempt {
   // Nothing goes on from a step that leaves a story beyond its collapse drift, either way.
   claim if result == :converged {
     every level in @levels {
-      not level.has_collapsed()
-        and not (level.frame.drift().abs() > level.frame.strength / level.frame.softening)
+      not level.has_collapsed() and not is_beyond_collapse(level.frame, level.frame.drift().abs())
     }
   }
 

@@ -118,6 +118,11 @@ pub fn Plan.run(self, scale: F64, divisor: Divisor = 1) -> Run {
       and Progress.sway_freely(_, self, divisor) returned _
   }
 
+  // A run that ends in a collapse has a story to name for it.
+  claim if result.ending is :collapsed(_) {
+    any level in result.levels { level.has_collapsed() }
+  }
+
   // The figures are the ones that the free sway ended with.
   claim if result.ending is :at_rest | :still_swaying(_) {
     any Progress.sway_freely(last, _) returned _ {
@@ -291,6 +296,10 @@ fn Progress.take_step(edit self, step: Step, solver: Solver) {
 }
 
 fn Progress.advance(edit self, step: Step, max_iterations: Int, halvings_left: Halvings) {
+  claim if fails Stop.collapsed {
+    any level in @motion.levels { level.has_collapsed() }
+  }
+
   claim if succeeds { Progress.advance never failed }
 
   // It only succeeds if this step converged, or else both of its halves were taken in its place.

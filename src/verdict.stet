@@ -33,14 +33,12 @@ pub fn judge(run: Run, limit: Limit) -> Verdict {
     level.has_collapsed() or limit.is_exceeded_by(story, level.peak_drift)
   }
 
-  claim if run.ending is :unsettled | :not_converged(_) | :overflowed(_) | :collapsed(_) {
-    result != :passes
-  }
+  claim if result == :passes { run.ending is :at_rest | :still_swaying(_) }
 
   // Whatever the limit, nothing passes that has fallen or still could.
   claim if result == :passes {
     every level in run.levels {
-      not (level.peak_drift > level.frame.strength / level.frame.softening)
+      not newmark.is_beyond_collapse(level.frame, level.peak_drift)
         and not (run.ending is :still_swaying(energy) and level.frame.reach(energy) is none)
     }
   }
