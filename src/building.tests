@@ -77,3 +77,12 @@ test "a stability ratio of exactly 1 is refused, however it rounds" {
     expect under_weight([story(F64(tonnes), stiffness)], [4.000000001]) succeeds
   }
 }
+
+// The file is read twice, and a study would panic if the two readings differed in length.
+test "there's a height for each story, whatever filler a spreadsheet leaves in the file" {
+  fillers = ["", "\n", "\r\n", " \n", ",,,,,\n", " , , , , , \n", ",,,,,3\n", "\"\",,,,,\"\"\n"]
+  (start, middle, end) = (each("", "\u{feff}", "\n"), each(fillers), each(fillers))
+  text = "{start}{tall_header}1,1,1,1,1,\"5\"\n{middle}2,1,1,1,1,3\n{end}"
+  stories = parse(text) catch _ { return }
+  expect stories.size == 2 and parse_heights(text) == [5.0, 3.0]
+}
