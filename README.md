@@ -19,8 +19,33 @@ That prints the natural periods and a table for each scale, and ends:
     The limit is first exceeded at scale 1.
     The weakest is story 3, with a peak drift of 36.19 mm at scale 1.
 
-It exits with 0 if every run passes, 1 if the limit is exceeded, 3 if it wasn't seen to be exceeded
-but a run didn't finish, 2 for bad input, and 4 if the output was lost. `--help` lists the options.
+`--limit-percent` takes the place of `--limit-mm`, and limits each story to a share of its own
+height. `--p-delta` works with either, and lets the weight on a leaning story push it further.
+
+    tmp/main examples/office.csv examples/quake.csv --limit-percent 2 --p-delta --scales 1,1.5,20
+
+That adds a table of each story's stability ratio and collapse drift, and ends:
+
+    Scale 20: OVER THE LIMIT in stories 1, 2, 3
+    Story  Peak drift (mm)  Peak drift (%)  Permanent drift (mm)  Yielding (kJ)  Damping (kJ)
+        1           932.72           20.73                340.32       27407.07      32347.33
+        2          1651.02           47.17             collapsed       12399.77      10548.68
+        3           556.50           15.90                403.01        7100.64       4839.19
+        4            40.09            1.15                 16.53         233.95        192.46
+    Absorbed 95069.08 kJ of the 96354.55 kJ put in.
+    Stopped at 6.700 s because story 2 collapsed. These figures only go that far.
+
+    The first collapse seen is at scale 20, in story 2.
+    The limit is first exceeded at scale 1.5.
+    The weakest is story 3, with a peak drift of 103.95 mm (2.97%) at scale 1.5.
+
+Without `--p-delta`, that peak is 83.63 mm (2.39%). **A collapse is only an estimate,** since
+stories still neither harden nor lose strength. A real story would be likely to fail long before it
+had drifted as far as these.
+
+It exits with 0 if every run passes, 1 if the limit is exceeded or a story collapses, 3 if neither
+was seen but a run didn't finish, 2 for bad input, and 4 if the output was lost. `--help` lists the
+options.
 
 ## Input
 Both files are CSV, and the column names give the units.
@@ -28,18 +53,33 @@ Both files are CSV, and the column names give the units.
 - **The building** has `story,mass_t,stiffness_kN/m,strength_kN,damping_kNs/m`, with a row for each
   story from 1 at the ground. The mass is that of the floor on top of the story. The damping is a
   viscous coefficient: for a ratio ζ in a first mode of period T, use ζ × T × stiffness / π.
+  `--limit-percent` and `--p-delta` also need `height_m`, which is otherwise ignored.
 - **The record** has `time_s`, and either `acceleration_g` or `acceleration_m/s2`. The times must
   increase, but needn't be evenly spaced. The one in examples/ is synthetic.
 
 ## Method
-Each story is an elastic-perfectly-plastic spring beside a damper. There's no hardening, loss of
-strength or P-delta effect, so it can't predict a collapse.
+Each story is an elastic-perfectly-plastic spring beside a damper. There's no hardening or loss of
+strength, and without `--p-delta` nothing can collapse.
 
 Each run starts from rest, and uses Newmark's average acceleration method with Newton's iteration.
 A step that won't converge is halved, up to 12 times over, and then ends the run. After the record,
 the building sways freely until its drifts can no longer change. One with little damping may still
 be swaying after 200 periods, or half an hour if that's sooner. That run passes only if the energy
-that's left couldn't take any story past the limit, and is otherwise unfinished.
+that's left couldn't take any story past its limit or collapse it, and is otherwise unfinished.
+
+## P-delta
+A story of height h carries W, the weight of its own floor and all above, with g = 9.80665 m/s². At
+a drift d it resists with W × d / h less force, and the periods use its stiffness less W / h.
+
+- **Its stability ratio** is W / (stiffness × h). A ratio of 1 or more is bad input.
+- **Its permanent drift** is where it would stand at rest: its net slip / (1 − stability ratio).
+- **It collapses** when a step ends with its drift beyond strength × h / W, either way. That stops
+  the run, and the story is over the limit however large that is. Like any run that stops early, it
+  isn't checked at a shorter step.
+- **The energy put in** includes the weight's work, W × d² / (2h) at the drift that the run ends
+  with.
+- **A story that already leans** takes less energy to yield or topple. If the energy that's left in
+  a swaying run could topple one, the report says `It could still collapse.`
 
 ## Checking the time step
 Each run is repeated with every step cut in half. The two agree if, in every story, their peak
@@ -69,21 +109,27 @@ The check leaves two doubts, and a shorter `--max-step` helps with both.
 Each of these is followed by where its proof stops.
 
 - **The exit code.** Once the input is accepted and the report is written, the code is 1 if any
-  scale that was asked for exceeds `--limit-mm`, 0 if they all pass, and otherwise 3. The report is
-  made from those same runs and that limit. Reading the options and files, accepting valid ones and
-  wording the report are only tested.
-- **Passing.** A run passes just when no peak is over the limit, and it either came to rest or is
-  swaying with a reach that's within the limit. So a run that's unsettled or that stopped early
-  never passes.
+  scale that was asked for collapses or exceeds the limit that was given, 0 if they all pass, and
+  otherwise 3. The report is made from those same runs and that limit. Reading the options and
+  files, accepting valid ones and wording the report are only tested.
+- **Passing.** A run passes just when no story has collapsed or peaked over its own limit, and it
+  either came to rest or is swaying with each story's reach within its own limit. So a run that's
+  unsettled, that stopped early or that was found able to collapse never passes, whatever the limit.
+- **Collapse.** No step counts as converged if it leaves a story beyond its collapse drift, either
+  way, and a run that ends in a collapse has a story whose peak is beyond it. The time that's given
+  for it is only tested.
 - **The check of the time step.** A reported run that passes, is at rest or is still swaying has
   peaks that agree with those of the same run at half its step, which didn't stop early. A scale's
   figures all come from one run, and only one at 1/16 can be unsettled. That it's the first run to
   agree or to stop, and is unsettled only if none does, is only tested.
 - **Finishing.** A run is at rest only if the energy that's left can't yield any story or take one
-  past its peak. If it's still swaying, its reach covers every story. The formulas for that energy
-  and for how far it could take a story are only tested, by swaying on after the run has ended.
+  past its peak. If it's still swaying, it's judged by all the energy that's left. The formulas for
+  that energy, for how far it could take a story and for whether it could topple one are only
+  tested, by hand calculations and by swaying on after the run has ended.
 - **The building.** A run has every story, in order, with the mass, stiffness, strength and damping
-  that were read. Solving their equations of motion is only tested.
+  that were read. With `--p-delta`, each also has W / h for its own floor and all above, and a
+  stability ratio below 1. Which story is named for a ratio of 1 or more, and solving the equations
+  of motion, are only tested.
 - **The record.** Samples are accepted as a record just when there are at least two, and their times
   increase. A finished run has followed each interval once, in order and at its own scale, in equal
   steps along the line between the two samples. A repeat at 1/n of the step gives each interval n
@@ -92,14 +138,16 @@ Each of these is followed by where its proof stops.
 - **Convergence.** A step counts only if it converged or both of its halves were taken. Otherwise it
   ends the run. The test for convergence, the order of the halves and the limit on halving are only
   tested.
-- **Yielding.** A story's spring never carries more than its strength, and its permanent drift
+- **Yielding.** A story's spring never carries more than its strength, and its slip
   changes only when it's at that strength. Its peak never shrinks, and is never below its drift at
-  the end of a step. How far it slips is only tested.
-- **Stories over the limit.** A run's list has each such story exactly once, and no other. Printing
-  that list is only tested.
+  the end of a step. How far it slips, and the permanent drift that follows, are only tested.
+- **Stories over the limit.** A run's list has each story that collapsed or is over its own limit
+  exactly once, and no other. Printing that list is only tested.
 - **The first excess.** The scales increase, and the run that's picked as the first to exceed the
-  limit is the first. A run's weakest story is the one that drifted furthest, or the lowest in a
-  tie, provided that no drift is NaN. Which run the conclusion speaks of is only tested.
+  limit is the first. The story that's picked as drifting furthest did so, and is the lowest in a
+  tie, provided that no drift is NaN. The one that's picked as collapsed is the lowest that did.
+  That a limit in percent ranks drifts as shares of height, and which run and which of those two
+  stories the conclusion speaks of, are only tested.
 - **The warning.** A conclusion that takes the weakest story from an unsettled or still swaying run
   ends with its warning. That no other conclusion has it is only tested.
 
@@ -107,9 +155,11 @@ Each of these is followed by where its proof stops.
 All of the numbers. Periods are compared with closed forms. Drifts and energies are compared with
 hand calculations, a balance of energy and of forces, and an independent explicit integrator (to
 0.5%, on damped buildings and short records). For unevenly spaced records, that takes a short step
-or a further 0.005 mm. They haven't been compared with other software or a real record. Steps are
-tested to converge even if stories are rigid. The conclusion is compared with a plain model, on
-every study of three runs and two stories that can be made from four drifts and five endings.
+or a further 0.005 mm. With P-delta, 60 fixed studies are compared with that integrator, including
+which stories collapse and when. The numbers haven't been compared with other software or a real
+record. Steps are tested to converge even if stories are rigid. The conclusion is compared with a
+plain model, on every study of three runs and two stories that can be made from four drifts and five
+endings. With collapses and limits in percent, it's every study of two runs.
 
 ## What's checked at run time
 A drift or an input energy that overflows stops its run. A run that would take over ten billion

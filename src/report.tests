@@ -223,8 +223,9 @@ fn model_drift(drift: Drift, share: Int, in_percent: Bool) -> Text {
 }
 
 table model_warning(outcome: Outcome) -> Str {
-  :swaying_within or :swaying_beyond or :unsettled or :could_collapse => "That peak may not be final.\n"
-  else => ""
+  :swaying_within or :swaying_beyond or :unsettled => "That peak may not be final.\n"
+  :could_collapse => "That peak may not be final.\n"
+  else            => ""
 }
 
 fn model_doubt(scales: [Text]) -> Text {

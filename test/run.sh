@@ -1,5 +1,5 @@
 #!/bin/sh
-# Runs README.md's example through the built program, $PROGRAM, in an empty folder.
+# Runs README.md's examples through the built program, $PROGRAM, in an empty folder.
 set -eu
 examples="$(dirname "$0")/../examples"
 
@@ -39,6 +39,26 @@ Absorbed 1022.27 kJ of the 1022.37 kJ put in.
 The limit is first exceeded at scale 1.
 The weakest is story 3, with a peak drift of 36.19 mm at scale 1.
 END
+
+expect_exit 1 --limit-percent 2 --p-delta --scales 1,1.5,20 > out
+tail -n 12 out > ending
+diff - ending <<'END'
+Scale 20: OVER THE LIMIT in stories 1, 2, 3
+Story  Peak drift (mm)  Peak drift (%)  Permanent drift (mm)  Yielding (kJ)  Damping (kJ)
+    1           932.72           20.73                340.32       27407.07      32347.33
+    2          1651.02           47.17             collapsed       12399.77      10548.68
+    3           556.50           15.90                403.01        7100.64       4839.19
+    4            40.09            1.15                 16.53         233.95        192.46
+Absorbed 95069.08 kJ of the 96354.55 kJ put in.
+Stopped at 6.700 s because story 2 collapsed. These figures only go that far.
+
+The first collapse seen is at scale 20, in story 2.
+The limit is first exceeded at scale 1.5.
+The weakest is story 3, with a peak drift of 103.95 mm (2.97%) at scale 1.5.
+END
+
+expect_exit 1 --limit-percent 2 --scales 1,1.5 > out
+grep -qx 'The weakest is story 3, with a peak drift of 83.63 mm (2.39%) at scale 1.5.' out
 
 expect_exit 0 --limit-mm 30 --scales 0.5 > out
 

@@ -3,8 +3,8 @@
 set -eu
 
 awk 'BEGIN {
-  print "story,mass_t,stiffness_kN/m,strength_kN,damping_kNs/m"
-  for (i = 1; i <= 100; i++) print i ",500,2e6," (i == 40 ? 6000 : 60000) ",50000"
+  print "story,mass_t,stiffness_kN/m,strength_kN,damping_kNs/m,height_m"
+  for (i = 1; i <= 100; i++) print i ",500,2e6," (i == 40 ? 6000 : 60000) ",50000,4"
 }' > tower.csv
 
 awk 'BEGIN {
@@ -18,3 +18,9 @@ code=0
 grep -qx 'Scale 0.1: passes' out
 grep -qx 'Scale 1: OVER THE LIMIT in story 40' out
 grep -q '^The weakest is story 40,' out
+
+code=0
+"$PROGRAM" tower.csv long.csv --limit-percent 1 --p-delta --scales 0.1,1 > out || code=$?
+[ "$code" = 1 ]
+grep -qx 'Scale 0.1: passes' out
+grep -qx 'The weakest is story 40, which collapses at scale 1.' out
