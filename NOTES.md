@@ -1,7 +1,9 @@
 # Notes
 
 ## Open questions about the spec
-None.
+- **What should `--refine` say when the bottom of its gap didn't finish?** Any run that doesn't
+  exceed the limit becomes the bottom, but `The building passes at scale …` would then break rule 1.
+  For now that line is left out, and `It may be exceeded sooner` names the scale.
 
 ## Rules that must always hold
 1. An unfinished run never counts as passing.
@@ -16,6 +18,8 @@ None.
 9. The conclusion never quotes a peak from an unsettled or still swaying run without its warning.
 10. A run in which a story collapsed, or still could, never passes, whatever the limit.
 11. Without `--limit-percent` and `--p-delta`, a study's report owes nothing to heights or weight.
+12. A scale that `--refine` adds is reported just as it would be if it had been given in `--scales`.
+13. The figure in `No drift can exceed` covers every story.
 
 ## Other rules
 - The drift limit is either one length for every story, or one share of each story's own height.
@@ -53,3 +57,8 @@ None.
   beyond its collapse drift then has collapsed, and sentences name the lowest. If that step also
   overflowed, the run is reported as a collapse.
 - The other stories of a collapsed run give the permanent drift of their slip so far.
+- `--refine` searches one gap, from the first given scale that exceeds the limit down to the scale
+  before it, or 0. It runs the middle multiple of 0.01 that's strictly inside, or the lower of two.
+  That becomes the top if it exceeds the limit, and otherwise the bottom, until none is inside.
+- With `--refine`, the conclusion gives the final bottom straight after the top, if its run passed.
+- With `--refine`, any scale above 1000 is bad input, even if nothing would have been searched.
