@@ -685,3 +685,35 @@ test "a story that can't stand is bad input, but only with P-delta" with scenari
     expect run_command("soft.csv waves.csv --limit-percent 100 --scales 1").exit_code == 0
   })
 }
+
+test "a swaying run's reach covers a lower story that could go further than the top one"
+    with scenarios {
+  with_tool(() => {
+    write_file("shed.csv", "{building_header}1,10,2000,300,0\n2,10,6000,200,0\n")
+    write_file("pulse.csv", "{record_header}0,0\n0.125,2\n0.25,0\n")
+    outcome = run_command("shed.csv pulse.csv --limit-mm 30 --scales 1")
+    expect outcome.exit_code == 0
+    expect outcome.stdout == """
+      Natural periods
+      Mode  Period (s)
+         1      0.6561
+         2      0.1737
+
+      Record: 3 samples over 0.25 s, with a peak of 0.204 g at scale 1
+      Time step: at most 1.0000 ms
+      Drift limit: 30.00 mm
+
+      Scale 1: passes
+      Story  Peak drift (mm)  Permanent drift (mm)  Yielding (kJ)  Damping (kJ)
+          1            21.14                  0.00           0.00          0.00
+          2             3.94                  0.00           0.00          0.00
+      Absorbed 0.00 kJ of the 0.49 kJ put in.
+      Still swaying long after the record, so these figures may not be final. No drift can exceed 22.08 mm from then on.
+
+      The limit isn't exceeded at any tested scale.
+      The weakest is story 1, with a peak drift of 21.14 mm at scale 1.
+      That peak may not be final.
+
+      """
+  })
+}

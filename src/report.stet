@@ -122,18 +122,21 @@ fn collapsed_story(run: Run) -> Int {
 }
 
 fn describe_reach(run: Run, energy: F64, limit: Limit) -> Text {
-  var furthest = 0.0
-  for story, level in run.levels {
-    reach = level.frame.reach(energy) else return "It could still collapse."
-    furthest = max(furthest, limit.measure(story, reach))
+  // The figure that's printed is the one that covers every story.
+  claim result == match verdict.furthest_reach(run, energy, limit) {
+    none => "It could still collapse."
+    some(furthest) => "No drift can exceed {describe_measure(furthest, limit)} from then on."
   }
 
-  amount = match limit {
-    :length(_) => "{millimeters(furthest)} mm"
-    :share(_, _) => "{two_places(furthest)}%"
-  }
+  furthest = verdict.furthest_reach(run, energy, limit) else return "It could still collapse."
+  "No drift can exceed {describe_measure(furthest, limit)} from then on."
+}
 
-  "No drift can exceed {amount} from then on."
+fn describe_measure(measure: F64, limit: Limit) -> Text {
+  match limit {
+    :length(_) => "{millimeters(measure)} mm"
+    :share(_, _) => "{two_places(measure)}%"
+  }
 }
 
 fn describe_stop(time: F64, cause: Str) -> Text {

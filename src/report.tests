@@ -132,6 +132,15 @@ test "with a share of height, the table and the reach give shares" {
     """
 }
 
+// The bent story stands at 500 mm, and the others could only reach 15 mm.
+test "the reach is that of the story that could go furthest, on any floor" {
+  (given, figure) = each((limit, "515.00 mm"), (Limit.share(1.0, [5.0, 5.0, 5.0]), "10.30%"))
+  var run = run_with([0.0, 0.0, 0.0], swaying_to(0.015))
+  edit level = run.levels[each(0..3)]
+  level.frame = level.frame.moved_by(-1.5).moved_by(1.0)
+  expect describe_run(run, given).ends_with("No drift can exceed {figure} from then on.\n")
+}
+
 test "with a share of height, the conclusion picks the largest share and quotes it" {
   runs = [run_with([0.04, 0.01]), run_with([0.03, 0.018], scale: 2.0)]
   expect conclude(runs, one_percent)

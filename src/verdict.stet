@@ -121,3 +121,21 @@ pub fn weakest_story(run: Run, limit: Limit) -> Int {
     List.filled_by(run.levels.size, story => limit.measure(story, run.levels[story].peak_drift))
   peaks.find_max_by(peak => peak) else panic("a building has a story")
 }
+
+// Returns the furthest that this much energy could take any story, by the limit's measure, or none
+// if it could topple one.
+pub fn furthest_reach(run: Run, energy: F64, limit: Limit) -> F64? {
+  claim (result is none) == any level in run.levels { level.frame.reach(energy) is none }
+  claim if result is some(furthest) and not furthest.is_nan() {
+    every story, level in run.levels {
+      level.frame.reach(energy) is some(reach) and limit.measure(story, reach) <= furthest
+    }
+  }
+
+  var furthest = 0.0
+  for story, level in run.levels {
+    furthest = max(furthest, limit.measure(story, try level.frame.reach(energy)))
+  }
+
+  furthest
+}
