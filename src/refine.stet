@@ -1,6 +1,26 @@
 // Closes in on the scale that first exceeds the limit, in hundredths.
+import ./drift_limit { Limit }
+import ./shaking { Plan, Run }
+import ./step_check { checked_run }
+import ./verdict
 
 pub const max_scale = 1000.0
+
+// Returns the given runs and the added ones, in order of scale. The gap always lies just below the
+// first run that exceeds the limit, so a run that's added there becomes its top or its bottom.
+pub fn close_in(plan: Plan, given: [Run], limit: Limit) -> List<Run> {
+  var runs = copy given
+  while verdict.first_exceeding(runs, limit) is some(top) {
+    scale = middle_of(scale_before(runs, top), runs[top].scale) else break
+    runs.insert(top, checked_run(plan, scale))
+  }
+
+  runs
+}
+
+fn scale_before(runs: [Run], at: Int) -> F64 {
+  if at == 0 { 0.0 } else { runs[at - 1].scale }
+}
 
 // Dividing gives the very number that --scales would read, and multiplying by 0.01 doesn't.
 fn hundredths(count: Int) -> F64 { F64(count) / 100.0 }

@@ -1,3 +1,7 @@
+import ./building { Story }
+import ./helpers { plan_for }
+import ./shaking { Solver }
+
 // Returns a number of thousandths as it would be read from the command line.
 fn typed(thousandths: Int) -> F64 {
   "{thousandths / 1000}.{(thousandths % 1000).zero_pad(3)}".to_float() else panic("it's a number")
@@ -35,3 +39,31 @@ test "every multiple is found as it would be typed, and is never inside a gap th
 
 expect middle_of(0.0, 1000.0) == 500.0
 expect middle_of(0.0, 1e-300) is none
+
+// Follows the steps in NOTES.md, and returns every scale that was run, in thousandths.
+fn model_scales(given: [Int], exceeds: fn(Int) -> Bool) -> List<Int> {
+  var scales = copy given
+  first = given.find_where(scale => exceeds(scale)) else return scales
+  var bottom = if first == 0 { 0 } else { given[first - 1] }, top = given[first]
+  while model_middle(bottom, top) is some(middle) {
+    scales.push(middle)
+    if exceeds(middle) { top = middle } else { bottom = middle }
+  }
+
+  scales.sorted()
+}
+
+// The swing takes the hut to 93 mm at scale 0.5, but only to 84 mm at 0.75. With one iteration,
+// a run stops as soon as the hut yields, at 40 mm.
+test "the added runs are those of a plain search, even if drifts fall or runs don't finish" {
+  solver = each(Solver {}, Solver { max_iterations: 1, max_halvings: 0 })
+  meters = each(0.0001, 0.03, 0.0399, 0.086, 0.09, 5.0)
+  given = each<List<Int>>([1500], [100, 500, 750, 2000], [750, 2000], [5, 333, 1007], [290, 570])
+  hut = Story { mass: 100.0, stiffness: 10000.0, strength: 400.0, damping: 100.0 }
+  swing = [(0.0, 0.0), (0.2, 5.0), (0.4, 5.0), (0.6, -10.0), (0.8, 10.0), (1.0, 0.0)]
+  plan = plan_for([hut], swing, solver)
+  expected =
+    model_scales(given, scale => checked_run(plan, typed(scale)).levels[0].peak_drift > meters)
+  expect close_in(plan, given.map(scale => checked_run(plan, typed(scale))), :length(meters))
+    == expected.map(scale => checked_run(plan, typed(scale)))
+}
