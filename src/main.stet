@@ -5,6 +5,7 @@ import system
 import ./building { Building, Positive }
 import ./drift_limit { Limit }
 import ./record
+import ./refine { close_in, max_scale }
 import ./report
 import ./scales { Scales }
 import ./shaking { Plan, Solver }
@@ -21,12 +22,15 @@ data Options {
   limit_percent: Positive?,  // or the most as a share of its own height_m
   p_delta: Bool,  // let weight push a leaning story further, which needs height_m
   scales: Scales = Scales.standard(),  // increasing factors on the record
+  refine: Bool,  // close in on the first scale that exceeds the limit, in steps of 0.01
   max_step: Positive?,  // shorten the time step to this
   max_iterations: shaking.Iterations = shaking.default_iterations,  // before a step is halved
   max_halvings: shaking.Halvings = shaking.default_halvings,  // of one step, before the run ends
 }
   where (limit_mm is none) != (limit_percent is none),
-    "exactly one of --limit-mm and --limit-percent is required"
+    "exactly one of --limit-mm and --limit-percent is required",
+    not refine or scales.factors.all(scale => scale <= max_scale),
+    "with --refine, no scale may be above 1000"
 
 Options is cli.Cli {
   building as "BUILDING"
@@ -166,7 +170,8 @@ fn main() -> u8 {
     return io.report(bad_input_code, "sway: {system.unquoted_line(e.message)}")
   }
 
-  runs = parallel.map(options.scales.factors, scale => checked_run(plan, scale))
+  var runs = parallel.map(options.scales.factors, scale => checked_run(plan, scale))
+  if options.refine { runs = close_in(plan, runs, limit) }
   io.write_stdout(report.describe_study(plan, runs, limit)) catch e {
     return io.report(lost_output_code, "sway: the output was lost: {e}")
   }

@@ -13,7 +13,9 @@ fn with_tool(scene: fn()) {
     write_file("undamped.csv", "{building_header}1,100,10000,400,0\n")
     write_file("stiff.csv", "{building_header}1,1000,26000000,200000,300\n2,10,20,100,20\n")
     write_file("stiffer.csv", "{building_header}1,100,40000000,2000000,80\n2,1,2,100,2\n")
+    write_file("kiosk.csv", "{building_header}1,10,4000,30,40\n")
     write_file("empty.csv", building_header)
+    write_file("bump.csv", "{record_header}0,0\n0.25,2\n0.5,0\n")
     write_file("kick.csv", "time_s,acceleration_m/s2\n0,0\n0.0001,10000\n0.0002,0\n")
     write_file("swing.csv", "time_s,acceleration_m/s2\n0,0\n0.2,5\n0.4,5\n0.6,-10\n0.8,10\n1,0\n")
     write_file("waves.csv", "{record_header}0,0\n0.25,3\n0.5,0\n0.75,-4\n1,0\n1.25,1\n1.5,0\n")
@@ -715,5 +717,87 @@ test "a swaying run's reach covers a lower story that could go further than the 
       That peak may not be final.
 
       """
+  })
+}
+
+test "--refine changes nothing if no given scale exceeds the limit" with scenarios {
+  with_tool(() => {
+    outcome = run_command("kiosk.csv bump.csv --limit-mm 8 --scales 0.5,1 --refine")
+    expect outcome.exit_code == 0
+    expect outcome.stdout == """
+      Natural periods
+      Mode  Period (s)
+         1      0.3142
+
+      Record: 3 samples over 0.50 s, with a peak of 0.204 g at scale 1
+      Time step: at most 0.7854 ms
+      Drift limit: 8.00 mm
+
+      Scale 0.5: passes
+      Story  Peak drift (mm)  Permanent drift (mm)  Yielding (kJ)  Damping (kJ)
+          1             2.90                  0.00           0.00          0.00
+      Absorbed 0.00 kJ of the 0.00 kJ put in.
+
+      Scale 1: passes
+      Story  Peak drift (mm)  Permanent drift (mm)  Yielding (kJ)  Damping (kJ)
+          1             5.81                  0.00           0.00          0.02
+      Absorbed 0.02 kJ of the 0.02 kJ put in.
+
+      The limit isn't exceeded at any tested scale.
+      The weakest is story 1, with a peak drift of 5.81 mm at scale 1.
+
+      """
+
+    unfinished = "hut.csv kick.csv --limit-mm 1000 --max-iterations 1 --max-halvings 0"
+    expect run_command("{unfinished} --refine") == run_command(unfinished)
+  })
+}
+
+test "--refine goes down to 0.01 if every run exceeds the limit" with scenarios {
+  with_tool(() => {
+    outcome = run_command("kiosk.csv bump.csv --limit-mm 0.05 --scales 0.04 --refine")
+    expect outcome.exit_code == 1
+    expect outcome.stdout == """
+      Natural periods
+      Mode  Period (s)
+         1      0.3142
+
+      Record: 3 samples over 0.50 s, with a peak of 0.204 g at scale 1
+      Time step: at most 0.7854 ms
+      Drift limit: 0.05 mm
+
+      Scale 0.01: OVER THE LIMIT in story 1
+      Story  Peak drift (mm)  Permanent drift (mm)  Yielding (kJ)  Damping (kJ)
+          1             0.06                  0.00           0.00          0.00
+      Absorbed 0.00 kJ of the 0.00 kJ put in.
+
+      Scale 0.02: OVER THE LIMIT in story 1
+      Story  Peak drift (mm)  Permanent drift (mm)  Yielding (kJ)  Damping (kJ)
+          1             0.12                  0.00           0.00          0.00
+      Absorbed 0.00 kJ of the 0.00 kJ put in.
+
+      Scale 0.04: OVER THE LIMIT in story 1
+      Story  Peak drift (mm)  Permanent drift (mm)  Yielding (kJ)  Damping (kJ)
+          1             0.23                  0.00           0.00          0.00
+      Absorbed 0.00 kJ of the 0.00 kJ put in.
+
+      The limit is first exceeded at scale 0.01.
+      The weakest is story 1, with a peak drift of 0.06 mm at scale 0.01.
+
+      """
+  })
+}
+
+test "a scale above 1000 is bad input, but only with --refine" with scenarios {
+  limit = each("8", "1e9")
+  with_tool(() => {
+    study = "kiosk.csv bump.csv --limit-mm {limit}"
+    for scales in ["1,1001", "1000.001", "1e300"] {
+      outcome = run_command("{study} --scales {scales} --refine")
+      expect outcome.exit_code == 2 and outcome.stdout == "" and outcome.stderr.contains("--refine")
+    }
+
+    expect run_command("{study} --scales 1,1001").stdout.contains("Scale 1001: ")
+    expect run_command("{study} --scales 1,1000 --refine").stdout.contains("Scale 1000: ")
   })
 }
