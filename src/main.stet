@@ -133,20 +133,22 @@ fn read_study(options: Options) -> Study {
 }
 
 // The code and the report are those of every scale that was asked for, against the limit that was
-// given. This works them out afresh, so that it shares no variable with main.
+// given, and --refine only adds runs to the report. This works them out afresh, so that it shares
+// no variable with main.
 spec fn is_outcome(code: u8, options: Options, study: Study) -> Bool {
   Study { plan, limit } = study
   runs = options.scales.factors.map(scale => checked_run(plan, scale))
   is_exceeded = any run in runs { verdict.judge(run, limit) == :exceeds }
   is_passed = every run in runs { verdict.judge(run, limit) == :passes }
+  reported = if options.refine { close_in(plan, runs, limit) } else { runs }
   code == (if is_exceeded { 1 } else if is_passed { 0 } else { 3 })
-    and io.printed() == report.describe_study(plan, runs, limit).bytes
+    and io.printed() == report.describe_study(plan, reported, limit, options.refine).bytes
 }
 
 fn main() -> u8 {
   // No run is reported as passing, or as having finished, on the word of one time step. `judge`
   // claims that only these two endings can pass.
-  claim before report.describe_study(plan, runs, _) {
+  claim before report.describe_study(plan, runs, _, _) {
     every run in runs {
       if run.ending is :at_rest | :still_swaying(_) { is_confirmed(run, plan) }
     }
@@ -172,7 +174,7 @@ fn main() -> u8 {
 
   var runs = parallel.map(options.scales.factors, scale => checked_run(plan, scale))
   if options.refine { runs = close_in(plan, runs, limit) }
-  io.write_stdout(report.describe_study(plan, runs, limit)) catch e {
+  io.write_stdout(report.describe_study(plan, runs, limit, options.refine)) catch e {
     return io.report(lost_output_code, "sway: the output was lost: {e}")
   }
 

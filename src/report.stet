@@ -6,7 +6,7 @@ import ./frame { Frame }
 import ./shaking { Plan, Run }
 import ./verdict
 
-pub fn describe_study(plan: Plan, runs: [Run], limit: Limit) -> Text {
+pub fn describe_study(plan: Plan, runs: [Run], limit: Limit, is_refined: Bool) -> Text {
   var sections: List<Text> = [describe_periods(plan.periods)]
   if plan.stories.any(story => story.softening > 0.0) {
     sections.push(describe_p_delta(plan.stories))
@@ -14,7 +14,7 @@ pub fn describe_study(plan: Plan, runs: [Run], limit: Limit) -> Text {
 
   sections.push(describe_inputs(plan, limit))
   for run in runs { sections.push(describe_run(run, limit)) }
-  sections.push(conclude(runs, limit))
+  sections.push(conclude(runs, limit, is_refined))
   sections.join("\n")
 }
 
@@ -144,7 +144,7 @@ fn describe_stop(time: F64, cause: Str) -> Text {
 }
 
 // The runs are in order of increasing scale, and there's at least one.
-fn conclude(runs: [Run], limit: Limit) -> Text {
+fn conclude(runs: [Run], limit: Limit, is_refined: Bool = false) -> Text {
   // Only describe_weakest quotes a peak, and if that may not be final, the warning comes last.
   claim never uses two_places except [describe_weakest]
   claim every describe_weakest(run, _) returned _ {
@@ -156,6 +156,12 @@ fn conclude(runs: [Run], limit: Limit) -> Text {
   if verdict.first_exceeding(runs, limit) is some(first) {
     var text = describe_first_collapse(runs)
     text.add("The limit is first exceeded at scale {runs[first].scale}.\n")
+
+    // The bottom of the gap didn't exceed the limit, but it may not have finished.
+    if is_refined and first > 0 and verdict.judge(runs[first - 1], limit) == :passes {
+      text.add(describe_pass(runs[first - 1]))
+    }
+
     if verdict.judge_all(runs[..first], limit) == :unfinished {
       text.add("It may be exceeded sooner, as {describe_unfinished(runs[..first], limit)}.\n")
     }
@@ -176,6 +182,8 @@ fn conclude(runs: [Run], limit: Limit) -> Text {
 
   "The limit isn't exceeded at any tested scale.\n{describe_weakest(closest, limit)}"
 }
+
+fn describe_pass(run: Run) -> Text { "The building passes at scale {run.scale}.\n" }
 
 fn describe_first_collapse(runs: [Run]) -> Text {
   for run in runs {

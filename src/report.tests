@@ -172,7 +172,7 @@ table Outcome     | fallen: Int {
 
 // Words the conclusion from NOTES.md, with none of verdict.stet. The scales are 1, 2, 3 and so on.
 // A limit in percent is 1% of stories that are 2 m and 4 m high.
-fn model_conclusion(study: [([Drift; 2], Outcome)], in_percent: Bool) -> Text {
+fn model_conclusion(study: [([Drift; 2], Outcome)], in_percent: Bool, is_refined: Bool) -> Text {
   var opening = ""
   for index, (_, outcome) in reverse study {
     if outcome.fallen > 0 {
@@ -194,6 +194,8 @@ fn model_conclusion(study: [([Drift; 2], Outcome)], in_percent: Bool) -> Text {
         "It may be exceeded sooner, as {model_doubt(unfinished)}.\n"
       }
 
+      has_bottom = is_refined and scale > 1 and not unfinished.has("{scale - 1}")
+      bottom = if has_bottom { "The building passes at scale {scale - 1}.\n" } else { "" }
       named = if outcome.fallen > 0 {
         "The weakest is story {outcome.fallen}, which collapses at scale {scale}.\n"
       } else if outcome == :stopped {
@@ -202,7 +204,7 @@ fn model_conclusion(study: [([Drift; 2], Outcome)], in_percent: Bool) -> Text {
         "The weakest is story {story}, with a peak drift of {drift} at scale {scale}.\n"
       }
 
-      return "{opening}The limit is first exceeded at scale {scale}.\n{doubt}{named}"
+      return "{opening}The limit is first exceeded at scale {scale}.\n{bottom}{doubt}{named}"
         + model_warning(outcome)
     }
 
@@ -290,5 +292,7 @@ fn expect_like_model(study: [([Drift; 2], Outcome)], in_percent: Bool) {
   })
 
   given = if in_percent { Limit.share(1.0, [2.0, 4.0]) } else { limit }
-  expect conclude(runs, given) == model_conclusion(study, in_percent)
+  for is_refined in [false, true] {
+    expect conclude(runs, given, is_refined) == model_conclusion(study, in_percent, is_refined)
+  }
 }
