@@ -153,6 +153,9 @@ fn conclude(runs: [Run], limit: Limit, is_refined: Bool = false) -> Text {
     }
   }
 
+  // Only a run that passes is said to, and only with --refine.
+  claim before describe_pass(run) { is_refined and verdict.judge(run, limit) == :passes }
+
   if verdict.first_exceeding(runs, limit) is some(first) {
     var text = describe_first_collapse(runs)
     text.add("The limit is first exceeded at scale {runs[first].scale}.\n")
