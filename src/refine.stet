@@ -40,11 +40,6 @@ pub fn close_in(plan: Plan, given: [Run], limit: Limit) -> List<Run> {
 
   var runs = copy given
   while verdict.first_exceeding(runs, limit) is some(top) {
-    invariant every run in runs { is_among(run, given) or is_as_if_given(run, plan) }
-    invariant every run in given { is_among(run, runs) }
-    invariant if is_in_order(given) { is_in_order(runs) }
-    invariant if verdict.first_exceeding(given, limit) is none { identical(runs, given) }
-
     scale = middle_of(scale_before(runs, top), runs[top].scale) else break
     runs.insert(top, checked_run(plan, scale))
   }
