@@ -19,6 +19,23 @@ That prints the natural periods and a table for each scale, and ends:
     The limit is first exceeded at scale 1.
     The weakest is story 3, with a peak drift of 36.19 mm at scale 1.
 
+`--refine` closes in on the scale that exceeds the limit, to within 0.01.
+
+    tmp/main examples/office.csv examples/quake.csv --limit-mm 30 --refine
+
+Of the default scales, 0.75 passes and 1 doesn't. So that adds runs at 0.87, 0.93, 0.9 and 0.91,
+reports them among the others in order of scale, and ends:
+
+    The limit is first exceeded at scale 0.91.
+    The building passes at scale 0.9.
+    The weakest is story 3, with a peak drift of 30.00 mm at scale 0.91.
+
+**It only searches that one gap,** between the first given scale that exceeds the limit and the one
+before it, or 0. Stronger shaking doesn't always mean more drift, so a weaker scale that wasn't run
+may exceed the limit too. The line about passing is left out if the gap still starts at 0, or if the
+run at its bottom didn't finish. The added runs, 17 at most, are made one after another, and no
+scale may be above 1000.
+
 `--limit-percent` takes the place of `--limit-mm`, and limits each story to a share of its own
 height. `--p-delta` works with either, and lets the weight on a leaning story push it further.
 
@@ -110,8 +127,8 @@ Each of these is followed by where its proof stops.
 
 - **The exit code.** Once the input is accepted and the report is written, the code is 1 if any
   scale that was asked for collapses or exceeds the limit that was given, 0 if they all pass, and
-  otherwise 3. The report is made from those same runs and that limit. Reading the options and
-  files, accepting valid ones and wording the report are only tested.
+  otherwise 3. The report is made from those same runs, any that `--refine` adds, and that limit.
+  Reading the options and files, accepting valid ones and wording the report are only tested.
 - **Passing.** A run passes just when no story has collapsed or peaked over its own limit, and it
   either came to rest or is swaying with each story's reach within its own limit. So a run that's
   unsettled, that stopped early or that was found able to collapse never passes, whatever the limit.
@@ -126,6 +143,9 @@ Each of these is followed by where its proof stops.
   past its peak. If it's still swaying, it's judged by all the energy that's left. The formulas for
   that energy, for how far it could take a story and for whether it could topple one are only
   tested, by hand calculations and by swaying on after the run has ended.
+- **`No drift can exceed`.** Its figure is at least the reach of every story, unless it's NaN, and
+  it's left out just when some story could topple. That it's no larger than it need be, and its
+  units and rounding, are only tested.
 - **The building.** A run has every story, in order, with the mass, stiffness, strength and damping
   that were read. With `--p-delta`, each also has W / h for its own floor and all above, and a
   stability ratio below 1. Which story is named for a ratio of 1 or more, and solving the equations
@@ -148,6 +168,12 @@ Each of these is followed by where its proof stops.
   tie, provided that no drift is NaN. The one that's picked as collapsed is the lowest that did.
   That a limit in percent ranks drifts as shares of height, and which run and which of those two
   stories the conclusion speaks of, are only tested.
+- **Refining.** `--refine` keeps every given run, keeps the runs in order of scale, and adds none
+  unless one exceeds the limit. Each added run is the one that its scale would have had if given,
+  with the same check of the time step. When the search ends, no multiple of 0.01 is left between
+  the first excess and the scale before it. `The building passes` is only said with `--refine`, and
+  of a run that passed. Which scales are tried, that the search ends, and that this line appears and
+  names the bottom of the gap, are only tested.
 - **The warning.** A conclusion that takes the weakest story from an unsettled or still swaying run
   ends with its warning. That no other conclusion has it is only tested.
 
@@ -159,7 +185,9 @@ or a further 0.005 mm. With P-delta, 60 fixed studies are compared with that int
 which stories collapse and when. The numbers haven't been compared with other software or a real
 record. Steps are tested to converge even if stories are rigid. The conclusion is compared with a
 plain model, on every study of three runs and two stories that can be made from four drifts and five
-endings. With collapses and limits in percent, it's every study of two runs.
+endings. With collapses and limits in percent, it's every study of two runs. The scales that
+`--refine` adds are compared with a plain search in whole numbers, and every multiple of 0.01 below
+1000 with the number that `--scales` would read.
 
 ## What's checked at run time
 A drift or an input energy that overflows stops its run. A run that would take over ten billion

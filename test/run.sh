@@ -40,6 +40,20 @@ The limit is first exceeded at scale 1.
 The weakest is story 3, with a peak drift of 36.19 mm at scale 1.
 END
 
+expect_exit 1 --limit-mm 30 --refine > out
+scales=$(sed -n 's/^Scale \([^:]*\):.*/\1/p' out | paste -sd , -)
+[ "$scales" = 0.25,0.5,0.75,0.87,0.9,0.91,0.93,1,1.25,1.5,1.75,2 ]
+tail -n 3 out > ending
+diff - ending <<'END'
+The limit is first exceeded at scale 0.91.
+The building passes at scale 0.9.
+The weakest is story 3, with a peak drift of 30.00 mm at scale 0.91.
+END
+
+# The widest gap that --refine allows closes in on the same scale.
+expect_exit 1 --limit-mm 30 --scales 1000 --refine > out
+tail -n 3 out | diff ending -
+
 expect_exit 1 --limit-percent 2 --p-delta --scales 1,1.5,20 > out
 tail -n 12 out > ending
 diff - ending <<'END'
