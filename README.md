@@ -123,59 +123,64 @@ The check leaves two doubts, and a shorter `--max-step` helps with both.
   check, so two runs that agree can be on either side of it.
 
 ## What's proved
-Each of these is followed by where its proof stops.
+The proofs cover how runs are stepped, checked and judged. Three jobs are only tested, and the rules
+below depend on them:
+
+- **Reading** the options and files, including their units, and accepting valid ones.
+- **The physics:** the periods, the motion, and the formulas for the energy that's left in a swaying
+  building, for how far that could take a story, and for whether it could topple one.
+- **Writing the report:** that it shows every run, and puts the right figures and sentences in the
+  right places.
+
+Each rule is followed by anything else in it that's only tested.
 
 - **The exit code.** Once the input is accepted and the report is written, the code is 1 if any
-  scale that was asked for collapses or exceeds the limit that was given, 0 if they all pass, and
-  otherwise 3. The report is made from those same runs, any that `--refine` adds, and that limit.
-  Reading the options and files, accepting valid ones and wording the report are only tested.
-- **Passing.** A run passes just when no story has collapsed or peaked over its own limit, and it
-  either came to rest or is swaying with each story's reach within its own limit. So a run that's
-  unsettled, that stopped early or that was found able to collapse never passes, whatever the limit.
-- **Collapse.** No step counts as converged if it leaves a story beyond its collapse drift, either
-  way, and a run that ends in a collapse has a story whose peak is beyond it. The time that's given
-  for it is only tested.
-- **The check of the time step.** A reported run that passes, is at rest or is still swaying has
-  peaks that agree with those of the same run at half its step, which didn't stop early. A scale's
-  figures all come from one run, and only one at 1/16 can be unsettled. That it's the first run to
-  agree or to stop, and is unsettled only if none does, is only tested.
+  scale that was asked for collapses or exceeds the limit, 0 if they all pass, and otherwise 3.
+- **Passing.** A run passes just when no story has collapsed or peaked over its own limit, and the
+  building is either at rest, or swaying with too little energy to take any story past its limit or
+  topple it. So a run that's unsettled or that stopped early never passes, whatever the limit.
+- **Collapse.** No step counts as converged if it leaves a story beyond its collapse drift,
+  either way. A run that ends in a collapse has a story whose peak is beyond that drift. The time of
+  the collapse is only tested.
+- **The check of the time step.** A run only counts as at rest or still swaying, and so can only
+  pass, if the same run at half its step ran to its end with peaks that agree. A scale's figures all
+  come from one run, and only one at 1/16 can be unsettled. That the check ends at the first run to
+  agree or to stop is only tested.
 - **Finishing.** A run is at rest only if the energy that's left can't yield any story or take one
-  past its peak. If it's still swaying, it's judged by all the energy that's left. The formulas for
-  that energy, for how far it could take a story and for whether it could topple one are only
-  tested, by hand calculations and by swaying on after the run has ended.
-- **`No drift can exceed`.** Its figure is at least the reach of every story, unless it's NaN, and
-  it's left out just when some story could topple. That it's no larger than it need be, and its
-  units and rounding, are only tested.
+  past its peak. If it's still swaying, it's judged by all the energy that's left.
+- **`No drift can exceed`.** For a given energy, the figure covers every story, unless it isn't a
+  number. It gives way to `It could still collapse` just when that energy could topple a story. That
+  it's worked out from the energy that the run had left, and is no larger than it need be, is only
+  tested.
 - **The building.** A run has every story, in order, with the mass, stiffness, strength and damping
-  that were read. With `--p-delta`, each also has W / h for its own floor and all above, and a
-  stability ratio below 1. Which story is named for a ratio of 1 or more, and solving the equations
-  of motion, are only tested.
+  that were read. With `--p-delta`, each also carries the weight of its own floor and all above, and
+  has a stability ratio below 1. Which story is named for a ratio of 1 or more is only tested.
 - **The record.** Samples are accepted as a record just when there are at least two, and their times
   increase. A finished run has followed each interval once, in order and at its own scale, in equal
-  steps along the line between the two samples. A repeat at 1/n of the step gives each interval n
-  times as many. How many it gets to begin with is only tested.
-- **The starting step** follows the rule in NOTES.md, given the periods, which are only tested.
+  steps along the line between the two samples. A repeat at 1/n of the step takes n times as many.
+- **The starting step** is worked out from the periods by the rule in NOTES.md. That the record is
+  then cut into steps no longer than that is only tested.
 - **Convergence.** A step counts only if it converged or both of its halves were taken. Otherwise it
-  ends the run. The test for convergence, the order of the halves and the limit on halving are only
-  tested.
-- **Yielding.** A story's spring never carries more than its strength, and its slip
-  changes only when it's at that strength. Its peak never shrinks, and is never below its drift at
-  the end of a step. How far it slips, and the permanent drift that follows, are only tested.
+  ends the run. The test for convergence, that the halves make up the whole step in order, and the
+  limit on halving are only tested.
+- **Yielding.** A story's spring never carries more than its strength. A step only changes how bent
+  a story is if its spring is at that strength. No step lowers a story's peak, or leaves it below the
+  story's drift. That the bend and the peak are kept from each step to the next is only tested.
 - **Stories over the limit.** A run's list has each story that collapsed or is over its own limit
-  exactly once, and no other. Printing that list is only tested.
-- **The first excess.** The scales increase, and the run that's picked as the first to exceed the
-  limit is the first. The story that's picked as drifting furthest did so, and is the lowest in a
-  tie, provided that no drift is NaN. The one that's picked as collapsed is the lowest that did.
-  That a limit in percent ranks drifts as shares of height, and which run and which of those two
-  stories the conclusion speaks of, are only tested.
+  exactly once, and no other.
+- **The first excess.** The scales increase, and no run before the one that's picked as the first
+  excess exceeds the limit.
+- **The weakest story.** Within a run, the story that's picked as drifting furthest did so, and is
+  the lowest in a tie, as long as every drift is a number. The one that's picked as collapsed is the
+  lowest that did. Which run and which of those two the conclusion names, and that a limit in percent
+  ranks drifts as shares of height, are only tested.
 - **Refining.** `--refine` keeps every given run, keeps the runs in order of scale, and adds none
-  unless one exceeds the limit. Each added run is the one that its scale would have had if given,
-  with the same check of the time step. When the search ends, no multiple of 0.01 is left between
-  the first excess and the scale before it. `The building passes` is only said with `--refine`, and
-  of a run that passed. Which scales are tried, that the search ends, and that this line appears and
-  names the bottom of the gap, are only tested.
+  unless one exceeds the limit. Each added run is the one that its scale would have had if given.
+  When the search ends, no multiple of 0.01 is left between the first excess and the scale before
+  it. `The building passes` is only said of a run that passed. Which scales are tried, that the
+  search ends, and when that line appears and which scale it names, are only tested.
 - **The warning.** A conclusion that takes the weakest story from an unsettled or still swaying run
-  ends with its warning. That no other conclusion has it is only tested.
+  ends with `That peak may not be final.` That no other conclusion does is only tested.
 
 ## What's only tested
 All of the numbers. Periods are compared with closed forms. Drifts and energies are compared with
