@@ -43,3 +43,59 @@ and the record is examples/quake.csv unless another is given.
 The other named gaps did no harm. A collapse isn't checked at a shorter step, but a tenth of the step
 only moved the example's from scale 15.690 to 15.691. An unfinished bottom of `--refine`'s gap wasn't
 called a pass. No run or repeat failed to converge with the default options.
+
+## 2027-01-07, at 7eedac0: two bugs, neither of which changes a verdict
+
+### Bugs, worst first
+1. **A long stretch of still ground takes minutes, where seconds would do.** This record has a shock
+   and an aftershock two hours later, in 802 samples:
+
+       { cat examples/quake.csv
+         awk -F, 'NR > 1 { printf "%.3f,%s\n", $1 + 7200, $2 }' examples/quake.csv; } > tmp/two.csv
+       tmp/main examples/office.csv tmp/two.csv --limit-mm 30 --refine
+
+   - **Right:** about 16 s, on four Intel cores. That's what it takes if the sample at 10 s is `1e-9`
+     in place of `0.0000`, which needs as many steps and gives the same report, byte for byte.
+   - **Seen:** 253 s, with nothing printed meanwhile. Without `--refine` it's 87 s against 6 s.
+     Three stories of `100,400000,1500,1400,3`, with the shocks an hour apart, take 64 s against 5 s.
+     On the example, a gap of ten minutes isn't slowed.
+2. **The time of a collapse is wrong if the record's times are large, as Unix times are.** This
+   record is the example's, after a minute of still ground:
+
+       awk -F, 'NR == 1 { print; print "1700000000,0"; next }
+         { printf "%.3f,%s\n", $1 + 1700000060, $2 }' examples/quake.csv > tmp/unix.csv
+       tmp/main examples/office.csv tmp/unix.csv --limit-mm 30 --p-delta --scales 20
+
+   - **Right:** `Stopped at 1700000066.700 s`. NOTES.md times a collapse at the end of its step, and
+     the same record counted from 0 gives 66.700 s at each of the steps below.
+   - **Seen:** `1700000066.695`, which is five steps early. A shorter step makes it worse:
+     `--max-step 0.0001` gives `1700000066.638`, and `--max-step 0.00002` gives `1700000066.794`.
+
+### What else was tried
+- **The figures besides the peaks.** 1,500 random studies of 1 to 6 stories were compared with a
+  separate eigenvalue solver and integrator. They had records cut off in mid-shake, square pulses,
+  samples as close as 0.1 µs, and up to twice critical damping. Every period matched. In runs that
+  came to rest, permanent drifts and each story's energies were within about 3%, and in those still
+  swaying, so was the promise of `No drift can exceed`. The energy put in couldn't be compared in a
+  swaying run with P-delta, since it depends on the drift that the run ends with.
+- **Collapses.** All 253 of those that collapsed did so in the integrator too. The times were within
+  0.04 s, but for one undamped building that fell at 433 s against 382 s. In 400 more buildings at
+  28 scales each, no collapse went away with `--max-step 0.0001`.
+- **Changes that shouldn't matter.** In 100 studies, mirroring the record, giving it in m/s², and
+  making every mass and force 1,000 times larger left the drifts the same but for their sign.
+- **Edges.** The periods of 300 stories match the closed form. Negative times, a record of zeros,
+  numbers such as `-.1234E-02`, blank rows and columns, scales from 5e-324 to 1e308, misspelt
+  options, and a report to a full or closed output were each handled rightly, or refused.
+
+### Gaps for the owner to decide
+1. **Ditto marks can remove the top story, and pass a building that fails.** Give examples/office.csv
+   a column `note`, holding `steel`, `steel`, `"` and `"`. As CSV, the two marks quote all that's
+   between them, so story 4 becomes part of story 3's note. `--limit-mm 35 --scales 1` then passes
+   three stories, where the four drift 36.19 mm. Should a cell with a line break be refused?
+2. **An option that's given twice keeps only its last value.** On the example, `--limit-mm 30
+   --scales 1 --scales 0.5` never runs scale 1, which fails, and exits with 0. Should it be refused?
+3. **Columns that are ignored can still get a file refused.** That happens if two have the same
+   name, if one isn't UTF-8, or if a row leaves off `height_m` when no option needs it. Each exits
+   with 2 and a message. Should they be let through?
+4. **The limit is shown rounded.** `--limit-percent 0.125` is judged as given, but the report says
+   `Drift limit: 0.13% of story height`. Should it be shown in full?
