@@ -1116,3 +1116,86 @@ test "a refined report is that of the same scales given by hand, but for one lin
       == by_hand.stdout.lines()
   })
 }
+
+const office_rows = [
+  "1,300,240000,4200,2400,4.5",
+  "2,300,210000,3700,2100,3.5",
+  "3,300,150000,2100,1500,3.5",
+  "4,200,130000,1700,1300,3.5",
+]
+
+const wave_rows = ["0,0", "0.25,3", "0.5,0", "0.75,-4", "1,0", "1.25,1", "1.5,0"]
+
+// Returns a file with one more column. The first note is its name.
+fn with_notes(header: Str, rows: [Str], notes: [Str], ending: Str = "\n") -> Text {
+  var text = "{header.trim()},{notes[0]}{ending}"
+  for index, row in rows { text.add("{row},{notes[index + 1]}{ending}") }
+  text
+}
+
+fn line_break_refusal(file: Str, line: Int) -> CommandResult {
+  hint = "a lone \" opens a quoted cell, so it can't be a ditto mark"
+  CommandResult {
+    exit_code: 2,
+    stderr: "sway: {file}: a cell has a line break, on line {line} ({hint})\n",
+  }
+}
+
+test "ditto marks in the building are refused" with scenarios {
+  with_tool(() => {
+    notes = ["note", "steel", "steel", `"`, `"`]
+    write_file("office.csv", with_notes(tall_header, office_rows, notes))
+    expect run_command("office.csv waves.csv --limit-mm 35 --scales 1")
+      == line_break_refusal("office.csv", 4)
+  })
+}
+
+test "ditto marks in the record are refused" with scenarios {
+  with_tool(() => {
+    write_file("office.csv", tall_header + office_rows.join("\n"))
+    notes = ["note", "raw", `"`, `"`, `"`, `"`, `"`, `"`]
+    write_file("noted.csv", with_notes(record_header, wave_rows, notes))
+    expect run_command("office.csv noted.csv --limit-mm 35 --scales 1")
+      == line_break_refusal("noted.csv", 3)
+  })
+}
+
+test "quoted cells on one line are read, and --p-delta may be repeated" with scenarios {
+  with_tool(() => {
+    notes = ["note", `"steel, 12"" deep"`, `""""`, `""""`, `""`]
+    write_file("office.csv", with_notes(tall_header, office_rows, notes, "\r\n"))
+    outcome = run_command("office.csv waves.csv --limit-mm 35 --p-delta --scales 0.9 --p-delta")
+    expect outcome.exit_code == 1
+    expect outcome.stdout == """
+      Natural periods
+      Mode  Period (s)
+         1      0.6475
+         2      0.2494
+         3      0.1698
+         4      0.1356
+
+      P-delta
+      Story  Stability ratio  Collapse drift (mm)
+          1           0.0100              1752.06
+          2           0.0107              1650.67
+          3           0.0093              1498.98
+          4           0.0043              3033.66
+
+      Record: 7 samples over 1.50 s, with a peak of 0.408 g at scale 1
+      Time step: at most 1.0000 ms
+      Drift limit: 35.00 mm
+
+      Scale 0.9: OVER THE LIMIT in stories 1, 3
+      Story  Peak drift (mm)  Permanent drift (mm)  Yielding (kJ)  Damping (kJ)
+          1            42.64                 25.40         105.61         50.15
+          2            18.87                  1.27           4.65         35.12
+          3            36.33                 21.88          51.67         28.74
+          4             8.18                  0.00           0.00          5.50
+      Absorbed 281.42 kJ of the 281.46 kJ put in.
+
+      The limit is first exceeded at scale 0.9.
+      The weakest is story 1, with a peak drift of 42.64 mm at scale 0.9.
+
+      """
+  })
+}
