@@ -1199,3 +1199,51 @@ test "quoted cells on one line are read, and --p-delta may be repeated" with sce
       """
   })
 }
+
+table Note    | cell: Str        | has_break: Bool {
+  plain       | "steel"          | false
+  blank       | ""               | false
+  quoted      | `"a, 12"" beam"` | false
+  quote_alone | `""""`           | false
+  ditto       | `"`              | true
+  over_lf     | "\"a\nb\""       | true
+  over_crlf   | "\"a\"\"\r\n\""  | true
+  over_cr     | "\"\rb\""        | true
+}
+
+// Each file has a header and four rows, and the notes go in its first column or its last.
+test "notes never change a report, unless one has a line break and the file is refused" (
+  notes: [Note; 5],
+  is_in_record: Bool,
+  is_first: Bool,
+  has_mark: Bool,
+  is_crlf: Bool,
+) with scenarios {
+  with_tool(() => {
+    building_lines = [tall_header.trim()] + office_rows[..]
+    record_lines = [record_header.trim()] + wave_rows[..4]
+    write_file("office.csv", building_lines.join("\n"))
+    write_file("ground.csv", record_lines.join("\n"))
+    study = "office.csv ground.csv --limit-percent 1 --scales 1"
+    without_notes = run_command(study)
+
+    (file, lines) = if is_in_record {
+      ("ground.csv", record_lines)
+    } else {
+      ("office.csv", building_lines)
+    }
+
+    var text = if has_mark { "\u{feff}" } else { "" }
+    for index, line in lines {
+      text.add(if is_first { "{notes[index].cell},{line}" } else { "{line},{notes[index].cell}" })
+      text.add(if is_crlf { "\r\n" } else { "\n" })
+    }
+
+    write_file(file, text)
+    if notes.find_where(note => note.has_break) is some(index) {
+      expect run_command(study) == line_break_refusal(file, index + 1)
+    } else {
+      expect run_command(study) == without_notes and without_notes.stderr == ""
+    }
+  })
+}
