@@ -20,6 +20,7 @@
 11. Without `--limit-percent` and `--p-delta`, a study's report owes nothing to heights or weight.
 12. A scale that `--refine` adds is reported just as it would be if it had been given in `--scales`.
 13. The figure in `No drift can exceed` covers every story.
+14. No story or sample is silently lost.
 
 ## Other rules
 - The drift limit is either one length for every story, or one share of each story's own height.
@@ -51,6 +52,7 @@
   out of a float's range, is refused.
 - Masses, stiffnesses, strengths, scales and the limit must be above zero. Damping may be zero.
   Columns with other names are ignored, and so is `height_m` unless an option needs it.
+- An LF, a CR LF or a lone CR in a cell is a line break. Lines are counted by their LFs, from 1.
 - With `--p-delta`, the lowest story whose stability ratio is 1 or more is named as bad input. A
   ratio within 1e-12 of 1 counts as 1, since rounding can take an exact 1 just below it.
 - A collapse is timed at the end of its step, which may be a subdivided one. Every story that's

@@ -74,6 +74,10 @@ Both files are CSV, and the column names give the units.
 - **The record** has `time_s`, and either `acceleration_g` or `acceleration_m/s2`. The times must
   increase, but needn't be evenly spaced. The one in examples/ is synthetic.
 
+**No cell may hold a line break,** in either file and in any column, the header included. A note that
+runs over two lines can't be told from ditto marks (`"`), which would swallow the rows between them.
+Such a file is refused, with the line on which the cell begins. Quoted cells on one line are fine.
+
 ## Method
 Each story is an elastic-perfectly-plastic spring beside a damper. There's no hardening or loss of
 strength, and without `--p-delta` nothing can collapse.
