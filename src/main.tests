@@ -1247,3 +1247,32 @@ test "notes never change a report, unless one has a line break and the file is r
     }
   })
 }
+
+test "an option that takes a value is refused by name if it's given twice" with scenarios {
+  (name, first, second) = each(
+    ("--scales", "1", "0.5"),
+    ("--limit-mm", "30", "50"),
+    ("--limit-percent", "1", "2"),
+    ("--max-step", "0.0005", "0.001"),
+    ("--max-iterations", "1", "20"),
+    ("--max-halvings", "0", "12"),
+  )
+
+  limit = if name.starts_with("--limit") { "" } else { "--limit-mm 30 " }
+  earlier = "{name}{each(" ", "=")}{first}"
+  later = "{name}{each(" ", "=")}{each(first, second)}"
+  with_tool(() => {
+    write_file("office.csv", tall_header + office_rows.join("\n"))
+    expect run_command("{earlier} office.csv waves.csv {limit}{later}")
+      == CommandResult { exit_code: 2, stderr: "sway: {name} was given twice (see --help)\n" }
+  })
+}
+
+test "a flag that's repeated does what it does once" with scenarios {
+  flag = each("--p-delta", "--refine")
+  with_tool(() => {
+    study = "tall_hut.csv waves.csv --limit-mm 30 --scales 0.25,1"
+    once = run_command("{study} {flag}")
+    expect once != run_command(study) and run_command("{flag} {study} {flag}") == once
+  })
+}
