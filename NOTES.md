@@ -20,7 +20,7 @@
 11. Without `--limit-percent` and `--p-delta`, a study's report owes nothing to heights or weight.
 12. A scale that `--refine` adds is reported just as it would be if it had been given in `--scales`.
 13. The figure in `No drift can exceed` covers every story.
-14. No story or sample is silently lost.
+14. No story or sample is silently lost, and no option's value is silently replaced by another.
 
 ## Other rules
 - The drift limit is either one length for every story, or one share of each story's own height.

@@ -62,7 +62,8 @@ had drifted as far as these.
 
 It exits with 0 if every run passes, 1 if the limit is exceeded or a story collapses, 3 if neither
 was seen but a run didn't finish, 2 for bad input, and 4 if the output was lost. `--help` lists the
-options.
+options. One that takes a value is bad input if it's given twice, even with the same value.
+`--p-delta` and `--refine` may be repeated.
 
 ## Input
 Both files are CSV, and the column names give the units.

@@ -170,7 +170,7 @@ fn main() -> u8 {
       }
   }
 
-  options = cli.read<Options>("sway") catch e { return cli.report(e) }
+  options = cli.read<Options>("sway", reject_repeats: true) catch e { return cli.report(e) }
   Study { plan, limit } = read_study(options) catch e {
     return io.report(bad_input_code, "sway: {system.unquoted_line(e.message)}")
   }
