@@ -1276,3 +1276,97 @@ test "a flag that's repeated does what it does once" with scenarios {
     expect once != run_command(study) and run_command("{flag} {study} {flag}") == once
   })
 }
+
+test "a limit of three decimals in percent is shown with them, and so are the shares"
+    with scenarios {
+  with_tool(() => {
+    write_file("office.csv", tall_header + office_rows.join("\n"))
+    outcome = run_command("office.csv waves.csv --limit-percent 0.333 --scales 0.43,0.432")
+    expect outcome.exit_code == 1
+    expect outcome.stdout == """
+      Natural periods
+      Mode  Period (s)
+         1      0.6443
+         2      0.2484
+         3      0.1692
+         4      0.1349
+
+      Record: 7 samples over 1.50 s, with a peak of 0.408 g at scale 1
+      Time step: at most 1.0000 ms
+      Drift limit: 0.333% of story height
+
+      Scale 0.43: passes
+      Story  Peak drift (mm)  Peak drift (%)  Permanent drift (mm)  Yielding (kJ)  Damping (kJ)
+          1            12.83           0.285                  0.00           0.00         13.63
+          2            11.64           0.332                  0.00           0.00         11.24
+          3            10.89           0.311                  0.00           0.00          7.98
+          4             5.24           0.150                  0.00           0.00          1.73
+      Absorbed 34.58 kJ of the 34.59 kJ put in.
+
+      Scale 0.432: OVER THE LIMIT in story 2
+      Story  Peak drift (mm)  Peak drift (%)  Permanent drift (mm)  Yielding (kJ)  Damping (kJ)
+          1            12.89           0.286                  0.00           0.00         13.76
+          2            11.69           0.334                  0.00           0.00         11.35
+          3            10.94           0.313                  0.00           0.00          8.05
+          4             5.26           0.150                  0.00           0.00          1.75
+      Absorbed 34.90 kJ of the 34.91 kJ put in.
+
+      The limit is first exceeded at scale 0.432.
+      The weakest is story 2, with a peak drift of 11.69 mm (0.334%) at scale 0.432.
+
+      """
+  })
+}
+
+test "so is one in millimeters, with the peaks and the reach" with scenarios {
+  with_tool(() => {
+    write_file("shed.csv", "{building_header}1,10,2000,300,0\n2,10,6000,200,0\n")
+    write_file("pulse.csv", "{record_header}0,0\n0.125,2\n0.25,0\n")
+    outcome = run_command("shed.csv pulse.csv --limit-mm 31.5450 --scales 1")
+    expect outcome.exit_code == 0
+    expect outcome.stdout == """
+      Natural periods
+      Mode  Period (s)
+         1      0.6561
+         2      0.1737
+
+      Record: 3 samples over 0.25 s, with a peak of 0.204 g at scale 1
+      Time step: at most 1.0000 ms
+      Drift limit: 31.545 mm
+
+      Scale 1: passes
+      Story  Peak drift (mm)  Permanent drift (mm)  Yielding (kJ)  Damping (kJ)
+          1           21.144                  0.00           0.00          0.00
+          2            3.935                  0.00           0.00          0.00
+      Absorbed 0.00 kJ of the 0.49 kJ put in.
+      Still swaying long after the record, so these figures may not be final. No drift can exceed 22.079 mm from then on.
+
+      The limit isn't exceeded at any tested scale.
+      The weakest is story 1, with a peak drift of 21.144 mm at scale 1.
+      That peak may not be final.
+
+      """
+  })
+}
+
+test "a limit has the fewest decimals from two to six that give it, or is rounded to six"
+    with scenarios {
+  (given, shown) = each(
+    ("30", "30.00"),
+    ("0.001", "0.001"),
+    ("1.25e-3", "0.00125"),
+    ("0.000001", "0.000001"),
+    ("0.3333336", "0.333334"),
+    ("0.3300001", "0.330000"),
+    ("9.9999999", "10.000000"),
+    ("30.000000000000004", "30.000000"),
+    ("1e-9", "0.000000"),
+    ("1e21", "1000000000000000000000.00"),
+  )
+
+  (option, unit) = each(("--limit-mm", " mm"), ("--limit-percent", "% of story height"))
+  with_tool(() => {
+    outcome = run_command("tall_hut.csv kick.csv {option} {given} --scales 1")
+    expect outcome.stdout.lines().has("Drift limit: {shown}{unit}")
+  })
+}
