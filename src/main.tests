@@ -1370,3 +1370,35 @@ test "a limit has the fewest decimals from two to six that give it, or is rounde
     expect outcome.stdout.lines().has("Drift limit: {shown}{unit}")
   })
 }
+
+type Digit = Int where 0 <= it <= 9
+
+// Returns how many decimals each figure has, in the first line that has this phrase.
+fn decimals_in(report: Str, phrase: Str) -> List<Int> {
+  line = report.lines().first_where(line => line.contains(phrase)) else panic("no such line")
+  line.words()
+    .filter_map(word => word.trim_chars(ascii_set("(%).")).cut('.').1.map(digits => digits.size))
+}
+
+// The shed is still swaying at the first scale, and over any of these limits at the second.
+test "any limit is shown as typed, and just the figures judged against it have its decimals" (
+  whole: u8,
+  digits: [Digit; 6],
+  in_percent: Bool,
+) with scenarios {
+  if whole == 0 and digits.sum() == 0 { return }
+  places = max(2, 1 + (digits.find_last_where(digit => digit > 0) else 0))
+  texts = digits.map(digit => "{digit}")
+  (option, unit) = if in_percent { ("percent", "% of story height") } else { ("mm", " mm") }
+  peak: List<Int> = if in_percent { [2, places] } else { [places] }
+  with_tool(() => {
+    write_file("shed.csv", "{tall_header}1,10,40000,300,0,2\n")
+    limit = "--limit-{option} {whole}.{texts.join("")}"
+    report = run_command("shed.csv bump.csv {limit} --scales 1,100").stdout
+    expect report.lines().has("Drift limit: {whole}.{texts[..places].join("")}{unit}")
+    expect decimals_in(report, "    1  ") == peak + [2, 2, 2]
+    expect decimals_in(report, "Absorbed") == [2, 2]
+    expect decimals_in(report, "No drift can exceed") == [places]
+    expect decimals_in(report, "The weakest") == peak
+  })
+}
