@@ -21,6 +21,7 @@
 12. A scale that `--refine` adds is reported just as it would be if it had been given in `--scales`.
 13. The figure in `No drift can exceed` covers every story.
 14. No story or sample is silently lost, and no option's value is silently replaced by another.
+15. The report states the limit that was given, to as many as six decimals.
 
 ## Other rules
 - The drift limit is either one length for every story, or one share of each story's own height.
@@ -31,7 +32,7 @@
 - A run that's still swaying when time runs out, and isn't unsettled, passes if the energy that's
   left couldn't take any story past its own limit, or collapse one.
 - A drift counts in either direction, and one that's exactly at the limit is within it. It's
-  judged before it's rounded to 0.01 mm or 0.01%, so one that prints as the limit may be over it.
+  judged before it's rounded, so one that prints as the limit may be over it.
   One that's exactly at the collapse drift hasn't collapsed.
 - A permanent drift has a sign, which is positive in the record's positive direction.
 - Every scale is run, even after one exceeds the limit. They default to 0.25 to 2, in quarters.

@@ -60,6 +60,10 @@ Without `--p-delta`, that peak is 83.63 mm (2.39%). **A collapse is only an esti
 stories still neither harden nor lose strength. A real story would be likely to fail long before it
 had drifted as far as these.
 
+The limit is shown with the fewest decimals, from two to six, that give it exactly, or else rounded
+to six. The figures that are judged against it get as many: the peak drifts in the limit's own unit,
+and the figure in `No drift can exceed`. So `--limit-percent 0.333` tells 0.332% from 0.334%.
+
 It exits with 0 if every run passes, 1 if the limit is exceeded or a story collapses, 3 if neither
 was seen but a run didn't finish, 2 for bad input, and 4 if the output was lost. `--help` lists the
 options. One that takes a value is bad input if it's given twice, even with the same value.

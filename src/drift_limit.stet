@@ -1,11 +1,12 @@
 // How far the stories may drift. They're named by their positions from the ground, starting at 0.
 import ./building { Positive }
 
+// The figure is kept as it was given, since the report has to state it.
 pub type Limit =
-  | length(meters: F64)
+  | length(mm: F64)
   | share(percent: F64, heights: List<Positive>)  // There's a height for each story.
 
-// Returns a drift in the limit's own units, in which the stories are both judged and ranked.
+// Returns a drift in meters or in percent, in which the stories are both judged and ranked.
 pub fn Limit.measure(self, story: Int, drift: F64) -> F64 {
   match self {
     :length(_) => drift
@@ -13,9 +14,17 @@ pub fn Limit.measure(self, story: Int, drift: F64) -> F64 {
   }
 }
 
+pub fn Limit.as_given(self) -> F64 {
+  match self {
+    :length(mm) => mm
+    :share(percent, _) => percent
+  }
+}
+
+// Returns the limit in the units of `measure`.
 fn Limit.amount(self) -> F64 {
   match self {
-    :length(meters) => meters
+    :length(mm) => mm / 1000.0
     :share(percent, _) => percent
   }
 }
@@ -23,7 +32,7 @@ fn Limit.amount(self) -> F64 {
 // A drift that's exactly at the limit is within it.
 pub fn Limit.allows(self, story: Int, drift: F64) -> Bool {
   claim result == match self {
-    :length(meters) => drift <= meters
+    :length(mm) => drift <= mm / 1000.0
     :share(percent, heights) => 100.0 * drift / heights[story] <= percent
   }
 
@@ -33,7 +42,7 @@ pub fn Limit.allows(self, story: Int, drift: F64) -> Bool {
 // A drift that isn't a number is neither allowed nor over the limit.
 pub fn Limit.is_exceeded_by(self, story: Int, drift: F64) -> Bool {
   claim result == match self {
-    :length(meters) => drift > meters
+    :length(mm) => drift > mm / 1000.0
     :share(percent, heights) => 100.0 * drift / heights[story] > percent
   }
 

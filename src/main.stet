@@ -107,7 +107,7 @@ fn read_study(options: Options) -> Study {
   // The limit is the one that was given, and a share is of the heights that were read.
   claim if succeeds {
     match result.limit {
-      :length(meters) => options.limit_mm is some(mm) and meters == mm / 1000.0
+      :length(mm) => options.limit_mm == mm
       :share(percent, heights) => options.limit_percent == percent
         and any read_building(given) returned parsed {
           identical(given, options) and identical(parsed.1, heights)
@@ -129,7 +129,7 @@ fn read_study(options: Options) -> Study {
   limit: Limit = if options.limit_percent is some(percent) {
     :share(percent, heights)
   } else {
-    :length((options.limit_mm else panic("Options has one of the limits")) / 1000.0)
+    :length(options.limit_mm else panic("Options has one of the limits"))
   }
 
   Study { plan, limit }

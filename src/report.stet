@@ -6,6 +6,10 @@ import ./frame { Frame }
 import ./shaking { Plan, Run }
 import ./verdict
 
+const max_places = 6
+
+type Places = Int where 2 <= it <= max_places
+
 pub fn describe_study(plan: Plan, runs: [Run], limit: Limit, is_refined: Bool) -> Text {
   var sections: List<Text> = [describe_periods(plan.periods)]
   if plan.stories.any(story => story.softening > 0.0) {
@@ -22,15 +26,13 @@ fn describe_inputs(plan: Plan, limit: Limit) -> Text {
   record = plan.record
   duration = two_places(record.duration())
   peak = record.peak_in_g().to_fixed(3)
-  amount = match limit {
-    :length(meters) => "{millimeters(meters)} mm"
-    :share(percent, _) => "{two_places(percent)}% of story height"
-  }
+  amount = rounded(limit.as_given(), places_of(limit))
+  unit = if limit is :length(_) { " mm" } else { "% of story height" }
 
   """
     Record: {record.samples.size} samples over {duration} s, with a peak of {peak} g at scale 1
     Time step: at most {(1000.0 * plan.time_step).to_fixed(4)} ms
-    Drift limit: {amount}
+    Drift limit: {amount}{unit}
 
     """
 }
@@ -61,17 +63,34 @@ fn describe_p_delta(stories: [Story]) -> Text {
 }
 
 // Rounding first keeps a tiny negative number from being shown as -0.00.
-fn two_places(value: F64) -> Text { value.round_to(2).to_fixed(2) }
+fn rounded(value: F64, places: Places) -> Text { value.round_to(places).to_fixed(places) }
+
+fn two_places(value: F64) -> Text { rounded(value, 2) }
 
 fn millimeters(meters: F64) -> Text { two_places(1000.0 * meters) }
+
+// Returns the fewest decimals that give the limit exactly, or else the most.
+fn places_of(limit: Limit) -> Places {
+  for places in 2..max_places {
+    if limit.as_given().round_to(places) == limit.as_given() { return places }
+  }
+
+  max_places
+}
+
+// A figure that's judged against the limit is shown in the limit's unit, and with its decimals.
+fn judged_figure(measure: F64, limit: Limit) -> Text {
+  rounded(if limit is :length(_) { 1000.0 * measure } else { measure }, places_of(limit))
+}
 
 fn describe_stories(run: Run, limit: Limit) -> Text {
   var heading: List<Text> = ["Story", "Peak drift (mm)"]
   if limit is :share(_, _) { heading.push("Peak drift (%)") }
   var rows: List<List<Text>> = [heading + ["Permanent drift (mm)", "Yielding (kJ)", "Damping (kJ)"]]
   for story, level in run.levels {
-    var row: List<Text> = ["{story + 1}", millimeters(level.peak_drift)]
-    if limit is :share(_, _) { row.push(two_places(limit.measure(story, level.peak_drift))) }
+    var row: List<Text> = ["{story + 1}"]
+    if limit is :share(_, _) { row.push(millimeters(level.peak_drift)) }
+    row.push(judged_figure(limit.measure(story, level.peak_drift), limit))
     row.push(
       if level.has_collapsed() { "collapsed" } else { millimeters(level.frame.permanent_drift()) }
     )
@@ -134,8 +153,8 @@ fn describe_reach(run: Run, energy: F64, limit: Limit) -> Text {
 
 fn describe_measure(measure: F64, limit: Limit) -> Text {
   match limit {
-    :length(_) => "{millimeters(measure)} mm"
-    :share(_, _) => "{two_places(measure)}%"
+    :length(_) => "{judged_figure(measure, limit)} mm"
+    :share(_, _) => "{judged_figure(measure, limit)}%"
   }
 }
 
@@ -146,7 +165,7 @@ fn describe_stop(time: F64, cause: Str) -> Text {
 // The runs are in order of increasing scale, and there's at least one.
 fn conclude(runs: [Run], limit: Limit, is_refined: Bool = false) -> Text {
   // Only describe_weakest quotes a peak, and if that may not be final, the warning comes last.
-  claim never uses two_places except [describe_weakest]
+  claim never uses rounded except [describe_weakest]
   claim every describe_weakest(run, _) returned _ {
     if run.ending is :unsettled | :still_swaying(_) {
       result.ends_with("That peak may not be final.\n")
@@ -210,8 +229,8 @@ fn describe_weakest(run: Run, limit: Limit) -> Text {
 
   story = verdict.weakest_story(run, limit)
   peak = run.levels[story].peak_drift
-  var drift = "{millimeters(peak)} mm"
-  if limit is :share(_, _) { drift.add(" ({two_places(limit.measure(story, peak))}%)") }
+  judged = describe_measure(limit.measure(story, peak), limit)
+  drift = if limit is :share(_, _) { "{millimeters(peak)} mm ({judged})" } else { judged }
   if run.ending is :not_converged(_) | :overflowed(_) {
     return "The weakest so far is story {story + 1},"
       + " which had drifted {drift} when that run stopped.\n"

@@ -1,7 +1,7 @@
 import ./helpers { run_with, swaying_to, weigh_down }
 import ./shaking { Ending }
 
-const limit = Limit.length(0.02)
+const limit = Limit.length(20.0)
 
 test "a run's table has each story's drifts and energies" {
   var run = Run { ..run_with([0.0125, 1.5], scale: 0.5), input_energy: 7.0, halvings: 3 }

@@ -3,38 +3,38 @@ import ./shaking { Ending }
 
 test "stories with equal drifts are each listed, and one at the limit isn't" {
   run = run_with([1.0, 3.0, 2.0, 3.0])
-  expect stories_over_limit(run, :length(2.0)) == [1, 3]
-  expect weakest_story(run, :length(2.0)) == 1
-  expect judge(run, :length(2.0)) == :exceeds
-  expect judge(run, :length(3.0)) == :passes
+  expect stories_over_limit(run, :length(2000.0)) == [1, 3]
+  expect weakest_story(run, :length(2000.0)) == 1
+  expect judge(run, :length(2000.0)) == :exceeds
+  expect judge(run, :length(3000.0)) == :passes
 }
 
 test "a run that's unsettled or stopped early can exceed the limit but can't pass" {
   ending = each(Ending.unsettled, Ending.not_converged(1.0), Ending.overflowed(1.0))
-  expect judge(run_with([0.0], ending), :length(2.0)) == :unfinished
-  expect judge(run_with([3.0], ending), :length(2.0)) == :exceeds
+  expect judge(run_with([0.0], ending), :length(2000.0)) == :unfinished
+  expect judge(run_with([3.0], ending), :length(2000.0)) == :exceeds
 }
 
 test "a building that's still swaying passes only if it can't reach the limit" {
-  expect judge(run_with([1.0], swaying_to(2.0)), :length(2.0)) == :passes
-  expect judge(run_with([1.0], swaying_to(each(2.1, F64.nan()))), :length(2.0)) == :unfinished
+  expect judge(run_with([1.0], swaying_to(2.0)), :length(2000.0)) == :passes
+  expect judge(run_with([1.0], swaying_to(each(2.1, F64.nan()))), :length(2000.0)) == :unfinished
 }
 
 test "any one story's reach keeps a swaying building from passing" {
   var run = run_with([1.0, 1.0, 1.0], swaying_to(2.0))
   edit level = run.levels[each(0..3)]
   level.frame = level.frame.moved_by(-1.5).moved_by(1.0)
-  expect judge(run, :length(2.4)) == :unfinished
-  expect judge(run, :length(2.5)) == :passes
+  expect judge(run, :length(2400.0)) == :unfinished
+  expect judge(run, :length(2500.0)) == :passes
 }
 
 test "a later pass hides neither an excess nor an unfinished run" {
   stopped = run_with([0.0], :not_converged(0.0))
   runs = [run_with([1.0]), stopped, run_with([3.0]), run_with([1.0]), run_with([4.0])]
-  expect first_exceeding(runs, :length(2.0)) == 2
-  expect judge_all(runs, :length(2.0)) == :exceeds
-  expect judge_all(runs, :length(5.0)) == :unfinished
-  expect judge_all(runs[2..], :length(5.0)) == :passes
+  expect first_exceeding(runs, :length(2000.0)) == 2
+  expect judge_all(runs, :length(2000.0)) == :exceeds
+  expect judge_all(runs, :length(5000.0)) == :unfinished
+  expect judge_all(runs[2..], :length(5000.0)) == :passes
 }
 
 // The limits are 4, 1 and 2 m.
@@ -60,7 +60,7 @@ test "a collapsed story is listed once, whether or not it's also over its limit"
   var run = run_with([1.0, 1.0, 3.0, 3.0, 1.0], :collapsed(1.0))
   weigh_down(edit run, 0, 1.0)
   for story in [1, 3] { weigh_down(edit run, story, 0.9) }
-  expect stories_over_limit(run, :length(2.0)) == [1, 2, 3]
+  expect stories_over_limit(run, :length(2000.0)) == [1, 2, 3]
   expect stories_over_limit(run, :length(F64.infinity())) == [1, 3]
   expect judge(run, :length(F64.infinity())) == :exceeds
   expect lowest_collapsed(run) == 1
@@ -70,8 +70,8 @@ test "a collapsed story is listed once, whether or not it's also over its limit"
 test "a run that could still collapse is unfinished under any limit, unless a peak is over it" {
   var run = run_with([0.5, 0.5], :still_swaying(1.01))
   weigh_down(edit run, each(0..2), 2.0)
-  limit = each(Limit.length(1e300), Limit.share(1e308, [1e308, 1e308]))
+  limit = each(Limit.length(1e303), Limit.share(1e308, [1e308, 1e308]))
   expect judge(run, limit) == :unfinished
-  expect judge(run, :length(0.4)) == :exceeds
+  expect judge(run, :length(400.0)) == :exceeds
   expect judge(Run { ..run, ending: :still_swaying(0.99) }, limit) == :passes
 }
