@@ -592,3 +592,50 @@ test "a story that leans far isn't at rest while it could still yield" {
   expect check_ending(strongest) == :at_rest
   expect strongest.run(1.0).levels[0].frame.permanent_drift().is_near(-0.16, 1e-4)
 }
+
+// A processor can take many times as long over a float that's too small to be normal. The energies
+// square the motion, so its square has to be normal too.
+fn is_quick_to_work_with(value: F64) -> Bool {
+  value == 0.0 or value * value >= F64.smallest_normal()
+}
+
+// The stories may be bent, leaning or straight, and their sway dies away within the 100 s.
+test "however a sway dies away on still ground, it never leaves numbers that are slow" (
+  count: StoryCount,
+  grades: [[Grade; 4]; 4],
+  pulses: [i8; 3],
+) {
+  stories = grades[..count].map(grade => {
+    Story {
+      mass: 1.0,
+      stiffness: 2e3 * F64(grade[0]),
+      strength: [1e3, 30.0, 10.0, 3.0][grade[1] - 1],
+      damping: [100.0, 50.0, 200.0, 20.0][grade[2] - 1],
+      softening: [0.0, 0.0, 0.1, 3.0][grade[3] - 1],
+    }
+  })
+
+  plan = plan_for(stories, List.filled_by(3, at => (0.1 * F64(at), F64(pulses[at]) / 16.0)))
+  var progress = Progress { motion: Motion.at_rest(stories), time: 0.0 }
+  progress.follow_record(plan, 1.0, 1)
+
+  // Each stretch is as short as a record that's padded with zeros would have.
+  (from, to) = (Sample { time: 0.0, acceleration: 0.0 }, Sample { time: 0.01, acceleration: 0.0 })
+  for _ in 0..10_000 {
+    progress.follow_interval(plan, from, to, 1.0, 1)
+    for level in progress.motion.levels {
+      expect is_quick_to_work_with(level.velocity) and is_quick_to_work_with(level.frame.force)
+    }
+  }
+}
+
+// Halving a float is exact, so an elastic building's drifts shrink by just as much as the shaking.
+test "a sway is followed over still ground, however faint the shaking was" {
+  faintness = 0.5.powi(each(100, 300, 400, 600))
+  stories = hut(1e3, 1.0) + hut(1e3, 1.0)
+  plan = plan_for(stories, kick[..] + [(3.0, 0.0), (3.1, 20.0), (3.2, 0.0), (9.0, 0.0)])
+  faint = plan.run(faintness)
+  for index, level in plan.run(1.0).levels {
+    expect faint.levels[index].peak_drift == faintness * level.peak_drift
+  }
+}
