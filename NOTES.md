@@ -43,6 +43,7 @@
   limit, no story is named.
 - The ground's acceleration is linear between samples, and zero after the last. No baseline
   correction is made.
+- Ground that's exactly still takes no longer to follow than ground that's nearly still.
 - The starting time step is 1/40 of the shortest period, kept between 1/4000 and 1/400 of the
   longest. It's never over 1 ms, and never spans a sample. `--max-step` can only shorten it.
 - A repeat cuts the steps that were planned, in the record and in the free sway. It subdivides those

@@ -93,6 +93,9 @@ the building sways freely until its drifts can no longer change. One with little
 be swaying after 200 periods, or half an hour if that's sooner. That run passes only if the energy
 that's left couldn't take any story past its limit or collapse it, and is otherwise unfinished.
 
+On a long stretch of still ground, a velocity or a force that has died away to 1e-100 of its story's
+peak is set to zero. That's too little to show, and smaller numbers can slow a processor badly.
+
 ## P-delta
 A story of height h carries W, the weight of its own floor and all above, with g = 9.80665 m/s². At
 a drift d it resists with W × d / h less force, and the periods use its stiffness less W / h.

@@ -50,6 +50,8 @@ pub fn Frame.moved_by(self, change: F64) -> Frame {
   Frame { ..self, force, slip: @slip + (elastic_force - force) / @stiffness }
 }
 
+pub fn Frame.unloaded(self) -> Frame { Frame { ..self, force: 0.0 } }
+
 // The energy that the story would give back if it returned to its permanent drift.
 pub fn Frame.sway_energy(self) -> F64 {
   resistance = @force - @push()

@@ -14,6 +14,10 @@ import ./frame { Frame }
 // A step has converged when no story's force is wrong by more than this share of its strength.
 const force_tolerance = 1e-10
 
+// A force is spent below this share of the most that its spring has carried, and a velocity below
+// this share of its story's peak drift each second. That's far less than a float's rounding.
+const spent_share = 1e-100
+
 // One story and the floor on top of it, with what has happened to them so far.
 pub data Level {
   mass: F64,
@@ -160,6 +164,22 @@ pub fn Motion.attempt(edit self, step: Step, max_iterations: Int) -> Attempt {
   }
 
   :not_converged
+}
+
+// On still ground, a damped sway would shrink into the subnormal floats and never reach zero, and a
+// processor can take many times as long over those.
+pub fn Motion.drop_spent_sway(edit self) {
+  claim @levels.size == (old @levels).size
+  claim every story, level in @levels { can_follow(level, (old @levels)[story]) }
+
+  for edit level in @levels {
+    if level.velocity.abs() < spent_share * level.peak_drift { level.velocity = 0.0 }
+    peak_force = min(level.frame.stiffness * level.peak_drift, level.frame.strength)
+    if level.frame.force.abs() < spent_share * peak_force {
+      level.frame = level.frame.unloaded()
+      level.peak_drift = max(level.peak_drift, level.frame.drift().abs())
+    }
+  }
 }
 
 // Finds each story's change in drift, supposing that the trials are right about which ones yield.

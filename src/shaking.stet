@@ -18,6 +18,9 @@ const resting_energy_share = 1e-4
 // A run of this many steps would take hours, which points to a mistake in the units.
 const max_steps = 10_000_000_000
 
+// Looking for spent sway at every step would slow every run.
+const steps_between_drops = 256
+
 pub type Iterations = Int where it >= 1
 pub type Halvings = Int where 0 <= it <= 50  // Beyond that, a float can't tell the times apart.
 
@@ -154,7 +157,7 @@ pub fn Plan.run(self, scale: F64, divisor: Divisor = 1) -> Run {
   }
 }
 
-type Progress { motion: Motion, time: F64, halvings: Int = 0 }
+type Progress { motion: Motion, time: F64, steps: Int = 0, halvings: Int = 0 }
   claim every method { has_same_stories(@motion.levels, (old self).motion.levels) }
 
 spec fn has_same_stories(later: [Level], earlier: [Level]) -> Bool {
@@ -293,6 +296,8 @@ fn Progress.take_step(edit self, step: Step, solver: Solver) {
   }
 
   @advance(step, solver.max_iterations, solver.max_halvings)
+  @steps += 1
+  if @steps % steps_between_drops == 0 { @motion.drop_spent_sway() }
 }
 
 fn Progress.advance(edit self, step: Step, max_iterations: Int, halvings_left: Halvings) {
