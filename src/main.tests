@@ -1402,3 +1402,61 @@ test "any limit is shown as typed, and just the figures judged against it have i
     expect decimals_in(report, "The weakest") == peak
   })
 }
+
+fn write_unix_study() {
+  write_file("frame.csv", "{tall_header}1,3,50,40,8,6\n2,1,300,0.6,2,2.5\n")
+  write_file(
+    "unix.csv",
+    "{record_header}1700000000,0\n1700000060,0\n1700000060.25,2\n1700000060.5,0\n",
+  )
+}
+
+test "a collapse is timed in Unix time, in the free sway and in the record" with scenarios {
+  with_tool(() => {
+    write_unix_study()
+    outcome = run_command("frame.csv unix.csv --limit-mm 1000 --p-delta --scales 3,6")
+    expect outcome.exit_code == 1
+    expect outcome.stdout == """
+      Natural periods
+      Mode  Period (s)
+         1      1.9151
+         2      0.3148
+
+      P-delta
+      Story  Stability ratio  Collapse drift (mm)
+          1           0.1308              6118.30
+          2           0.0131               152.96
+
+      Record: 4 samples over 60.50 s, with a peak of 0.204 g at scale 1
+      Time step: at most 1.0000 ms
+      Drift limit: 1000.00 mm
+
+      Scale 3: OVER THE LIMIT in story 2
+      Story  Peak drift (mm)  Permanent drift (mm)  Yielding (kJ)  Damping (kJ)
+          1           248.77                  0.00           0.00          1.18
+          2           153.62             collapsed           0.09          0.17
+      Absorbed 1.44 kJ of the 3.54 kJ put in.
+      Stopped at 1700000060.577 s because story 2 collapsed. These figures only go that far.
+
+      Scale 6: OVER THE LIMIT in story 2
+      Story  Peak drift (mm)  Permanent drift (mm)  Yielding (kJ)  Damping (kJ)
+          1           389.35                  0.00           0.00          3.87
+          2           154.13             collapsed           0.09          0.24
+      Absorbed 4.19 kJ of the 13.39 kJ put in.
+      Stopped at 1700000060.450 s because story 2 collapsed. These figures only go that far.
+
+      The first collapse seen is at scale 3, in story 2.
+      The limit is first exceeded at scale 3.
+      The weakest is story 2, which collapses at scale 3.
+
+      """
+  })
+}
+
+test "a shorter step doesn't skew the time of that collapse" with scenarios {
+  with_tool(() => {
+    write_unix_study()
+    study = "frame.csv unix.csv --limit-mm 1000 --p-delta --scales 3 --max-step 0.00002"
+    expect run_command(study).stdout.contains("Stopped at 1700000060.576 s because story 2")
+  })
+}
