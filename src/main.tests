@@ -1460,3 +1460,14 @@ test "a shorter step doesn't skew the time of that collapse" with scenarios {
     expect run_command(study).stdout.contains("Stopped at 1700000060.576 s because story 2")
   })
 }
+
+// These are at 0.5765 s and 0.4495 s. Either millisecond would be right, but a report that was
+// right shouldn't change.
+test "a time that's halfway between two milliseconds is shown as it always was" with scenarios {
+  with_tool(() => {
+    write_unix_study()
+    study = "frame.csv bump.csv --limit-mm 1000 --p-delta --scales 3,6 --max-step 0.0005"
+    report = run_command(study).stdout
+    expect report.contains("Stopped at 0.576 s") and report.contains("Stopped at 0.450 s")
+  })
+}

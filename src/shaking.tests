@@ -639,3 +639,46 @@ test "a sway is followed over still ground, however faint the shaking was" {
     expect faint.levels[index].peak_drift == faintness * level.peak_drift
   }
 }
+
+fn stop_time(run: Run) -> F64 {
+  match run.ending {
+    :not_converged(time) | :overflowed(time) | :collapsed(time) => time
+    else => panic("the run didn't stop")
+  }
+}
+
+// The hut is still for 2 s, and is then pushed for 1/64 s. Those times are exact from each start.
+// The weaker pushes stop the run in its free sway, and the stronger ones in the record.
+table Mishap        | has_weight: Bool | iterations: Iterations | push: F64 {
+  falls_later       | true             | 20                     | 200.0
+  falls_at_once     | true             | 20                     | 1e5
+  diverges_later    | false            | 1                      | 200.0
+  diverges_at_once  | false            | 1                      | 1e5
+  overflows_at_once | false            | 20                     | 1e158
+}
+
+test "a run stops just as long after its record starts, whenever that is and at any step" {
+  mishap = each(Mishap.all)
+  (max_step, divisor) = each((1e-3, 1), (7e-4, 4), (2e-5, 1))
+  stories = if mishap.has_weight { weighted_hut(0.1) } else { hut(4.0, 0.1) }
+  solver = Solver { max_step, max_iterations: mishap.iterations }
+  ground = [(0.0, 0.0), (2.0, 0.0), (2.0078125, mishap.push), (2.015625, 0.0)]
+  elapsed = stop_time(plan_for(stories, ground, solver).run(1.0, divisor))
+  expect 2.0 <= elapsed < 3.0 and (elapsed > 2.015625) == (mishap.push == 200.0)
+
+  // The third start is a second before floats get twice as coarse.
+  for start in [-1.0, 86400.0, 2147483647.0, 1.7e9, -2.2e9, 6.4e10] {
+    later = plan_for(stories, ground.map(((time, push)) => (start + time, push)), solver)
+    expect (stop_time(later.run(1.0, divisor)) - start).is_near(elapsed, 1e-5)
+  }
+}
+
+// One step stands in for the billions that a record of 100 days would take.
+test "short steps add up to their length, however long the run has gone on" {
+  duration = each(1e-3, 2e-5, 3e-10)
+  var progress = Progress { motion: Motion.at_rest(hut(4.0, 1.0)), time: 0.0 }
+  still = Step { duration, ground_start: 0.0, ground_end: 0.0 }
+  progress.take_step(Step { ..still, duration: 9e6 }, Solver {})
+  for _ in 0..1_000_000 { progress.take_step(still, Solver {}) }
+  expect progress.time.is_near(9e6 + 1e6 * duration, 2e-7)
+}
