@@ -21,6 +21,10 @@ const max_steps = 10_000_000_000
 // Looking for spent sway at every step would slow every run.
 const steps_between_drops = 256
 
+// What rounding takes off a run's time is put back once it comes to this. Any less could only tip a
+// time that's halfway between two milliseconds, and would change reports that are right.
+const max_lost_seconds = 1e-7
+
 pub type Iterations = Int where it >= 1
 pub type Halvings = Int where 0 <= it <= 50  // Beyond that, a float can't tell the times apart.
 
@@ -157,7 +161,13 @@ pub fn Plan.run(self, scale: F64, divisor: Divisor = 1) -> Run {
   }
 }
 
-type Progress { motion: Motion, time: F64, steps: Int = 0, halvings: Int = 0 }
+type Progress {
+  motion: Motion,
+  time: F64,
+  lost_time: F64 = 0.0,  // What rounding has left out of `time`.
+  steps: Int = 0,
+  halvings: Int = 0,
+}
   claim every method { has_same_stories(@motion.levels, (old self).motion.levels) }
 
 spec fn has_same_stories(later: [Level], earlier: [Level]) -> Bool {
@@ -316,10 +326,10 @@ fn Progress.advance(edit self, step: Step, max_iterations: Int, halvings_left: H
   }
 
   match @motion.attempt(step, max_iterations) {
-    :converged => @time += step.duration
+    :converged => @pass_time(step.duration)
     :overflowed => fail Stop.overflowed
     :collapsed => {
-      @time += step.duration
+      @pass_time(step.duration)
       fail Stop.collapsed
     }
     :not_converged => {
@@ -329,4 +339,12 @@ fn Progress.advance(edit self, step: Step, max_iterations: Int, halvings_left: H
       @advance(step.second_half(), max_iterations, halvings_left - 1)
     }
   }
+}
+
+// A short step is rounded the same way each time that it's added to a large time, such as a Unix
+// time, so a plain sum would stray.
+fn Progress.pass_time(edit self, duration: F64) {
+  later = @time + if @lost_time.abs() < max_lost_seconds { duration } else { duration + @lost_time }
+  @lost_time += duration - (later - @time)
+  @time = later
 }
