@@ -13,17 +13,17 @@ pub LineBreak is Shown {
 // This only follows the quotes, since parsing a long record once more would slow its study.
 pub fn refuse_line_breaks(text: Str) {
   if not text.has('"') { return }
-  var line = 1, is_quoted = false, previous: u8 = '\n'
-  for byte in text.trim_prefix("\u{feff}").bytes {
+  bytes = text.trim_prefix("\u{feff}").bytes
+  var line = 1, is_quoted = false
+  for at, byte in bytes {
+    if byte > '"' { continue }  // Most bytes are digits, and this passes over them quickly.
     match byte {
       '\n' | '\r' if is_quoted => fail LineBreak { line }
       '\n' => line += 1
       // A quote in an unquoted cell opens nothing, and the parser has its own words to refuse it.
-      '"' if not is_quoted and previous is not '\n' | ',' | '"' => return
+      '"' if not is_quoted and at > 0 and bytes[at - 1] is not '\n' | ',' | '"' => return
       '"' => is_quoted = not is_quoted
       else => {}
     }
-
-    previous = byte
   }
 }

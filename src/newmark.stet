@@ -225,6 +225,9 @@ fn revise_guesses(levels: [Level], edit trials: [Trial]) -> Bool {
   for index, level in levels {
     edit trial = trials[index]
     supposed = trial.yield_force else (level.frame.force + level.frame.stiffness * trial.change)
+
+    // At most steps, a story was rightly supposed to be elastic.
+    if trial.yield_force is none and supposed.abs() < level.frame.strength { continue }
     moved = level.frame.moved_by(trial.change)
     if (moved.force - supposed).abs() > force_tolerance * moved.strength { is_unbalanced = true }
 
