@@ -1,9 +1,7 @@
 # Notes
 
 ## Open questions about the spec
-- **What should `--refine` say when the bottom of its gap didn't finish?** Any run that doesn't
-  exceed the limit becomes the bottom, but `The building passes at scale …` would then break rule 1.
-  For now that line is left out, and `It may be exceeded sooner` names the scale.
+None.
 
 ## Rules that must always hold
 1. An unfinished run never counts as passing.
@@ -68,4 +66,5 @@
   before it, or 0. It runs the middle multiple of 0.01 that's strictly inside, or the lower of two.
   That becomes the top if it exceeds the limit, and otherwise the bottom, until none is inside.
 - With `--refine`, the conclusion gives the final bottom straight after the top, if its run passed.
+  An unfinished run becomes the bottom too, and the line about passing is then left out.
 - With `--refine`, any scale above 1000 is bad input, even if nothing would have been searched.

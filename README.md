@@ -79,9 +79,10 @@ Both files are CSV, and the column names give the units.
 - **The record** has `time_s`, and either `acceleration_g` or `acceleration_m/s2`. The times must
   increase, but needn't be evenly spaced. The one in examples/ is synthetic.
 
-**No cell may hold a line break,** in either file and in any column, the header included. A note that
-runs over two lines can't be told from ditto marks (`"`), which would swallow the rows between them.
-Such a file is refused, with the line on which the cell begins. Quoted cells on one line are fine.
+**No cell may hold a line break,** in either file and in any column, the header included. A note
+that runs over two lines can't be told from ditto marks (`"`), which would swallow the rows between
+them. Such a file is refused, with the line on which the cell begins. Quoted cells on one line are
+fine.
 
 ## Method
 Each story is an elastic-perfectly-plastic spring beside a damper. There's no hardening or loss of
@@ -205,6 +206,11 @@ plain model, on every study of three runs and two stories that can be made from 
 endings. With collapses and limits in percent, it's every study of two runs. The scales that
 `--refine` adds are compared with a plain search in whole numbers, and every multiple of 0.01 below
 1000 with the number that `--scales` would read.
+
+The refusal of line breaks and of repeated options, the decimals in the report, the time at which a
+run stops and the speed on still ground are only tested too. The check for line breaks is compared
+with the CSV parser on every text of up to seven commas, quotes, letters, LFs, CRs and byte order
+marks.
 
 ## What's checked at run time
 A drift or an input energy that overflows stops its run. A run that would take over ten billion
