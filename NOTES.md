@@ -58,9 +58,11 @@ None.
 - A collapse is timed at the end of its step, which may be a subdivided one. Every story that's
   beyond its collapse drift then has collapsed, and sentences name the lowest. If that step also
   overflowed, the run is reported as a collapse.
-- Whatever stops a run, its time is on the record's own clock, and is right to the millisecond that's
-  shown. One that's halfway between two may be shown as either. From about 1e12 s on, a float can't
-  hold even the record's own times that closely.
+- Whatever stops a run, its time is on the record's own clock, and is right to the millisecond
+  that's shown. One that's halfway between two may be shown as either. From about 1e12 s on, a float
+  can't hold even the record's own times that closely.
+- Rounding in a record's times can add a step to an interval. So the same record from another start
+  may have its steps end in other places, and stop up to a step sooner or later.
 - The other stories of a collapsed run give the permanent drift of their slip so far.
 - `--refine` searches one gap, from the first given scale that exceeds the limit down to the scale
   before it, or 0. It runs the middle multiple of 0.01 that's strictly inside, or the lower of two.
