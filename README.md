@@ -23,7 +23,8 @@ That prints the natural periods and a table for each scale, and ends:
 
     tmp/main examples/office.csv examples/quake.csv --limit-mm 30 --refine
 
-Of the default scales, 0.75 passes and 1 doesn't. So that adds runs at 0.87, 0.93, 0.9 and 0.91,
+The scales default to 0.25 to 2, in quarters.
+Of those, 0.75 passes and 1 doesn't. So that adds runs at 0.87, 0.93, 0.9 and 0.91,
 reports them among the others in order of scale, and ends:
 
     The limit is first exceeded at scale 0.91.
@@ -75,7 +76,8 @@ Both files are CSV, and the column names give the units.
 - **The building** has `story,mass_t,stiffness_kN/m,strength_kN,damping_kNs/m`, with a row for each
   story from 1 at the ground. The mass is that of the floor on top of the story. The damping is a
   viscous coefficient: for a ratio ζ in a first mode of period T, use ζ × T × stiffness / π.
-  `--limit-percent` and `--p-delta` also need `height_m`, which is otherwise ignored.
+  `--limit-percent` and `--p-delta` also need `height_m`. Without them, heights and weight play no
+  part in a study.
 - **The record** has `time_s`, and either `acceleration_g` or `acceleration_m/s2`. The times must
   increase, but needn't be evenly spaced. The one in examples/ is synthetic.
 
@@ -83,6 +85,9 @@ Both files are CSV, and the column names give the units.
 that runs over two lines can't be told from ditto marks (`"`), which would swallow the rows between
 them. Such a file is refused, with the line on which the cell begins. Quoted cells on one line are
 fine.
+
+Columns with other names are ignored. But **a repeated column name, text that isn't UTF-8 or a short
+row gets a file refused,** even in a column that's ignored.
 
 ## Method
 Each story is an elastic-perfectly-plastic spring beside a damper. There's no hardening or loss of
@@ -93,6 +98,9 @@ A step that won't converge is halved, up to 12 times over, and then ends the run
 the building sways freely until its drifts can no longer change. One with little damping may still
 be swaying after 200 periods, or half an hour if that's sooner. That run passes only if the energy
 that's left couldn't take any story past its limit or collapse it, and is otherwise unfinished.
+
+**Nothing limits the work of subdividing,** so `--max-iterations 1` with a large `--max-halvings`
+can take very long.
 
 On a long stretch of still ground, a velocity or a force that has died away to 1e-100 of its story's
 peak is set to zero. That's too little to show, and smaller numbers can slow a processor badly.
