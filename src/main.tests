@@ -1,57 +1,44 @@
 // These tests run the real main on a simulated machine.
 import server/scenarios { CommandResult, run_command, write_file }
+import ./samples { building_header, office, sample_file, tall_header, waves }
 
-const building_header = "story,mass_t,stiffness_kN/m,strength_kN,damping_kNs/m\n"
-const tall_header = "story,mass_t,stiffness_kN/m,strength_kN,damping_kNs/m,height_m\n"
-const record_header = "time_s,acceleration_m/s2\n"
-
-// The hut yields at a drift of 40 mm. The kick gives the ground a velocity of 1 m/s almost at once.
-fn with_tool(scene: fn()) {
+// Runs the command on a machine that has the samples that it names. A test can add files of its
+// own, each as a name and a text.
+pub fn sway(arguments: Str, own_files: [(Text, Text)] = []) -> CommandResult {
+  var outcome = CommandResult {}
   scenarios.run(main, autostart: false, () => {
-    write_file("hut.csv", "{building_header}1,100,10000,400,100\n")
-    write_file("tall_hut.csv", "{tall_header}1,100,10000,400,100,4\n")
-    write_file("undamped.csv", "{building_header}1,100,10000,400,0\n")
-    write_file("stiff.csv", "{building_header}1,1000,26000000,200000,300\n2,10,20,100,20\n")
-    write_file("stiffer.csv", "{building_header}1,100,40000000,2000000,80\n2,1,2,100,2\n")
-    write_file("kiosk.csv", "{building_header}1,10,4000,30,40\n")
-    write_file("empty.csv", building_header)
-    write_file("bump.csv", "{record_header}0,0\n0.25,2\n0.5,0\n")
-    write_file("kick.csv", "time_s,acceleration_m/s2\n0,0\n0.0001,10000\n0.0002,0\n")
-    write_file("swing.csv", "time_s,acceleration_m/s2\n0,0\n0.2,5\n0.4,5\n0.6,-10\n0.8,10\n1,0\n")
-    write_file("waves.csv", "{record_header}0,0\n0.25,3\n0.5,0\n0.75,-4\n1,0\n1.25,1\n1.5,0\n")
-    write_file("repeated.csv", "time_s,acceleration_g\n0,0\n1,0\n1,0\n")
-    write_file("backward.csv", "time_s,acceleration_g\n0,0\n2,0\n1,0\n")
-    scene()
+    for word in arguments.words() {
+      if sample_file(word) is some(text) { write_file(word, text) }
+    }
+
+    for (name, text) in own_files { write_file(name, text) }
+    outcome = run_command(arguments)
   })
+
+  outcome
 }
 
 // By energy alone, the peaks are 20 mm and 145 mm, and the second leaves 105 mm behind.
 test "an excess exits with 1, and the drifts are in millimeters" with scenarios {
-  with_tool(() => {
-    outcome = run_command("undamped.csv kick.csv --limit-mm 100 --scales 0.2,1 --max-step 1e-4")
-    expect outcome.exit_code == 1
-    expect outcome.stdout.starts_with("Natural periods\nMode  Period (s)\n   1      0.6283\n")
-    rows = outcome.stdout.lines().map(line => line.words().list().join(" "))
-    expect rows.has("Scale 0.2: passes") and rows.has("1 20.00 0.00 0.00 0.00")
-    expect rows.has("Scale 1: OVER THE LIMIT in story 1")
-      and rows.has("1 145.00 -105.00 42.00 0.00")
-    expect rows.has("The limit is first exceeded at scale 1.")
-  })
+  outcome = sway("undamped_cabin.csv kick.csv --limit-mm 100 --scales 0.2,1 --max-step 1e-4")
+  expect outcome.exit_code == 1
+  expect outcome.stdout.starts_with("Natural periods\nMode  Period (s)\n   1      0.6283\n")
+  rows = outcome.stdout.lines().map(line => line.words().list().join(" "))
+  expect rows.has("Scale 0.2: passes") and rows.has("1 20.00 0.00 0.00 0.00")
+  expect rows.has("Scale 1: OVER THE LIMIT in story 1") and rows.has("1 145.00 -105.00 42.00 0.00")
+  expect rows.has("The limit is first exceeded at scale 1.")
 }
 
 test "a study that passes exits with 0, but not if a run was cut short" with scenarios {
-  with_tool(() => {
-    passed = run_command("hut.csv kick.csv --limit-mm 1000")
-    expect passed.exit_code == 0 and passed.stdout.count(": passes\n") == 8
+  passed = sway("cabin.csv kick.csv --limit-mm 1000")
+  expect passed.exit_code == 0 and passed.stdout.count(": passes\n") == 8
 
-    // One iteration is too few for any step in which the story yields.
-    stopped = run_command(
-      "hut.csv kick.csv --limit-mm 1000 --scales 0.1,1 --max-iterations 1 --max-halvings 0"
-    )
-    expect stopped.exit_code == 3
-    expect stopped.stdout.contains("Scale 1: UNFINISHED")
-    expect stopped.stdout.ends_with("but scale 1 didn't finish.\n")
-  })
+  // One iteration is too few for any step in which the story yields.
+  stopped =
+    sway("cabin.csv kick.csv --limit-mm 1000 --scales 0.1,1 --max-iterations 1 --max-halvings 0")
+  expect stopped.exit_code == 3
+  expect stopped.stdout.contains("Scale 1: UNFINISHED")
+  expect stopped.stdout.ends_with("but scale 1 didn't finish.\n")
 }
 
 test "the exit code, the heading and the conclusion all turn at the given limit" with scenarios {
@@ -60,24 +47,20 @@ test "the exit code, the heading and the conclusion all turn at the given limit"
     ("145.01", 0, "passes", "The limit isn't exceeded at any tested scale."),
   )
 
-  with_tool(() => {
-    outcome = run_command("undamped.csv kick.csv --limit-mm {limit} --scales 1")
-    expect outcome.exit_code == code
-    expect ["Drift limit: {limit} mm", "Scale 1: {heading}", conclusion].all(
-      line => outcome.stdout.lines().has(line)
-    )
-  })
+  outcome = sway("undamped_cabin.csv kick.csv --limit-mm {limit} --scales 1")
+  expect outcome.exit_code == code
+  expect ["Drift limit: {limit} mm", "Scale 1: {heading}", conclusion].all(
+    line => outcome.stdout.lines().has(line)
+  )
 }
 
-// The swing takes the hut to 93 mm at scale 0.5, but only to 84 mm at 0.75.
+// The swing takes the cabin to 93 mm at scale 0.5, but only to 84 mm at 0.75.
 test "an excess exits with 1 even if stronger shaking passes" with scenarios {
-  with_tool(() => {
-    outcome = run_command("hut.csv swing.csv --limit-mm 90 --scales 0.1,0.5,0.75")
-    expect outcome.exit_code == 1
-    expect outcome.stdout.lines().filter(line => line.starts_with("Scale"))
-      == ["Scale 0.1: passes", "Scale 0.5: OVER THE LIMIT in story 1", "Scale 0.75: passes"]
-    expect outcome.stdout.contains("The limit is first exceeded at scale 0.5.\n")
-  })
+  outcome = sway("cabin.csv swing.csv --limit-mm 90 --scales 0.1,0.5,0.75")
+  expect outcome.exit_code == 1
+  expect outcome.stdout.lines().filter(line => line.starts_with("Scale"))
+    == ["Scale 0.1: passes", "Scale 0.5: OVER THE LIMIT in story 1", "Scale 0.75: passes"]
+  expect outcome.stdout.contains("The limit is first exceeded at scale 0.5.\n")
 }
 
 test "every scale is reported in order, and they default to quarters up to 2" with scenarios {
@@ -86,33 +69,33 @@ test "every scale is reported in order, and they default to quarters up to 2" wi
     (" --scales 1,2,3,4,5,6,7,8,9,10", "1,2,3,4,5,6,7,8,9,10"),
   )
 
-  with_tool(() => {
-    lines = run_command("hut.csv kick.csv --limit-mm 100{option}").stdout.lines()
-    expect lines.filter_map(line => line.cut(':').0.strip_prefix("Scale ")).join(",") == expected
-  })
+  lines = sway("cabin.csv kick.csv --limit-mm 100{option}").stdout.lines()
+  expect lines.filter_map(line => line.cut(':').0.strip_prefix("Scale ")).join(",") == expected
 }
 
-// By energy alone, the peak is 20 + 125 × scale² mm once the hut yields, and 25 mm at scale 0.25.
+// By energy alone, the peak is 20 + 125 × scale² mm once the cabin yields, and 25 mm at scale 0.25.
 test "the conclusion finds the first excess anywhere in a long study" with scenarios {
   (limit, scale) = each((20, 0.25), (40, 0.5), (100, 1.0), (350, 1.75), (500, 2.0))
-  with_tool(() => {
-    lines = run_command("undamped.csv kick.csv --limit-mm {limit}").stdout.lines()
-    expect lines.has("The limit is first exceeded at scale {scale}.")
-  })
+  lines = sway("undamped_cabin.csv kick.csv --limit-mm {limit}").stdout.lines()
+  expect lines.has("The limit is first exceeded at scale {scale}.")
 }
 
 test "a bad file exits with 2, and prints no results" with scenarios {
+  own_files: List<(Text, Text)> = [
+    ("repeated.csv", "time_s,acceleration_g\n0,0\n1,0\n1,0\n"),
+    ("backward.csv", "time_s,acceleration_g\n0,0\n2,0\n1,0\n"),
+    ("empty.csv", building_header),
+  ]
+
   (files, message) = each(
-    ("hut.csv repeated.csv", "repeated.csv: sample 3 repeats the time 1 s"),
-    ("hut.csv backward.csv", "backward.csv: sample 3 goes back from 2 s to the time 1 s"),
+    ("cabin.csv repeated.csv", "repeated.csv: sample 3 repeats the time 1 s"),
+    ("cabin.csv backward.csv", "backward.csv: sample 3 goes back from 2 s to the time 1 s"),
     ("empty.csv kick.csv", "empty.csv: the building has no stories"),
-    ("hut.csv lost.csv", "lost.csv: no such file or folder"),
+    ("cabin.csv lost.csv", "lost.csv: no such file or folder"),
   )
 
-  with_tool(() => {
-    expect run_command("{files} --limit-mm 50")
-      == CommandResult { exit_code: 2, stderr: "sway: {message}\n" }
-  })
+  expect sway("{files} --limit-mm 50", own_files)
+    == CommandResult { exit_code: 2, stderr: "sway: {message}\n" }
 }
 
 test "a bad option exits with 2, and prints no results" with scenarios {
@@ -132,1004 +115,877 @@ test "a bad option exits with 2, and prints no results" with scenarios {
     "--limit-mm 50 --max-iterations 0",
   )
 
-  with_tool(() => {
-    outcome = run_command("tall_hut.csv kick.csv {options}")
-    expect outcome.exit_code == 2 and outcome.stdout == ""
-  })
-}
-
-// Returns a record of two equal strikes, the second of which starts `delay` seconds after the
-// first.
-fn two_strikes(delay: F64, sample_gap: F64 = 0.02, peak: F64 = 10.0) -> Text {
-  var text = "time_s,acceleration_m/s2\n"
-  for start in [0.0, delay] {
-    for index, share in [0.0, 0.5, -1.0, 0.5, 0.0] {
-      text.add("{(start + F64(index) * sample_gap).to_fixed(3)},{share * peak}\n")
-    }
-  }
-
-  text
+  outcome = sway("tall_cabin.csv kick.csv {options}")
+  expect outcome.exit_code == 2 and outcome.stdout == ""
 }
 
 // The true peak is about 2.24 mm, and the starting step gives 1.90 mm.
 test "the time step doesn't pass a story that's over the limit" with scenarios {
-  with_tool(() => {
-    write_file("strikes.csv", two_strikes(4.012))
-    outcome = run_command("stiff.csv strikes.csv --limit-mm 2 --scales 1")
-    expect outcome.exit_code == 1
-    expect outcome.stdout == """
-      Natural periods
-      Mode  Period (s)
-         1      4.4429
-         2      0.0390
+  outcome = sway("stiff.csv strikes.csv --limit-mm 2 --scales 1")
+  expect outcome.exit_code == 1
+  expect outcome.stdout == """
+    Natural periods
+    Mode  Period (s)
+       1      4.4429
+       2      0.0390
 
-      Record: 10 samples over 4.09 s, with a peak of 1.020 g at scale 1
-      Time step: at most 1.0000 ms
-      Drift limit: 2.00 mm
+    Record: 10 samples over 4.09 s, with a peak of 1.020 g at scale 1
+    Time step: at most 1.0000 ms
+    Drift limit: 2.00 mm
 
-      Scale 1: OVER THE LIMIT in story 2
-      Story  Peak drift (mm)  Permanent drift (mm)  Yielding (kJ)  Damping (kJ)
-          1             1.46                  0.00           0.00         32.91
-          2             2.22                  0.00           0.00          2.21
-      Absorbed 35.12 kJ of the 35.12 kJ put in.
-      Run at 1/4 of the time step.
+    Scale 1: OVER THE LIMIT in story 2
+    Story  Peak drift (mm)  Permanent drift (mm)  Yielding (kJ)  Damping (kJ)
+        1             1.46                  0.00           0.00         32.91
+        2             2.22                  0.00           0.00          2.21
+    Absorbed 35.12 kJ of the 35.12 kJ put in.
+    Run at 1/4 of the time step.
 
-      The limit is first exceeded at scale 1.
-      The weakest is story 2, with a peak drift of 2.22 mm at scale 1.
+    The limit is first exceeded at scale 1.
+    The weakest is story 2, with a peak drift of 2.22 mm at scale 1.
 
-      """
-  })
+    """
 }
 
 // The true peak is about 2.08 mm, and the starting step gives 2.40 mm.
 test "the time step doesn't fail a story that's within the limit" with scenarios {
-  with_tool(() => {
-    write_file("strikes.csv", two_strikes(4.028))
-    outcome = run_command("stiff.csv strikes.csv --limit-mm 2.25 --scales 0.01,1")
-    expect outcome.exit_code == 0
-    expect outcome.stdout == """
-      Natural periods
-      Mode  Period (s)
-         1      4.4429
-         2      0.0390
+  outcome = sway("stiff.csv later_strikes.csv --limit-mm 2.25 --scales 0.01,1")
+  expect outcome.exit_code == 0
+  expect outcome.stdout == """
+    Natural periods
+    Mode  Period (s)
+       1      4.4429
+       2      0.0390
 
-      Record: 10 samples over 4.11 s, with a peak of 1.020 g at scale 1
-      Time step: at most 1.0000 ms
-      Drift limit: 2.25 mm
+    Record: 10 samples over 4.11 s, with a peak of 1.020 g at scale 1
+    Time step: at most 1.0000 ms
+    Drift limit: 2.25 mm
 
-      Scale 0.01: passes
-      Story  Peak drift (mm)  Permanent drift (mm)  Yielding (kJ)  Damping (kJ)
-          1             0.01                  0.00           0.00          0.00
-          2             0.02                  0.00           0.00          0.00
-      Absorbed 0.00 kJ of the 0.00 kJ put in.
+    Scale 0.01: passes
+    Story  Peak drift (mm)  Permanent drift (mm)  Yielding (kJ)  Damping (kJ)
+        1             0.01                  0.00           0.00          0.00
+        2             0.02                  0.00           0.00          0.00
+    Absorbed 0.00 kJ of the 0.00 kJ put in.
 
-      Scale 1: passes
-      Story  Peak drift (mm)  Permanent drift (mm)  Yielding (kJ)  Damping (kJ)
-          1             0.99                  0.00           0.00         14.85
-          2             2.11                  0.00           0.00          1.01
-      Absorbed 15.86 kJ of the 15.86 kJ put in.
-      Run at 1/4 of the time step.
+    Scale 1: passes
+    Story  Peak drift (mm)  Permanent drift (mm)  Yielding (kJ)  Damping (kJ)
+        1             0.99                  0.00           0.00         14.85
+        2             2.11                  0.00           0.00          1.01
+    Absorbed 15.86 kJ of the 15.86 kJ put in.
+    Run at 1/4 of the time step.
 
-      The limit isn't exceeded at any tested scale.
-      The weakest is story 2, with a peak drift of 2.11 mm at scale 1.
+    The limit isn't exceeded at any tested scale.
+    The weakest is story 2, with a peak drift of 2.11 mm at scale 1.
 
-      """
-  })
+    """
 }
 
 test "the check starts from --max-step" with scenarios {
-  with_tool(() => {
-    write_file("strikes.csv", two_strikes(4.012))
-    outcome = run_command("stiff.csv strikes.csv --limit-mm 2 --scales 1 --max-step 0.0005")
-    expect outcome.exit_code == 1
-    expect outcome.stdout == """
-      Natural periods
-      Mode  Period (s)
-         1      4.4429
-         2      0.0390
+  outcome = sway("stiff.csv strikes.csv --limit-mm 2 --scales 1 --max-step 0.0005")
+  expect outcome.exit_code == 1
+  expect outcome.stdout == """
+    Natural periods
+    Mode  Period (s)
+       1      4.4429
+       2      0.0390
 
-      Record: 10 samples over 4.09 s, with a peak of 1.020 g at scale 1
-      Time step: at most 0.5000 ms
-      Drift limit: 2.00 mm
+    Record: 10 samples over 4.09 s, with a peak of 1.020 g at scale 1
+    Time step: at most 0.5000 ms
+    Drift limit: 2.00 mm
 
-      Scale 1: OVER THE LIMIT in story 2
-      Story  Peak drift (mm)  Permanent drift (mm)  Yielding (kJ)  Damping (kJ)
-          1             1.46                  0.00           0.00         32.91
-          2             2.22                  0.00           0.00          2.21
-      Absorbed 35.12 kJ of the 35.12 kJ put in.
-      Run at 1/2 of the time step.
+    Scale 1: OVER THE LIMIT in story 2
+    Story  Peak drift (mm)  Permanent drift (mm)  Yielding (kJ)  Damping (kJ)
+        1             1.46                  0.00           0.00         32.91
+        2             2.22                  0.00           0.00          2.21
+    Absorbed 35.12 kJ of the 35.12 kJ put in.
+    Run at 1/2 of the time step.
 
-      The limit is first exceeded at scale 1.
-      The weakest is story 2, with a peak drift of 2.22 mm at scale 1.
+    The limit is first exceeded at scale 1.
+    The weakest is story 2, with a peak drift of 2.22 mm at scale 1.
 
-      """
-  })
+    """
 }
 
 test "a run that never agrees with its repeat doesn't pass" with scenarios {
-  with_tool(() => {
-    write_file("strikes.csv", two_strikes(2.0, sample_gap: 0.005, peak: 20.0))
-    outcome = run_command("stiffer.csv strikes.csv --limit-mm 10 --scales 25")
-    expect outcome.exit_code == 3
-    expect outcome.stdout == """
-      Natural periods
-      Mode  Period (s)
-         1      4.4429
-         2      0.0099
+  outcome = sway("stiffer.csv sharp_strikes.csv --limit-mm 10 --scales 25")
+  expect outcome.exit_code == 3
+  expect outcome.stdout == """
+    Natural periods
+    Mode  Period (s)
+       1      4.4429
+       2      0.0099
 
-      Record: 10 samples over 2.02 s, with a peak of 2.039 g at scale 1
-      Time step: at most 1.0000 ms
-      Drift limit: 10.00 mm
+    Record: 10 samples over 2.02 s, with a peak of 2.039 g at scale 1
+    Time step: at most 1.0000 ms
+    Drift limit: 10.00 mm
 
-      Scale 25: UNFINISHED, so it doesn't pass
-      Story  Peak drift (mm)  Permanent drift (mm)  Yielding (kJ)  Damping (kJ)
-          1             3.35                  0.00           0.00        346.43
-          2             7.02                  0.00           0.00          8.72
-      Absorbed 355.15 kJ of the 355.15 kJ put in.
-      Run at 1/16 of the time step.
-      The drifts still depend on the time step, so these figures may not be final.
+    Scale 25: UNFINISHED, so it doesn't pass
+    Story  Peak drift (mm)  Permanent drift (mm)  Yielding (kJ)  Damping (kJ)
+        1             3.35                  0.00           0.00        346.43
+        2             7.02                  0.00           0.00          8.72
+    Absorbed 355.15 kJ of the 355.15 kJ put in.
+    Run at 1/16 of the time step.
+    The drifts still depend on the time step, so these figures may not be final.
 
-      No verdict: the limit wasn't seen to be exceeded, but scale 25 didn't finish.
+    No verdict: the limit wasn't seen to be exceeded, but scale 25 didn't finish.
 
-      """
-  })
+    """
 }
 
 test "runs that agree at once say nothing of the check" with scenarios {
-  with_tool(() => {
-    write_file(
-      "office.csv",
-      building_header + """
-        1,300,240000,4200,2400
-        2,300,210000,3700,2100
-        3,300,150000,2100,1500
-        4,200,130000,1700,1300
-        """,
-    )
-    write_file("pulse.csv", "time_s,acceleration_m/s2\n0,0\n0.125,6\n0.375,-6\n0.5,0\n")
-    outcome = run_command("office.csv pulse.csv --limit-mm 30 --scales 0.5,1.5")
-    expect outcome.exit_code == 1
-    expect outcome.stdout == """
-      Natural periods
-      Mode  Period (s)
-         1      0.6443
-         2      0.2484
-         3      0.1692
-         4      0.1349
+  outcome = sway("office.csv lurch.csv --limit-mm 30 --scales 0.5,1.5")
+  expect outcome.exit_code == 1
+  expect outcome.stdout == """
+    Natural periods
+    Mode  Period (s)
+       1      0.6443
+       2      0.2484
+       3      0.1692
+       4      0.1349
 
-      Record: 4 samples over 0.50 s, with a peak of 0.612 g at scale 1
-      Time step: at most 1.0000 ms
-      Drift limit: 30.00 mm
+    Record: 4 samples over 0.50 s, with a peak of 0.612 g at scale 1
+    Time step: at most 1.0000 ms
+    Drift limit: 30.00 mm
 
-      Scale 0.5: OVER THE LIMIT in story 3
-      Story  Peak drift (mm)  Permanent drift (mm)  Yielding (kJ)  Damping (kJ)
-          1            19.16                  1.66           6.97         36.99
-          2            18.62                  1.00           3.69         33.52
-          3            37.52                 23.52          49.39         32.16
-          4             9.36                  0.00           0.00          6.85
-      Absorbed 169.58 kJ of the 169.60 kJ put in.
+    Scale 0.5: OVER THE LIMIT in story 3
+    Story  Peak drift (mm)  Permanent drift (mm)  Yielding (kJ)  Damping (kJ)
+        1            19.16                  1.66           6.97         36.99
+        2            18.62                  1.00           3.69         33.52
+        3            37.52                 23.52          49.39         32.16
+        4             9.36                  0.00           0.00          6.85
+    Absorbed 169.58 kJ of the 169.60 kJ put in.
 
-      Scale 1.5: OVER THE LIMIT in stories 1, 3
-      Story  Peak drift (mm)  Permanent drift (mm)  Yielding (kJ)  Damping (kJ)
-          1            59.53                 -8.24         318.42        105.67
-          2            27.57                  9.33         108.17         55.80
-          3            60.79                 46.79         282.76        108.07
-          4            16.27                  3.20           5.43         13.52
-      Absorbed 997.86 kJ of the 997.96 kJ put in.
+    Scale 1.5: OVER THE LIMIT in stories 1, 3
+    Story  Peak drift (mm)  Permanent drift (mm)  Yielding (kJ)  Damping (kJ)
+        1            59.53                 -8.24         318.42        105.67
+        2            27.57                  9.33         108.17         55.80
+        3            60.79                 46.79         282.76        108.07
+        4            16.27                  3.20           5.43         13.52
+    Absorbed 997.86 kJ of the 997.96 kJ put in.
 
-      The limit is first exceeded at scale 0.5.
-      The weakest is story 3, with a peak drift of 37.52 mm at scale 0.5.
+    The limit is first exceeded at scale 0.5.
+    The weakest is story 3, with a peak drift of 37.52 mm at scale 0.5.
 
-      """
-  })
+    """
 }
 
 test "the conclusion warns of a peak from an unsettled run" with scenarios {
-  with_tool(() => {
-    write_file("strikes.csv", two_strikes(2.0, sample_gap: 0.005, peak: 20.0))
-    outcome = run_command("stiffer.csv strikes.csv --limit-mm 10 --scales 25,50")
-    expect outcome.exit_code == 1
-    expect outcome.stdout == """
-      Natural periods
-      Mode  Period (s)
-         1      4.4429
-         2      0.0099
+  outcome = sway("stiffer.csv sharp_strikes.csv --limit-mm 10 --scales 25,50")
+  expect outcome.exit_code == 1
+  expect outcome.stdout == """
+    Natural periods
+    Mode  Period (s)
+       1      4.4429
+       2      0.0099
 
-      Record: 10 samples over 2.02 s, with a peak of 2.039 g at scale 1
-      Time step: at most 1.0000 ms
-      Drift limit: 10.00 mm
+    Record: 10 samples over 2.02 s, with a peak of 2.039 g at scale 1
+    Time step: at most 1.0000 ms
+    Drift limit: 10.00 mm
 
-      Scale 25: UNFINISHED, so it doesn't pass
-      Story  Peak drift (mm)  Permanent drift (mm)  Yielding (kJ)  Damping (kJ)
-          1             3.35                  0.00           0.00        346.43
-          2             7.02                  0.00           0.00          8.72
-      Absorbed 355.15 kJ of the 355.15 kJ put in.
-      Run at 1/16 of the time step.
-      The drifts still depend on the time step, so these figures may not be final.
+    Scale 25: UNFINISHED, so it doesn't pass
+    Story  Peak drift (mm)  Permanent drift (mm)  Yielding (kJ)  Damping (kJ)
+        1             3.35                  0.00           0.00        346.43
+        2             7.02                  0.00           0.00          8.72
+    Absorbed 355.15 kJ of the 355.15 kJ put in.
+    Run at 1/16 of the time step.
+    The drifts still depend on the time step, so these figures may not be final.
 
-      Scale 50: OVER THE LIMIT in story 2
-      Story  Peak drift (mm)  Permanent drift (mm)  Yielding (kJ)  Damping (kJ)
-          1             6.71                  0.00           0.00       1385.71
-          2            14.05                  0.00           0.00         34.89
-      Absorbed 1420.60 kJ of the 1420.60 kJ put in.
-      Run at 1/16 of the time step.
-      The drifts still depend on the time step, so these figures may not be final.
+    Scale 50: OVER THE LIMIT in story 2
+    Story  Peak drift (mm)  Permanent drift (mm)  Yielding (kJ)  Damping (kJ)
+        1             6.71                  0.00           0.00       1385.71
+        2            14.05                  0.00           0.00         34.89
+    Absorbed 1420.60 kJ of the 1420.60 kJ put in.
+    Run at 1/16 of the time step.
+    The drifts still depend on the time step, so these figures may not be final.
 
-      The limit is first exceeded at scale 50.
-      It may be exceeded sooner, as scale 25 didn't finish.
-      The weakest is story 2, with a peak drift of 14.05 mm at scale 50.
-      That peak may not be final.
+    The limit is first exceeded at scale 50.
+    It may be exceeded sooner, as scale 25 didn't finish.
+    The weakest is story 2, with a peak drift of 14.05 mm at scale 50.
+    That peak may not be final.
 
-      """
-  })
+    """
 }
 
 test "the conclusion warns of a peak from a run that's still swaying" with scenarios {
-  with_tool(() => {
-    write_file("shed.csv", "{building_header}1,100,16000,400,0\n")
-    write_file("pulse.csv", "time_s,acceleration_m/s2\n0,0\n0.125,2\n0.25,0\n")
-    outcome = run_command("shed.csv pulse.csv --limit-mm 60 --scales 1,2")
-    expect outcome.exit_code == 0
-    expect outcome.stdout == """
-      Natural periods
-      Mode  Period (s)
-         1      0.4967
+  outcome = sway("barn.csv pulse.csv --limit-mm 60 --scales 1,2")
+  expect outcome.exit_code == 0
+  expect outcome.stdout == """
+    Natural periods
+    Mode  Period (s)
+       1      0.4967
 
-      Record: 3 samples over 0.25 s, with a peak of 0.204 g at scale 1
-      Time step: at most 1.0000 ms
-      Drift limit: 60.00 mm
+    Record: 3 samples over 0.25 s, with a peak of 0.204 g at scale 1
+    Time step: at most 1.0000 ms
+    Drift limit: 60.00 mm
 
-      Scale 1: passes
-      Story  Peak drift (mm)  Permanent drift (mm)  Yielding (kJ)  Damping (kJ)
-          1            15.97                  0.00           0.00          0.00
-      Absorbed 0.00 kJ of the 2.04 kJ put in.
-      Still swaying long after the record, so these figures may not be final. No drift can exceed 15.97 mm from then on.
+    Scale 1: passes
+    Story  Peak drift (mm)  Permanent drift (mm)  Yielding (kJ)  Damping (kJ)
+        1            15.97                  0.00           0.00          0.00
+    Absorbed 0.00 kJ of the 2.04 kJ put in.
+    Still swaying long after the record, so these figures may not be final. No drift can exceed 15.97 mm from then on.
 
-      Scale 2: passes
-      Story  Peak drift (mm)  Permanent drift (mm)  Yielding (kJ)  Damping (kJ)
-          1            33.02                 -8.02           3.21          0.00
-      Absorbed 3.21 kJ of the 8.21 kJ put in.
-      Still swaying long after the record, so these figures may not be final. No drift can exceed 33.02 mm from then on.
+    Scale 2: passes
+    Story  Peak drift (mm)  Permanent drift (mm)  Yielding (kJ)  Damping (kJ)
+        1            33.02                 -8.02           3.21          0.00
+    Absorbed 3.21 kJ of the 8.21 kJ put in.
+    Still swaying long after the record, so these figures may not be final. No drift can exceed 33.02 mm from then on.
 
-      The limit isn't exceeded at any tested scale.
-      The weakest is story 1, with a peak drift of 33.02 mm at scale 2.
-      That peak may not be final.
+    The limit isn't exceeded at any tested scale.
+    The weakest is story 1, with a peak drift of 33.02 mm at scale 2.
+    That peak may not be final.
 
-      """
-  })
+    """
 }
 
 test "a limit in percent judges and ranks each story by its own height" with scenarios {
-  with_tool(() => {
-    write_file(
-      "office.csv",
-      tall_header + """
-        1,300,170000,3600,2400,5.5
-        2,300,210000,3700,2100,3.3
-        3,300,150000,1900,1500,3
-        4,200,130000,1700,1300,3
-        """,
-    )
-    outcome = run_command("office.csv waves.csv --limit-percent 1.05 --scales 0.5,0.8,1.2")
-    expect outcome.exit_code == 1
-    expect outcome.stdout == """
-      Natural periods
-      Mode  Period (s)
-         1      0.6930
-         2      0.2627
-         3      0.1728
-         4      0.1380
+  outcome = sway("hotel.csv waves.csv --limit-percent 1.05 --scales 0.5,0.8,1.2")
+  expect outcome.exit_code == 1
+  expect outcome.stdout == """
+    Natural periods
+    Mode  Period (s)
+       1      0.6930
+       2      0.2627
+       3      0.1728
+       4      0.1380
 
-      Record: 7 samples over 1.50 s, with a peak of 0.408 g at scale 1
-      Time step: at most 1.0000 ms
-      Drift limit: 1.05% of story height
+    Record: 7 samples over 1.50 s, with a peak of 0.408 g at scale 1
+    Time step: at most 1.0000 ms
+    Drift limit: 1.05% of story height
 
-      Scale 0.5: passes
-      Story  Peak drift (mm)  Peak drift (%)  Permanent drift (mm)  Yielding (kJ)  Damping (kJ)
-          1            23.01            0.42                  1.83           6.60         43.75
-          2            14.28            0.43                  0.00           0.00         17.57
-          3            14.53            0.48                  1.86           3.54         12.16
-          4             6.43            0.21                  0.00           0.00          2.58
-      Absorbed 86.20 kJ of the 86.21 kJ put in.
+    Scale 0.5: passes
+    Story  Peak drift (mm)  Peak drift (%)  Permanent drift (mm)  Yielding (kJ)  Damping (kJ)
+        1            23.01            0.42                  1.83           6.60         43.75
+        2            14.28            0.43                  0.00           0.00         17.57
+        3            14.53            0.48                  1.86           3.54         12.16
+        4             6.43            0.21                  0.00           0.00          2.58
+    Absorbed 86.20 kJ of the 86.21 kJ put in.
 
-      Scale 0.8: OVER THE LIMIT in story 3
-      Story  Peak drift (mm)  Peak drift (%)  Permanent drift (mm)  Yielding (kJ)  Damping (kJ)
-          1            57.12            1.04                 35.55         130.79         85.00
-          2            16.77            0.51                  0.00           0.00         28.56
-          3            32.91            1.10                 17.80          43.12         22.91
-          4             7.57            0.25                  0.00           0.00          4.29
-      Absorbed 314.67 kJ of the 314.70 kJ put in.
+    Scale 0.8: OVER THE LIMIT in story 3
+    Story  Peak drift (mm)  Peak drift (%)  Permanent drift (mm)  Yielding (kJ)  Damping (kJ)
+        1            57.12            1.04                 35.55         130.79         85.00
+        2            16.77            0.51                  0.00           0.00         28.56
+        3            32.91            1.10                 17.80          43.12         22.91
+        4             7.57            0.25                  0.00           0.00          4.29
+    Absorbed 314.67 kJ of the 314.70 kJ put in.
 
-      Scale 1.2: OVER THE LIMIT in stories 1, 3
-      Story  Peak drift (mm)  Peak drift (%)  Permanent drift (mm)  Yielding (kJ)  Damping (kJ)
-          1           100.91            1.83                 72.55         427.70        163.38
-          2            19.04            0.58                  1.42           5.27         34.66
-          3            57.16            1.91                 32.23         153.40         41.74
-          4             8.52            0.28                  0.00           0.00          5.56
-      Absorbed 831.71 kJ of the 831.80 kJ put in.
+    Scale 1.2: OVER THE LIMIT in stories 1, 3
+    Story  Peak drift (mm)  Peak drift (%)  Permanent drift (mm)  Yielding (kJ)  Damping (kJ)
+        1           100.91            1.83                 72.55         427.70        163.38
+        2            19.04            0.58                  1.42           5.27         34.66
+        3            57.16            1.91                 32.23         153.40         41.74
+        4             8.52            0.28                  0.00           0.00          5.56
+    Absorbed 831.71 kJ of the 831.80 kJ put in.
 
-      The limit is first exceeded at scale 0.8.
-      The weakest is story 3, with a peak drift of 32.91 mm (1.10%) at scale 0.8.
+    The limit is first exceeded at scale 0.8.
+    The weakest is story 3, with a peak drift of 32.91 mm (1.10%) at scale 0.8.
 
-      """
-  })
+    """
 }
 
 test "heights are ignored unless an option needs them" with scenarios {
-  with_tool(() => {
-    write_file(
-      "office.csv",
-      tall_header + """
-        1,300,170000,3600,2400,5.5
-        2,300,210000,3700,2100,
-        3,300,150000,1900,1500,0
-        4,200,130000,1700,1300,tbc
-        """,
-    )
-    outcome = run_command("office.csv waves.csv --limit-mm 35 --scales 0.8")
-    expect outcome.exit_code == 1
-    expect outcome.stdout == """
-      Natural periods
-      Mode  Period (s)
-         1      0.6930
-         2      0.2627
-         3      0.1728
-         4      0.1380
+  text = tall_header + """
+    1,300,170000,3600,2400,5.5
+    2,300,210000,3700,2100,
+    3,300,150000,1900,1500,0
+    4,200,130000,1700,1300,tbc
+    """
+  outcome = sway("unmeasured.csv waves.csv --limit-mm 35 --scales 0.8", [("unmeasured.csv", text)])
+  expect outcome.exit_code == 1
+  expect outcome.stdout == """
+    Natural periods
+    Mode  Period (s)
+       1      0.6930
+       2      0.2627
+       3      0.1728
+       4      0.1380
 
-      Record: 7 samples over 1.50 s, with a peak of 0.408 g at scale 1
-      Time step: at most 1.0000 ms
-      Drift limit: 35.00 mm
+    Record: 7 samples over 1.50 s, with a peak of 0.408 g at scale 1
+    Time step: at most 1.0000 ms
+    Drift limit: 35.00 mm
 
-      Scale 0.8: OVER THE LIMIT in story 1
-      Story  Peak drift (mm)  Permanent drift (mm)  Yielding (kJ)  Damping (kJ)
-          1            57.12                 35.55         130.79         85.00
-          2            16.77                  0.00           0.00         28.56
-          3            32.91                 17.80          43.12         22.91
-          4             7.57                  0.00           0.00          4.29
-      Absorbed 314.67 kJ of the 314.70 kJ put in.
+    Scale 0.8: OVER THE LIMIT in story 1
+    Story  Peak drift (mm)  Permanent drift (mm)  Yielding (kJ)  Damping (kJ)
+        1            57.12                 35.55         130.79         85.00
+        2            16.77                  0.00           0.00         28.56
+        3            32.91                 17.80          43.12         22.91
+        4             7.57                  0.00           0.00          4.29
+    Absorbed 314.67 kJ of the 314.70 kJ put in.
 
-      The limit is first exceeded at scale 0.8.
-      The weakest is story 1, with a peak drift of 57.12 mm at scale 0.8.
+    The limit is first exceeded at scale 0.8.
+    The weakest is story 1, with a peak drift of 57.12 mm at scale 0.8.
 
-      """
-  })
+    """
 }
 
 test "a swaying run gives the largest share that any story could reach" with scenarios {
-  with_tool(() => {
-    write_file("shed.csv", "{tall_header}1,10,4000,300,0,5\n2,10,3000,200,0,2.5\n")
-    write_file("pulse.csv", "{record_header}0,0\n0.125,2\n0.25,0\n")
-    outcome = run_command("shed.csv pulse.csv --limit-percent 1 --scales 1")
-    expect outcome.exit_code == 0
-    expect outcome.stdout == """
-      Natural periods
-      Mode  Period (s)
-         1      0.5321
-         2      0.2142
+  outcome = sway("loft.csv pulse.csv --limit-percent 1 --scales 1")
+  expect outcome.exit_code == 0
+  expect outcome.stdout == """
+    Natural periods
+    Mode  Period (s)
+       1      0.5321
+       2      0.2142
 
-      Record: 3 samples over 0.25 s, with a peak of 0.204 g at scale 1
-      Time step: at most 1.0000 ms
-      Drift limit: 1.00% of story height
+    Record: 3 samples over 0.25 s, with a peak of 0.204 g at scale 1
+    Time step: at most 1.0000 ms
+    Drift limit: 1.00% of story height
 
-      Scale 1: passes
-      Story  Peak drift (mm)  Peak drift (%)  Permanent drift (mm)  Yielding (kJ)  Damping (kJ)
-          1            12.09            0.24                  0.00           0.00          0.00
-          2            11.07            0.44                  0.00           0.00          0.00
-      Absorbed 0.00 kJ of the 0.40 kJ put in.
-      Still swaying long after the record, so these figures may not be final. No drift can exceed 0.65% from then on.
+    Scale 1: passes
+    Story  Peak drift (mm)  Peak drift (%)  Permanent drift (mm)  Yielding (kJ)  Damping (kJ)
+        1            12.09            0.24                  0.00           0.00          0.00
+        2            11.07            0.44                  0.00           0.00          0.00
+    Absorbed 0.00 kJ of the 0.40 kJ put in.
+    Still swaying long after the record, so these figures may not be final. No drift can exceed 0.65% from then on.
 
-      The limit isn't exceeded at any tested scale.
-      The weakest is story 2, with a peak drift of 11.07 mm (0.44%) at scale 1.
-      That peak may not be final.
+    The limit isn't exceeded at any tested scale.
+    The weakest is story 2, with a peak drift of 11.07 mm (0.44%) at scale 1.
+    That peak may not be final.
 
-      """
-  })
+    """
 }
 
 test "an option that needs heights refuses a missing or bad one, by name" with scenarios {
   options = each("--limit-percent 2", "--limit-mm 35 --p-delta")
   text =
     each("{building_header}1,1,100,4,1", "{tall_header}1,1,100,4,1{each("", ",", ",0", ",tbc")}")
-  with_tool(() => {
-    write_file("bad.csv", text)
-    outcome = run_command("bad.csv kick.csv {options}")
-    expect outcome.exit_code == 2 and outcome.stdout == ""
-    expect outcome.stderr.starts_with("sway: bad.csv: ") and outcome.stderr.contains("height_m")
-  })
+  outcome = sway("bad.csv kick.csv {options}", [("bad.csv", text)])
+  expect outcome.exit_code == 2 and outcome.stdout == ""
+  expect outcome.stderr.starts_with("sway: bad.csv: ") and outcome.stderr.contains("height_m")
 }
 
 test "with P-delta, the conclusion begins with the first collapse" with scenarios {
-  with_tool(() => {
-    write_file("frame.csv", "{tall_header}1,2,400,6,6,4\n2,2,600,6,9,3\n3,1.5,500,4,7,3\n")
-    outcome = run_command("frame.csv waves.csv --limit-percent 2 --scales 0.25,1,3,4 --p-delta")
-    expect outcome.exit_code == 1
-    expect outcome.stdout == """
-      Natural periods
-      Mode  Period (s)
-         1      0.8810
-         2      0.3098
-         3      0.2098
+  outcome = sway("scaffold.csv waves.csv --limit-percent 2 --scales 0.25,1,3,4 --p-delta")
+  expect outcome.exit_code == 1
+  expect outcome.stdout == """
+    Natural periods
+    Mode  Period (s)
+       1      0.8810
+       2      0.3098
+       3      0.2098
 
-      P-delta
-      Story  Stability ratio  Collapse drift (mm)
-          1           0.0337               444.97
-          2           0.0191               524.43
-          3           0.0098               815.77
+    P-delta
+    Story  Stability ratio  Collapse drift (mm)
+        1           0.0337               444.97
+        2           0.0191               524.43
+        3           0.0098               815.77
 
-      Record: 7 samples over 1.50 s, with a peak of 0.408 g at scale 1
-      Time step: at most 1.0000 ms
-      Drift limit: 2.00% of story height
+    Record: 7 samples over 1.50 s, with a peak of 0.408 g at scale 1
+    Time step: at most 1.0000 ms
+    Drift limit: 2.00% of story height
 
-      Scale 0.25: passes
-      Story  Peak drift (mm)  Peak drift (%)  Permanent drift (mm)  Yielding (kJ)  Damping (kJ)
-          1            42.67            1.07                 28.63           0.17          0.10
-          2             9.40            0.31                  0.00           0.00          0.03
-          3             5.76            0.19                  0.00           0.00          0.01
-      Absorbed 0.30 kJ of the 0.30 kJ put in.
+    Scale 0.25: passes
+    Story  Peak drift (mm)  Peak drift (%)  Permanent drift (mm)  Yielding (kJ)  Damping (kJ)
+        1            42.67            1.07                 28.63           0.17          0.10
+        2             9.40            0.31                  0.00           0.00          0.03
+        3             5.76            0.19                  0.00           0.00          0.01
+    Absorbed 0.30 kJ of the 0.30 kJ put in.
 
-      Scale 1: OVER THE LIMIT in story 1
-      Story  Peak drift (mm)  Peak drift (%)  Permanent drift (mm)  Yielding (kJ)  Damping (kJ)
-          1           131.79            3.29                 29.68           1.60          0.68
-          2            34.84            1.16                 25.32           0.16          0.08
-          3             9.79            0.33                  1.81           0.01          0.02
-      Absorbed 2.54 kJ of the 2.54 kJ put in.
+    Scale 1: OVER THE LIMIT in story 1
+    Story  Peak drift (mm)  Peak drift (%)  Permanent drift (mm)  Yielding (kJ)  Damping (kJ)
+        1           131.79            3.29                 29.68           1.60          0.68
+        2            34.84            1.16                 25.32           0.16          0.08
+        3             9.79            0.33                  1.81           0.01          0.02
+    Absorbed 2.54 kJ of the 2.54 kJ put in.
 
-      Scale 3: OVER THE LIMIT in story 1
-      Story  Peak drift (mm)  Peak drift (%)  Permanent drift (mm)  Yielding (kJ)  Damping (kJ)
-          1           445.75           11.14             collapsed           2.58          3.27
-          2            48.67            1.62                -39.42           0.23          0.05
-          3             7.94            0.26                  0.00           0.00          0.00
-      Absorbed 6.15 kJ of the 12.05 kJ put in.
-      Stopped at 0.533 s because story 1 collapsed. These figures only go that far.
+    Scale 3: OVER THE LIMIT in story 1
+    Story  Peak drift (mm)  Peak drift (%)  Permanent drift (mm)  Yielding (kJ)  Damping (kJ)
+        1           445.75           11.14             collapsed           2.58          3.27
+        2            48.67            1.62                -39.42           0.23          0.05
+        3             7.94            0.26                  0.00           0.00          0.00
+    Absorbed 6.15 kJ of the 12.05 kJ put in.
+    Stopped at 0.533 s because story 1 collapsed. These figures only go that far.
 
-      Scale 4: OVER THE LIMIT in story 1
-      Story  Peak drift (mm)  Peak drift (%)  Permanent drift (mm)  Yielding (kJ)  Damping (kJ)
-          1           445.85           11.15             collapsed           2.59          4.17
-          2            56.85            1.90                -47.76           0.28          0.10
-          3             8.32            0.28                 -0.32           0.00          0.00
-      Absorbed 7.13 kJ of the 20.68 kJ put in.
-      Stopped at 0.450 s because story 1 collapsed. These figures only go that far.
+    Scale 4: OVER THE LIMIT in story 1
+    Story  Peak drift (mm)  Peak drift (%)  Permanent drift (mm)  Yielding (kJ)  Damping (kJ)
+        1           445.85           11.15             collapsed           2.59          4.17
+        2            56.85            1.90                -47.76           0.28          0.10
+        3             8.32            0.28                 -0.32           0.00          0.00
+    Absorbed 7.13 kJ of the 20.68 kJ put in.
+    Stopped at 0.450 s because story 1 collapsed. These figures only go that far.
 
-      The first collapse seen is at scale 3, in story 1.
-      The limit is first exceeded at scale 1.
-      The weakest is story 1, with a peak drift of 131.79 mm (3.29%) at scale 1.
+    The first collapse seen is at scale 3, in story 1.
+    The limit is first exceeded at scale 1.
+    The weakest is story 1, with a peak drift of 131.79 mm (3.29%) at scale 1.
 
-      """
-  })
+    """
 }
 
 test "a story that collapses within the limit is the weakest, though another drifts further"
     with scenarios {
-  with_tool(() => {
-    write_file("frame.csv", "{tall_header}1,3,50,40,8,6\n2,1,300,0.6,2,2.5\n")
-    write_file("pulse.csv", "{record_header}0,0\n0.25,2\n0.5,0\n")
-    outcome = run_command("frame.csv pulse.csv --limit-mm 1000 --scales 0.5,3 --p-delta")
-    expect outcome.exit_code == 1
-    expect outcome.stdout == """
-      Natural periods
-      Mode  Period (s)
-         1      1.9151
-         2      0.3148
+  outcome = sway("gantry.csv bump.csv --limit-mm 1000 --scales 0.5,3 --p-delta")
+  expect outcome.exit_code == 1
+  expect outcome.stdout == """
+    Natural periods
+    Mode  Period (s)
+       1      1.9151
+       2      0.3148
 
-      P-delta
-      Story  Stability ratio  Collapse drift (mm)
-          1           0.1308              6118.30
-          2           0.0131               152.96
+    P-delta
+    Story  Stability ratio  Collapse drift (mm)
+        1           0.1308              6118.30
+        2           0.0131               152.96
 
-      Record: 3 samples over 0.50 s, with a peak of 0.204 g at scale 1
-      Time step: at most 1.0000 ms
-      Drift limit: 1000.00 mm
+    Record: 3 samples over 0.50 s, with a peak of 0.204 g at scale 1
+    Time step: at most 1.0000 ms
+    Drift limit: 1000.00 mm
 
-      Scale 0.5: passes
-      Story  Peak drift (mm)  Permanent drift (mm)  Yielding (kJ)  Damping (kJ)
-          1            47.63                  0.00           0.00          0.09
-          2             3.90                 -1.93           0.00          0.00
-      Absorbed 0.09 kJ of the 0.09 kJ put in.
+    Scale 0.5: passes
+    Story  Peak drift (mm)  Permanent drift (mm)  Yielding (kJ)  Damping (kJ)
+        1            47.63                  0.00           0.00          0.09
+        2             3.90                 -1.93           0.00          0.00
+    Absorbed 0.09 kJ of the 0.09 kJ put in.
 
-      Scale 3: OVER THE LIMIT in story 2
-      Story  Peak drift (mm)  Permanent drift (mm)  Yielding (kJ)  Damping (kJ)
-          1           248.77                  0.00           0.00          1.18
-          2           153.62             collapsed           0.09          0.17
-      Absorbed 1.44 kJ of the 3.54 kJ put in.
-      Stopped at 0.577 s because story 2 collapsed. These figures only go that far.
+    Scale 3: OVER THE LIMIT in story 2
+    Story  Peak drift (mm)  Permanent drift (mm)  Yielding (kJ)  Damping (kJ)
+        1           248.77                  0.00           0.00          1.18
+        2           153.62             collapsed           0.09          0.17
+    Absorbed 1.44 kJ of the 3.54 kJ put in.
+    Stopped at 0.577 s because story 2 collapsed. These figures only go that far.
 
-      The first collapse seen is at scale 3, in story 2.
-      The limit is first exceeded at scale 3.
-      The weakest is story 2, which collapses at scale 3.
+    The first collapse seen is at scale 3, in story 2.
+    The limit is first exceeded at scale 3.
+    The weakest is story 2, which collapses at scale 3.
 
-      """
-  })
+    """
 }
 
 test "a run that could still collapse doesn't pass" with scenarios {
-  with_tool(() => {
-    write_file("frame.csv", "{tall_header}1,20,8000,400,0,4\n2,0.1,400,0.9,0,2\n")
-    write_file("pulse.csv", "{record_header}0,0\n0.125,4.99\n0.25,0\n")
-    outcome = run_command("frame.csv pulse.csv --limit-mm 5000 --scales 1 --p-delta")
-    expect outcome.exit_code == 3
-    expect outcome.stdout == """
-      Natural periods
-      Mode  Period (s)
-         1      0.3160
-         2      0.0991
+  outcome = sway("mast.csv strong_pulse.csv --limit-mm 5000 --scales 1 --p-delta")
+  expect outcome.exit_code == 3
+  expect outcome.stdout == """
+    Natural periods
+    Mode  Period (s)
+       1      0.3160
+       2      0.0991
 
-      P-delta
-      Story  Stability ratio  Collapse drift (mm)
-          1           0.0062              8117.14
-          2           0.0012              1835.49
+    P-delta
+    Story  Stability ratio  Collapse drift (mm)
+        1           0.0062              8117.14
+        2           0.0012              1835.49
 
-      Record: 3 samples over 0.25 s, with a peak of 0.509 g at scale 1
-      Time step: at most 0.7900 ms
-      Drift limit: 5000.00 mm
+    Record: 3 samples over 0.25 s, with a peak of 0.509 g at scale 1
+    Time step: at most 0.7900 ms
+    Drift limit: 5000.00 mm
 
-      Scale 1: UNFINISHED, so it doesn't pass
-      Story  Peak drift (mm)  Permanent drift (mm)  Yielding (kJ)  Damping (kJ)
-          1            18.95                  0.00           0.00          0.00
-          2             2.06                  0.00           0.00          0.00
-      Absorbed 0.00 kJ of the 1.32 kJ put in.
-      Still swaying long after the record, so these figures may not be final. It could still collapse.
+    Scale 1: UNFINISHED, so it doesn't pass
+    Story  Peak drift (mm)  Permanent drift (mm)  Yielding (kJ)  Damping (kJ)
+        1            18.95                  0.00           0.00          0.00
+        2             2.06                  0.00           0.00          0.00
+    Absorbed 0.00 kJ of the 1.32 kJ put in.
+    Still swaying long after the record, so these figures may not be final. It could still collapse.
 
-      No verdict: the limit wasn't seen to be exceeded, but scale 1 didn't finish.
+    No verdict: the limit wasn't seen to be exceeded, but scale 1 didn't finish.
 
-      """
-  })
+    """
 }
 
 test "a story that can't stand is bad input, but only with P-delta" with scenarios {
-  with_tool(() => {
-    rows = "1,300,170000,3600,2400,4\n2,300,1600,3700,2100,3\n3,200,600,1700,1300,3\n"
-    write_file("soft.csv", tall_header + rows)
-    expect run_command("soft.csv waves.csv --limit-percent 2 --p-delta") == CommandResult {
-      exit_code: 2,
-      stderr: "sway: soft.csv: story 2 can't stand under the weight that it carries\n",
-    }
+  rows = "1,300,170000,3600,2400,4\n2,300,1600,3700,2100,3\n3,200,600,1700,1300,3\n"
+  own_files: List<(Text, Text)> = [("soft.csv", tall_header + rows)]
+  expect sway("soft.csv waves.csv --limit-percent 2 --p-delta", own_files) == CommandResult {
+    exit_code: 2,
+    stderr: "sway: soft.csv: story 2 can't stand under the weight that it carries\n",
+  }
 
-    expect run_command("soft.csv waves.csv --limit-percent 100 --scales 1").exit_code == 0
-  })
+  expect sway("soft.csv waves.csv --limit-percent 100 --scales 1", own_files).exit_code == 0
 }
 
 test "a swaying run's reach covers a lower story that could go further than the top one"
     with scenarios {
-  with_tool(() => {
-    write_file("shed.csv", "{building_header}1,10,2000,300,0\n2,10,6000,200,0\n")
-    write_file("pulse.csv", "{record_header}0,0\n0.125,2\n0.25,0\n")
-    outcome = run_command("shed.csv pulse.csv --limit-mm 30 --scales 1")
-    expect outcome.exit_code == 0
-    expect outcome.stdout == """
-      Natural periods
-      Mode  Period (s)
-         1      0.6561
-         2      0.1737
+  outcome = sway("shed.csv pulse.csv --limit-mm 30 --scales 1")
+  expect outcome.exit_code == 0
+  expect outcome.stdout == """
+    Natural periods
+    Mode  Period (s)
+       1      0.6561
+       2      0.1737
 
-      Record: 3 samples over 0.25 s, with a peak of 0.204 g at scale 1
-      Time step: at most 1.0000 ms
-      Drift limit: 30.00 mm
+    Record: 3 samples over 0.25 s, with a peak of 0.204 g at scale 1
+    Time step: at most 1.0000 ms
+    Drift limit: 30.00 mm
 
-      Scale 1: passes
-      Story  Peak drift (mm)  Permanent drift (mm)  Yielding (kJ)  Damping (kJ)
-          1            21.14                  0.00           0.00          0.00
-          2             3.94                  0.00           0.00          0.00
-      Absorbed 0.00 kJ of the 0.49 kJ put in.
-      Still swaying long after the record, so these figures may not be final. No drift can exceed 22.08 mm from then on.
+    Scale 1: passes
+    Story  Peak drift (mm)  Permanent drift (mm)  Yielding (kJ)  Damping (kJ)
+        1            21.14                  0.00           0.00          0.00
+        2             3.94                  0.00           0.00          0.00
+    Absorbed 0.00 kJ of the 0.49 kJ put in.
+    Still swaying long after the record, so these figures may not be final. No drift can exceed 22.08 mm from then on.
 
-      The limit isn't exceeded at any tested scale.
-      The weakest is story 1, with a peak drift of 21.14 mm at scale 1.
-      That peak may not be final.
+    The limit isn't exceeded at any tested scale.
+    The weakest is story 1, with a peak drift of 21.14 mm at scale 1.
+    That peak may not be final.
 
-      """
-  })
+    """
 }
 
 test "--refine changes nothing if no given scale exceeds the limit" with scenarios {
-  with_tool(() => {
-    outcome = run_command("kiosk.csv bump.csv --limit-mm 8 --scales 0.5,1 --refine")
-    expect outcome.exit_code == 0
-    expect outcome.stdout == """
-      Natural periods
-      Mode  Period (s)
-         1      0.3142
+  outcome = sway("kiosk.csv bump.csv --limit-mm 8 --scales 0.5,1 --refine")
+  expect outcome.exit_code == 0
+  expect outcome.stdout == """
+    Natural periods
+    Mode  Period (s)
+       1      0.3142
 
-      Record: 3 samples over 0.50 s, with a peak of 0.204 g at scale 1
-      Time step: at most 0.7854 ms
-      Drift limit: 8.00 mm
+    Record: 3 samples over 0.50 s, with a peak of 0.204 g at scale 1
+    Time step: at most 0.7854 ms
+    Drift limit: 8.00 mm
 
-      Scale 0.5: passes
-      Story  Peak drift (mm)  Permanent drift (mm)  Yielding (kJ)  Damping (kJ)
-          1             2.90                  0.00           0.00          0.00
-      Absorbed 0.00 kJ of the 0.00 kJ put in.
+    Scale 0.5: passes
+    Story  Peak drift (mm)  Permanent drift (mm)  Yielding (kJ)  Damping (kJ)
+        1             2.90                  0.00           0.00          0.00
+    Absorbed 0.00 kJ of the 0.00 kJ put in.
 
-      Scale 1: passes
-      Story  Peak drift (mm)  Permanent drift (mm)  Yielding (kJ)  Damping (kJ)
-          1             5.81                  0.00           0.00          0.02
-      Absorbed 0.02 kJ of the 0.02 kJ put in.
+    Scale 1: passes
+    Story  Peak drift (mm)  Permanent drift (mm)  Yielding (kJ)  Damping (kJ)
+        1             5.81                  0.00           0.00          0.02
+    Absorbed 0.02 kJ of the 0.02 kJ put in.
 
-      The limit isn't exceeded at any tested scale.
-      The weakest is story 1, with a peak drift of 5.81 mm at scale 1.
+    The limit isn't exceeded at any tested scale.
+    The weakest is story 1, with a peak drift of 5.81 mm at scale 1.
 
-      """
+    """
 
-    unfinished = "hut.csv kick.csv --limit-mm 1000 --max-iterations 1 --max-halvings 0"
-    expect run_command("{unfinished} --refine") == run_command(unfinished)
-  })
+  unfinished = "cabin.csv kick.csv --limit-mm 1000 --max-iterations 1 --max-halvings 0"
+  expect sway("{unfinished} --refine") == sway(unfinished)
 }
 
 test "--refine goes down to 0.01 if every run exceeds the limit" with scenarios {
-  with_tool(() => {
-    outcome = run_command("kiosk.csv bump.csv --limit-mm 0.05 --scales 0.04 --refine")
-    expect outcome.exit_code == 1
-    expect outcome.stdout == """
-      Natural periods
-      Mode  Period (s)
-         1      0.3142
+  outcome = sway("kiosk.csv bump.csv --limit-mm 0.05 --scales 0.04 --refine")
+  expect outcome.exit_code == 1
+  expect outcome.stdout == """
+    Natural periods
+    Mode  Period (s)
+       1      0.3142
 
-      Record: 3 samples over 0.50 s, with a peak of 0.204 g at scale 1
-      Time step: at most 0.7854 ms
-      Drift limit: 0.05 mm
+    Record: 3 samples over 0.50 s, with a peak of 0.204 g at scale 1
+    Time step: at most 0.7854 ms
+    Drift limit: 0.05 mm
 
-      Scale 0.01: OVER THE LIMIT in story 1
-      Story  Peak drift (mm)  Permanent drift (mm)  Yielding (kJ)  Damping (kJ)
-          1             0.06                  0.00           0.00          0.00
-      Absorbed 0.00 kJ of the 0.00 kJ put in.
+    Scale 0.01: OVER THE LIMIT in story 1
+    Story  Peak drift (mm)  Permanent drift (mm)  Yielding (kJ)  Damping (kJ)
+        1             0.06                  0.00           0.00          0.00
+    Absorbed 0.00 kJ of the 0.00 kJ put in.
 
-      Scale 0.02: OVER THE LIMIT in story 1
-      Story  Peak drift (mm)  Permanent drift (mm)  Yielding (kJ)  Damping (kJ)
-          1             0.12                  0.00           0.00          0.00
-      Absorbed 0.00 kJ of the 0.00 kJ put in.
+    Scale 0.02: OVER THE LIMIT in story 1
+    Story  Peak drift (mm)  Permanent drift (mm)  Yielding (kJ)  Damping (kJ)
+        1             0.12                  0.00           0.00          0.00
+    Absorbed 0.00 kJ of the 0.00 kJ put in.
 
-      Scale 0.04: OVER THE LIMIT in story 1
-      Story  Peak drift (mm)  Permanent drift (mm)  Yielding (kJ)  Damping (kJ)
-          1             0.23                  0.00           0.00          0.00
-      Absorbed 0.00 kJ of the 0.00 kJ put in.
+    Scale 0.04: OVER THE LIMIT in story 1
+    Story  Peak drift (mm)  Permanent drift (mm)  Yielding (kJ)  Damping (kJ)
+        1             0.23                  0.00           0.00          0.00
+    Absorbed 0.00 kJ of the 0.00 kJ put in.
 
-      The limit is first exceeded at scale 0.01.
-      The weakest is story 1, with a peak drift of 0.06 mm at scale 0.01.
+    The limit is first exceeded at scale 0.01.
+    The weakest is story 1, with a peak drift of 0.06 mm at scale 0.01.
 
-      """
-  })
+    """
 }
 
 test "a scale above 1000 is bad input, but only with --refine" with scenarios {
   limit = each("8", "1e9")
-  with_tool(() => {
-    study = "kiosk.csv bump.csv --limit-mm {limit}"
-    for scales in ["1,1001", "1000.001", "1e300"] {
-      outcome = run_command("{study} --scales {scales} --refine")
-      expect outcome.exit_code == 2 and outcome.stdout == "" and outcome.stderr.contains("--refine")
-    }
+  study = "kiosk.csv bump.csv --limit-mm {limit}"
+  for scales in ["1,1001", "1000.001", "1e300"] {
+    outcome = sway("{study} --scales {scales} --refine")
+    expect outcome.exit_code == 2 and outcome.stdout == "" and outcome.stderr.contains("--refine")
+  }
 
-    expect run_command("{study} --scales 1,1001").stdout.contains("Scale 1001: ")
-    expect run_command("{study} --scales 1,1000 --refine").stdout.contains("Scale 1000: ")
-  })
+  expect sway("{study} --scales 1,1001").stdout.contains("Scale 1001: ")
+  expect sway("{study} --scales 1,1000 --refine").stdout.contains("Scale 1000: ")
 }
 
 test "--refine closes in on a limit in percent" with scenarios {
-  with_tool(() => {
-    write_file(
-      "office.csv",
-      tall_header + """
-        1,300,170000,3600,2400,5.5
-        2,300,210000,3700,2100,3.3
-        3,300,150000,1900,1500,3
-        4,200,130000,1700,1300,3
-        """,
-    )
-    outcome = run_command("office.csv waves.csv --limit-percent 1.05 --scales 0.5,1,1.5 --refine")
-    expect outcome.exit_code == 1
-    expect outcome.stdout == """
-      Natural periods
-      Mode  Period (s)
-         1      0.6930
-         2      0.2627
-         3      0.1728
-         4      0.1380
+  outcome = sway("hotel.csv waves.csv --limit-percent 1.05 --scales 0.5,1,1.5 --refine")
+  expect outcome.exit_code == 1
+  expect outcome.stdout == """
+    Natural periods
+    Mode  Period (s)
+       1      0.6930
+       2      0.2627
+       3      0.1728
+       4      0.1380
 
-      Record: 7 samples over 1.50 s, with a peak of 0.408 g at scale 1
-      Time step: at most 1.0000 ms
-      Drift limit: 1.05% of story height
+    Record: 7 samples over 1.50 s, with a peak of 0.408 g at scale 1
+    Time step: at most 1.0000 ms
+    Drift limit: 1.05% of story height
 
-      Scale 0.5: passes
-      Story  Peak drift (mm)  Peak drift (%)  Permanent drift (mm)  Yielding (kJ)  Damping (kJ)
-          1            23.01            0.42                  1.83           6.60         43.75
-          2            14.28            0.43                  0.00           0.00         17.57
-          3            14.53            0.48                  1.86           3.54         12.16
-          4             6.43            0.21                  0.00           0.00          2.58
-      Absorbed 86.20 kJ of the 86.21 kJ put in.
+    Scale 0.5: passes
+    Story  Peak drift (mm)  Peak drift (%)  Permanent drift (mm)  Yielding (kJ)  Damping (kJ)
+        1            23.01            0.42                  1.83           6.60         43.75
+        2            14.28            0.43                  0.00           0.00         17.57
+        3            14.53            0.48                  1.86           3.54         12.16
+        4             6.43            0.21                  0.00           0.00          2.58
+    Absorbed 86.20 kJ of the 86.21 kJ put in.
 
-      Scale 0.75: passes
-      Story  Peak drift (mm)  Peak drift (%)  Permanent drift (mm)  Yielding (kJ)  Damping (kJ)
-          1            49.65            0.90                 28.48         102.51         76.34
-          2            16.43            0.50                  0.00           0.00         26.83
-          3            29.16            0.97                 15.44          33.32         20.76
-          4             7.42            0.25                  0.00           0.00          4.00
-      Absorbed 263.76 kJ of the 263.79 kJ put in.
+    Scale 0.75: passes
+    Story  Peak drift (mm)  Peak drift (%)  Permanent drift (mm)  Yielding (kJ)  Damping (kJ)
+        1            49.65            0.90                 28.48         102.51         76.34
+        2            16.43            0.50                  0.00           0.00         26.83
+        3            29.16            0.97                 15.44          33.32         20.76
+        4             7.42            0.25                  0.00           0.00          4.00
+    Absorbed 263.76 kJ of the 263.79 kJ put in.
 
-      Scale 0.78: passes
-      Story  Peak drift (mm)  Peak drift (%)  Permanent drift (mm)  Yielding (kJ)  Damping (kJ)
-          1            54.04            0.98                 32.79         118.56         81.76
-          2            16.63            0.50                  0.00           0.00         28.00
-          3            31.33            1.04                 16.80          39.02         22.13
-          4             7.51            0.25                  0.00           0.00          4.20
-      Absorbed 293.67 kJ of the 293.70 kJ put in.
+    Scale 0.78: passes
+    Story  Peak drift (mm)  Peak drift (%)  Permanent drift (mm)  Yielding (kJ)  Damping (kJ)
+        1            54.04            0.98                 32.79         118.56         81.76
+        2            16.63            0.50                  0.00           0.00         28.00
+        3            31.33            1.04                 16.80          39.02         22.13
+        4             7.51            0.25                  0.00           0.00          4.20
+    Absorbed 293.67 kJ of the 293.70 kJ put in.
 
-      Scale 0.79: OVER THE LIMIT in story 3
-      Story  Peak drift (mm)  Peak drift (%)  Permanent drift (mm)  Yielding (kJ)  Damping (kJ)
-          1            55.56            1.01                 34.16         124.62         83.37
-          2            16.70            0.51                  0.00           0.00         28.28
-          3            32.11            1.07                 17.29          41.05         22.52
-          4             7.54            0.25                  0.00           0.00          4.25
-      Absorbed 304.08 kJ of the 304.11 kJ put in.
+    Scale 0.79: OVER THE LIMIT in story 3
+    Story  Peak drift (mm)  Peak drift (%)  Permanent drift (mm)  Yielding (kJ)  Damping (kJ)
+        1            55.56            1.01                 34.16         124.62         83.37
+        2            16.70            0.51                  0.00           0.00         28.28
+        3            32.11            1.07                 17.29          41.05         22.52
+        4             7.54            0.25                  0.00           0.00          4.25
+    Absorbed 304.08 kJ of the 304.11 kJ put in.
 
-      Scale 0.81: OVER THE LIMIT in stories 1, 3
-      Story  Peak drift (mm)  Peak drift (%)  Permanent drift (mm)  Yielding (kJ)  Damping (kJ)
-          1            58.62            1.07                 36.90         136.78         86.57
-          2            16.83            0.51                  0.00           0.00         28.80
-          3            33.47            1.12                 18.08          45.36         23.26
-          4             7.58            0.25                  0.00           0.00          4.33
-      Absorbed 325.10 kJ of the 325.13 kJ put in.
+    Scale 0.81: OVER THE LIMIT in stories 1, 3
+    Story  Peak drift (mm)  Peak drift (%)  Permanent drift (mm)  Yielding (kJ)  Damping (kJ)
+        1            58.62            1.07                 36.90         136.78         86.57
+        2            16.83            0.51                  0.00           0.00         28.80
+        3            33.47            1.12                 18.08          45.36         23.26
+        4             7.58            0.25                  0.00           0.00          4.33
+    Absorbed 325.10 kJ of the 325.13 kJ put in.
 
-      Scale 0.87: OVER THE LIMIT in stories 1, 3
-      Story  Peak drift (mm)  Peak drift (%)  Permanent drift (mm)  Yielding (kJ)  Damping (kJ)
-          1            67.81            1.23                 45.11         173.39         96.26
-          2            17.19            0.52                  0.00           0.00         30.13
-          3            36.02            1.20                 19.04          60.20         25.39
-          4             7.59            0.25                  0.00           0.00          4.54
-      Absorbed 389.90 kJ of the 389.94 kJ put in.
+    Scale 0.87: OVER THE LIMIT in stories 1, 3
+    Story  Peak drift (mm)  Peak drift (%)  Permanent drift (mm)  Yielding (kJ)  Damping (kJ)
+        1            67.81            1.23                 45.11         173.39         96.26
+        2            17.19            0.52                  0.00           0.00         30.13
+        3            36.02            1.20                 19.04          60.20         25.39
+        4             7.59            0.25                  0.00           0.00          4.54
+    Absorbed 389.90 kJ of the 389.94 kJ put in.
 
-      Scale 1: OVER THE LIMIT in stories 1, 3
-      Story  Peak drift (mm)  Peak drift (%)  Permanent drift (mm)  Yielding (kJ)  Damping (kJ)
-          1            80.63            1.47                 55.63         262.96        116.64
-          2            17.76            0.54                  0.14           0.52         31.98
-          3            41.76            1.39                 21.60          93.92         30.20
-          4             7.90            0.26                  0.00           0.00          4.88
-      Absorbed 541.11 kJ of the 541.16 kJ put in.
+    Scale 1: OVER THE LIMIT in stories 1, 3
+    Story  Peak drift (mm)  Peak drift (%)  Permanent drift (mm)  Yielding (kJ)  Damping (kJ)
+        1            80.63            1.47                 55.63         262.96        116.64
+        2            17.76            0.54                  0.14           0.52         31.98
+        3            41.76            1.39                 21.60          93.92         30.20
+        4             7.90            0.26                  0.00           0.00          4.88
+    Absorbed 541.11 kJ of the 541.16 kJ put in.
 
-      Scale 1.5: OVER THE LIMIT in stories 1, 3
-      Story  Peak drift (mm)  Peak drift (%)  Permanent drift (mm)  Yielding (kJ)  Damping (kJ)
-          1           130.58            2.37                 99.21         704.04        269.39
-          2            23.26            0.70                  5.64          20.87         38.86
-          3            85.78            2.86                 54.60         253.71         68.72
-          4             9.52            0.32                  0.00           0.00          6.80
-      Absorbed 1362.40 kJ of the 1362.53 kJ put in.
+    Scale 1.5: OVER THE LIMIT in stories 1, 3
+    Story  Peak drift (mm)  Peak drift (%)  Permanent drift (mm)  Yielding (kJ)  Damping (kJ)
+        1           130.58            2.37                 99.21         704.04        269.39
+        2            23.26            0.70                  5.64          20.87         38.86
+        3            85.78            2.86                 54.60         253.71         68.72
+        4             9.52            0.32                  0.00           0.00          6.80
+    Absorbed 1362.40 kJ of the 1362.53 kJ put in.
 
-      The limit is first exceeded at scale 0.79.
-      The building passes at scale 0.78.
-      The weakest is story 3, with a peak drift of 32.11 mm (1.07%) at scale 0.79.
+    The limit is first exceeded at scale 0.79.
+    The building passes at scale 0.78.
+    The weakest is story 3, with a peak drift of 32.11 mm (1.07%) at scale 0.79.
 
-      """
-  })
+    """
 }
 
 test "--refine starts from 0 if the first scale exceeds the limit" with scenarios {
-  with_tool(() => {
-    outcome = run_command("kiosk.csv bump.csv --limit-mm 2 --scales 0.5,1 --refine")
-    expect outcome.exit_code == 1
-    expect outcome.stdout == """
-      Natural periods
-      Mode  Period (s)
-         1      0.3142
+  outcome = sway("kiosk.csv bump.csv --limit-mm 2 --scales 0.5,1 --refine")
+  expect outcome.exit_code == 1
+  expect outcome.stdout == """
+    Natural periods
+    Mode  Period (s)
+       1      0.3142
 
-      Record: 3 samples over 0.50 s, with a peak of 0.204 g at scale 1
-      Time step: at most 0.7854 ms
-      Drift limit: 2.00 mm
+    Record: 3 samples over 0.50 s, with a peak of 0.204 g at scale 1
+    Time step: at most 0.7854 ms
+    Drift limit: 2.00 mm
 
-      Scale 0.25: passes
-      Story  Peak drift (mm)  Permanent drift (mm)  Yielding (kJ)  Damping (kJ)
-          1             1.45                  0.00           0.00          0.00
-      Absorbed 0.00 kJ of the 0.00 kJ put in.
+    Scale 0.25: passes
+    Story  Peak drift (mm)  Permanent drift (mm)  Yielding (kJ)  Damping (kJ)
+        1             1.45                  0.00           0.00          0.00
+    Absorbed 0.00 kJ of the 0.00 kJ put in.
 
-      Scale 0.31: passes
-      Story  Peak drift (mm)  Permanent drift (mm)  Yielding (kJ)  Damping (kJ)
-          1             1.80                  0.00           0.00          0.00
-      Absorbed 0.00 kJ of the 0.00 kJ put in.
+    Scale 0.31: passes
+    Story  Peak drift (mm)  Permanent drift (mm)  Yielding (kJ)  Damping (kJ)
+        1             1.80                  0.00           0.00          0.00
+    Absorbed 0.00 kJ of the 0.00 kJ put in.
 
-      Scale 0.34: passes
-      Story  Peak drift (mm)  Permanent drift (mm)  Yielding (kJ)  Damping (kJ)
-          1             1.98                  0.00           0.00          0.00
-      Absorbed 0.00 kJ of the 0.00 kJ put in.
+    Scale 0.34: passes
+    Story  Peak drift (mm)  Permanent drift (mm)  Yielding (kJ)  Damping (kJ)
+        1             1.98                  0.00           0.00          0.00
+    Absorbed 0.00 kJ of the 0.00 kJ put in.
 
-      Scale 0.35: OVER THE LIMIT in story 1
-      Story  Peak drift (mm)  Permanent drift (mm)  Yielding (kJ)  Damping (kJ)
-          1             2.03                  0.00           0.00          0.00
-      Absorbed 0.00 kJ of the 0.00 kJ put in.
+    Scale 0.35: OVER THE LIMIT in story 1
+    Story  Peak drift (mm)  Permanent drift (mm)  Yielding (kJ)  Damping (kJ)
+        1             2.03                  0.00           0.00          0.00
+    Absorbed 0.00 kJ of the 0.00 kJ put in.
 
-      Scale 0.37: OVER THE LIMIT in story 1
-      Story  Peak drift (mm)  Permanent drift (mm)  Yielding (kJ)  Damping (kJ)
-          1             2.15                  0.00           0.00          0.00
-      Absorbed 0.00 kJ of the 0.00 kJ put in.
+    Scale 0.37: OVER THE LIMIT in story 1
+    Story  Peak drift (mm)  Permanent drift (mm)  Yielding (kJ)  Damping (kJ)
+        1             2.15                  0.00           0.00          0.00
+    Absorbed 0.00 kJ of the 0.00 kJ put in.
 
-      Scale 0.5: OVER THE LIMIT in story 1
-      Story  Peak drift (mm)  Permanent drift (mm)  Yielding (kJ)  Damping (kJ)
-          1             2.90                  0.00           0.00          0.00
-      Absorbed 0.00 kJ of the 0.00 kJ put in.
+    Scale 0.5: OVER THE LIMIT in story 1
+    Story  Peak drift (mm)  Permanent drift (mm)  Yielding (kJ)  Damping (kJ)
+        1             2.90                  0.00           0.00          0.00
+    Absorbed 0.00 kJ of the 0.00 kJ put in.
 
-      Scale 1: OVER THE LIMIT in story 1
-      Story  Peak drift (mm)  Permanent drift (mm)  Yielding (kJ)  Damping (kJ)
-          1             5.81                  0.00           0.00          0.02
-      Absorbed 0.02 kJ of the 0.02 kJ put in.
+    Scale 1: OVER THE LIMIT in story 1
+    Story  Peak drift (mm)  Permanent drift (mm)  Yielding (kJ)  Damping (kJ)
+        1             5.81                  0.00           0.00          0.02
+    Absorbed 0.02 kJ of the 0.02 kJ put in.
 
-      The limit is first exceeded at scale 0.35.
-      The building passes at scale 0.34.
-      The weakest is story 1, with a peak drift of 2.03 mm at scale 0.35.
+    The limit is first exceeded at scale 0.35.
+    The building passes at scale 0.34.
+    The weakest is story 1, with a peak drift of 2.03 mm at scale 0.35.
 
-      """
-  })
+    """
 }
 
 test "--refine closes in on a collapse" with scenarios {
-  with_tool(() => {
-    write_file("frame.csv", "{tall_header}1,3,50,40,8,6\n2,1,300,0.6,2,2.5\n")
-    outcome = run_command("frame.csv bump.csv --limit-mm 1000 --scales 0.5,3 --p-delta --refine")
-    expect outcome.exit_code == 1
-    expect outcome.stdout == """
-      Natural periods
-      Mode  Period (s)
-         1      1.9151
-         2      0.3148
+  outcome = sway("gantry.csv bump.csv --limit-mm 1000 --scales 0.5,3 --p-delta --refine")
+  expect outcome.exit_code == 1
+  expect outcome.stdout == """
+    Natural periods
+    Mode  Period (s)
+       1      1.9151
+       2      0.3148
 
-      P-delta
-      Story  Stability ratio  Collapse drift (mm)
-          1           0.1308              6118.30
-          2           0.0131               152.96
+    P-delta
+    Story  Stability ratio  Collapse drift (mm)
+        1           0.1308              6118.30
+        2           0.0131               152.96
 
-      Record: 3 samples over 0.50 s, with a peak of 0.204 g at scale 1
-      Time step: at most 1.0000 ms
-      Drift limit: 1000.00 mm
+    Record: 3 samples over 0.50 s, with a peak of 0.204 g at scale 1
+    Time step: at most 1.0000 ms
+    Drift limit: 1000.00 mm
 
-      Scale 0.5: passes
-      Story  Peak drift (mm)  Permanent drift (mm)  Yielding (kJ)  Damping (kJ)
-          1            47.63                  0.00           0.00          0.09
-          2             3.90                 -1.93           0.00          0.00
-      Absorbed 0.09 kJ of the 0.09 kJ put in.
+    Scale 0.5: passes
+    Story  Peak drift (mm)  Permanent drift (mm)  Yielding (kJ)  Damping (kJ)
+        1            47.63                  0.00           0.00          0.09
+        2             3.90                 -1.93           0.00          0.00
+    Absorbed 0.09 kJ of the 0.09 kJ put in.
 
-      Scale 0.81: passes
-      Story  Peak drift (mm)  Permanent drift (mm)  Yielding (kJ)  Damping (kJ)
-          1            73.65                  0.00           0.00          0.20
-          2            58.88                -57.64           0.03          0.01
-      Absorbed 0.24 kJ of the 0.25 kJ put in.
+    Scale 0.81: passes
+    Story  Peak drift (mm)  Permanent drift (mm)  Yielding (kJ)  Damping (kJ)
+        1            73.65                  0.00           0.00          0.20
+        2            58.88                -57.64           0.03          0.01
+    Absorbed 0.24 kJ of the 0.25 kJ put in.
 
-      Scale 0.96: passes
-      Story  Peak drift (mm)  Permanent drift (mm)  Yielding (kJ)  Damping (kJ)
-          1            86.07                  0.00           0.00          0.27
-          2           102.85               -102.19           0.06          0.03
-      Absorbed 0.36 kJ of the 0.36 kJ put in.
+    Scale 0.96: passes
+    Story  Peak drift (mm)  Permanent drift (mm)  Yielding (kJ)  Damping (kJ)
+        1            86.07                  0.00           0.00          0.27
+        2           102.85               -102.19           0.06          0.03
+    Absorbed 0.36 kJ of the 0.36 kJ put in.
 
-      Scale 1.04: passes
-      Story  Peak drift (mm)  Permanent drift (mm)  Yielding (kJ)  Damping (kJ)
-          1            92.68                  0.00           0.00          0.31
-          2           136.74               -136.53           0.08          0.04
-      Absorbed 0.43 kJ of the 0.43 kJ put in.
+    Scale 1.04: passes
+    Story  Peak drift (mm)  Permanent drift (mm)  Yielding (kJ)  Damping (kJ)
+        1            92.68                  0.00           0.00          0.31
+        2           136.74               -136.53           0.08          0.04
+    Absorbed 0.43 kJ of the 0.43 kJ put in.
 
-      Scale 1.05: passes
-      Story  Peak drift (mm)  Permanent drift (mm)  Yielding (kJ)  Damping (kJ)
-          1            93.50                  0.00           0.00          0.31
-          2           145.49               -145.39           0.09          0.04
-      Absorbed 0.44 kJ of the 0.44 kJ put in.
+    Scale 1.05: passes
+    Story  Peak drift (mm)  Permanent drift (mm)  Yielding (kJ)  Damping (kJ)
+        1            93.50                  0.00           0.00          0.31
+        2           145.49               -145.39           0.09          0.04
+    Absorbed 0.44 kJ of the 0.44 kJ put in.
 
-      Scale 1.06: OVER THE LIMIT in story 2
-      Story  Peak drift (mm)  Permanent drift (mm)  Yielding (kJ)  Damping (kJ)
-          1            94.33                  0.00           0.00          0.32
-          2           152.96             collapsed           0.09          0.05
-      Absorbed 0.45 kJ of the 0.45 kJ put in.
-      Stopped at 3.052 s because story 2 collapsed. These figures only go that far.
+    Scale 1.06: OVER THE LIMIT in story 2
+    Story  Peak drift (mm)  Permanent drift (mm)  Yielding (kJ)  Damping (kJ)
+        1            94.33                  0.00           0.00          0.32
+        2           152.96             collapsed           0.09          0.05
+    Absorbed 0.45 kJ of the 0.45 kJ put in.
+    Stopped at 3.052 s because story 2 collapsed. These figures only go that far.
 
-      Scale 1.08: OVER THE LIMIT in story 2
-      Story  Peak drift (mm)  Permanent drift (mm)  Yielding (kJ)  Damping (kJ)
-          1            95.97                  0.00           0.00          0.33
-          2           152.97             collapsed           0.09          0.05
-      Absorbed 0.47 kJ of the 0.47 kJ put in.
-      Stopped at 2.608 s because story 2 collapsed. These figures only go that far.
+    Scale 1.08: OVER THE LIMIT in story 2
+    Story  Peak drift (mm)  Permanent drift (mm)  Yielding (kJ)  Damping (kJ)
+        1            95.97                  0.00           0.00          0.33
+        2           152.97             collapsed           0.09          0.05
+    Absorbed 0.47 kJ of the 0.47 kJ put in.
+    Stopped at 2.608 s because story 2 collapsed. These figures only go that far.
 
-      Scale 1.12: OVER THE LIMIT in story 2
-      Story  Peak drift (mm)  Permanent drift (mm)  Yielding (kJ)  Damping (kJ)
-          1            99.27                  0.00           0.00          0.30
-          2           153.01             collapsed           0.09          0.06
-      Absorbed 0.45 kJ of the 0.50 kJ put in.
-      Stopped at 1.187 s because story 2 collapsed. These figures only go that far.
+    Scale 1.12: OVER THE LIMIT in story 2
+    Story  Peak drift (mm)  Permanent drift (mm)  Yielding (kJ)  Damping (kJ)
+        1            99.27                  0.00           0.00          0.30
+        2           153.01             collapsed           0.09          0.06
+    Absorbed 0.45 kJ of the 0.50 kJ put in.
+    Stopped at 1.187 s because story 2 collapsed. These figures only go that far.
 
-      Scale 1.75: OVER THE LIMIT in story 2
-      Story  Peak drift (mm)  Permanent drift (mm)  Yielding (kJ)  Damping (kJ)
-          1           151.00                  0.00           0.00          0.43
-          2           153.27             collapsed           0.09          0.11
-      Absorbed 0.63 kJ of the 1.23 kJ put in.
-      Stopped at 0.749 s because story 2 collapsed. These figures only go that far.
+    Scale 1.75: OVER THE LIMIT in story 2
+    Story  Peak drift (mm)  Permanent drift (mm)  Yielding (kJ)  Damping (kJ)
+        1           151.00                  0.00           0.00          0.43
+        2           153.27             collapsed           0.09          0.11
+    Absorbed 0.63 kJ of the 1.23 kJ put in.
+    Stopped at 0.749 s because story 2 collapsed. These figures only go that far.
 
-      Scale 3: OVER THE LIMIT in story 2
-      Story  Peak drift (mm)  Permanent drift (mm)  Yielding (kJ)  Damping (kJ)
-          1           248.77                  0.00           0.00          1.18
-          2           153.62             collapsed           0.09          0.17
-      Absorbed 1.44 kJ of the 3.54 kJ put in.
-      Stopped at 0.577 s because story 2 collapsed. These figures only go that far.
+    Scale 3: OVER THE LIMIT in story 2
+    Story  Peak drift (mm)  Permanent drift (mm)  Yielding (kJ)  Damping (kJ)
+        1           248.77                  0.00           0.00          1.18
+        2           153.62             collapsed           0.09          0.17
+    Absorbed 1.44 kJ of the 3.54 kJ put in.
+    Stopped at 0.577 s because story 2 collapsed. These figures only go that far.
 
-      The first collapse seen is at scale 1.06, in story 2.
-      The limit is first exceeded at scale 1.06.
-      The building passes at scale 1.05.
-      The weakest is story 2, which collapses at scale 1.06.
+    The first collapse seen is at scale 1.06, in story 2.
+    The limit is first exceeded at scale 1.06.
+    The building passes at scale 1.05.
+    The weakest is story 2, which collapses at scale 1.06.
 
-      """
-  })
+    """
 }
 
 test "--refine gives the bottom of a gap that has no hundredth inside" with scenarios {
-  with_tool(() => {
-    outcome = run_command("kiosk.csv bump.csv --limit-mm 2 --scales 0.341,0.349 --refine")
-    expect outcome.exit_code == 1
-    expect outcome.stdout == """
-      Natural periods
-      Mode  Period (s)
-         1      0.3142
+  outcome = sway("kiosk.csv bump.csv --limit-mm 2 --scales 0.341,0.349 --refine")
+  expect outcome.exit_code == 1
+  expect outcome.stdout == """
+    Natural periods
+    Mode  Period (s)
+       1      0.3142
 
-      Record: 3 samples over 0.50 s, with a peak of 0.204 g at scale 1
-      Time step: at most 0.7854 ms
-      Drift limit: 2.00 mm
+    Record: 3 samples over 0.50 s, with a peak of 0.204 g at scale 1
+    Time step: at most 0.7854 ms
+    Drift limit: 2.00 mm
 
-      Scale 0.341: passes
-      Story  Peak drift (mm)  Permanent drift (mm)  Yielding (kJ)  Damping (kJ)
-          1             1.98                  0.00           0.00          0.00
-      Absorbed 0.00 kJ of the 0.00 kJ put in.
+    Scale 0.341: passes
+    Story  Peak drift (mm)  Permanent drift (mm)  Yielding (kJ)  Damping (kJ)
+        1             1.98                  0.00           0.00          0.00
+    Absorbed 0.00 kJ of the 0.00 kJ put in.
 
-      Scale 0.349: OVER THE LIMIT in story 1
-      Story  Peak drift (mm)  Permanent drift (mm)  Yielding (kJ)  Damping (kJ)
-          1             2.03                  0.00           0.00          0.00
-      Absorbed 0.00 kJ of the 0.00 kJ put in.
+    Scale 0.349: OVER THE LIMIT in story 1
+    Story  Peak drift (mm)  Permanent drift (mm)  Yielding (kJ)  Damping (kJ)
+        1             2.03                  0.00           0.00          0.00
+    Absorbed 0.00 kJ of the 0.00 kJ put in.
 
-      The limit is first exceeded at scale 0.349.
-      The building passes at scale 0.341.
-      The weakest is story 1, with a peak drift of 2.03 mm at scale 0.349.
+    The limit is first exceeded at scale 0.349.
+    The building passes at scale 0.341.
+    The weakest is story 1, with a peak drift of 2.03 mm at scale 0.349.
 
-      """
-  })
+    """
 }
 
 // At scale 1 the shed peaks at 21.14 mm, but is left with the energy to reach 22.08 mm.
 test "--refine doesn't say that the building passes at a scale that didn't finish" with scenarios {
-  with_tool(() => {
-    write_file("shed.csv", "{building_header}1,10,2000,300,0\n2,10,6000,200,0\n")
-    write_file("pulse.csv", "{record_header}0,0\n0.125,2\n0.25,0\n")
-    outcome = run_command("shed.csv pulse.csv --limit-mm 21.2 --scales 0.9,1.1 --refine")
-    expect outcome.exit_code == 1
-    expect outcome.stdout.ends_with("""
+  outcome = sway("shed.csv pulse.csv --limit-mm 21.2 --scales 0.9,1.1 --refine")
+  expect outcome.exit_code == 1
+  expect outcome.stdout.ends_with("""
 
-      The limit is first exceeded at scale 1.01.
-      It may be exceeded sooner, as scale 1 didn't finish.
-      The weakest is story 1, with a peak drift of 21.36 mm at scale 1.01.
-      That peak may not be final.
+    The limit is first exceeded at scale 1.01.
+    It may be exceeded sooner, as scale 1 didn't finish.
+    The weakest is story 1, with a peak drift of 21.36 mm at scale 1.01.
+    That peak may not be final.
 
-      """)
-  })
+    """)
 }
 
 test "a refined report is that of the same scales given by hand, but for one line" with scenarios {
   (study, given) = each(
-    ("hut.csv swing.csv --limit-mm 90", "0.1,0.5,0.75"),
-    ("tall_hut.csv waves.csv --limit-percent 2 --p-delta --max-step 0.0005", "0.125,7"),
+    ("cabin.csv swing.csv --limit-mm 90", "0.1,0.5,0.75"),
+    ("tall_cabin.csv waves.csv --limit-percent 2 --p-delta --max-step 0.0005", "0.125,7"),
     ("stiff.csv strikes.csv --limit-mm 2", "0.85,1"),
   )
 
-  with_tool(() => {
-    write_file("strikes.csv", two_strikes(4.012))
-    refined = run_command("{study} --scales {given} --refine")
-    lines = refined.stdout.lines()
-    scales = lines.filter_map(line => line.cut(':').0.strip_prefix("Scale "))
-    by_hand = run_command("{study} --scales {scales.join(",")}")
-    expect scales.size > given.split(',').count() and refined.exit_code == by_hand.exit_code
-    expect lines.filter(line => not line.starts_with("The building passes"))
-      == by_hand.stdout.lines()
-  })
+  refined = sway("{study} --scales {given} --refine")
+  lines = refined.stdout.lines()
+  scales = lines.filter_map(line => line.cut(':').0.strip_prefix("Scale "))
+  by_hand = sway("{study} --scales {scales.join(",")}")
+  expect scales.size > given.split(',').count() and refined.exit_code == by_hand.exit_code
+  expect lines.filter(line => not line.starts_with("The building passes")) == by_hand.stdout.lines()
 }
 
-const office_rows = [
-  "1,300,240000,4200,2400,4.5",
-  "2,300,210000,3700,2100,3.5",
-  "3,300,150000,2100,1500,3.5",
-  "4,200,130000,1700,1300,3.5",
-]
-
-const wave_rows = ["0,0", "0.25,3", "0.5,0", "0.75,-4", "1,0", "1.25,1", "1.5,0"]
-
-// Returns a file with one more column. The first note is its name.
-fn with_notes(header: Str, rows: [Str], notes: [Str], ending: Str = "\n") -> Text {
-  var text = "{header.trim()},{notes[0]}{ending}"
-  for index, row in rows { text.add("{row},{notes[index + 1]}{ending}") }
+// Returns the file with one more column. The first note is its name.
+fn with_notes(file: Str, notes: [Str], ending: Str = "\n") -> Text {
+  var text = ""
+  for index, line in file.lines() { text.add("{line},{notes[index]}{ending}") }
   text
 }
 
@@ -1142,62 +998,53 @@ fn line_break_refusal(file: Str, line: Int) -> CommandResult {
 }
 
 test "ditto marks in the building are refused" with scenarios {
-  with_tool(() => {
-    notes = ["note", "steel", "steel", `"`, `"`]
-    write_file("office.csv", with_notes(tall_header, office_rows, notes))
-    expect run_command("office.csv waves.csv --limit-mm 35 --scales 1")
-      == line_break_refusal("office.csv", 4)
-  })
+  noted = with_notes(office, ["note", "steel", "steel", `"`, `"`])
+  expect sway("noted.csv waves.csv --limit-mm 35 --scales 1", [("noted.csv", noted)])
+    == line_break_refusal("noted.csv", 4)
 }
 
 test "ditto marks in the record are refused" with scenarios {
-  with_tool(() => {
-    write_file("office.csv", tall_header + office_rows.join("\n"))
-    notes = ["note", "raw", `"`, `"`, `"`, `"`, `"`, `"`]
-    write_file("noted.csv", with_notes(record_header, wave_rows, notes))
-    expect run_command("office.csv noted.csv --limit-mm 35 --scales 1")
-      == line_break_refusal("noted.csv", 3)
-  })
+  noted = with_notes(waves, ["note", "raw", `"`, `"`, `"`, `"`, `"`, `"`])
+  expect sway("office.csv noted.csv --limit-mm 35 --scales 1", [("noted.csv", noted)])
+    == line_break_refusal("noted.csv", 3)
 }
 
 test "quoted cells on one line are read, and --p-delta may be repeated" with scenarios {
-  with_tool(() => {
-    notes = ["note", `"steel, 12"" deep"`, `""""`, `""""`, `""`]
-    write_file("office.csv", with_notes(tall_header, office_rows, notes, "\r\n"))
-    outcome = run_command("office.csv waves.csv --limit-mm 35 --p-delta --scales 0.9 --p-delta")
-    expect outcome.exit_code == 1
-    expect outcome.stdout == """
-      Natural periods
-      Mode  Period (s)
-         1      0.6475
-         2      0.2494
-         3      0.1698
-         4      0.1356
+  noted = with_notes(office, ["note", `"steel, 12"" deep"`, `""""`, `""""`, `""`], "\r\n")
+  study = "noted.csv waves.csv --limit-mm 35 --p-delta --scales 0.9 --p-delta"
+  outcome = sway(study, [("noted.csv", noted)])
+  expect outcome.exit_code == 1
+  expect outcome.stdout == """
+    Natural periods
+    Mode  Period (s)
+       1      0.6475
+       2      0.2494
+       3      0.1698
+       4      0.1356
 
-      P-delta
-      Story  Stability ratio  Collapse drift (mm)
-          1           0.0100              1752.06
-          2           0.0107              1650.67
-          3           0.0093              1498.98
-          4           0.0043              3033.66
+    P-delta
+    Story  Stability ratio  Collapse drift (mm)
+        1           0.0100              1752.06
+        2           0.0107              1650.67
+        3           0.0093              1498.98
+        4           0.0043              3033.66
 
-      Record: 7 samples over 1.50 s, with a peak of 0.408 g at scale 1
-      Time step: at most 1.0000 ms
-      Drift limit: 35.00 mm
+    Record: 7 samples over 1.50 s, with a peak of 0.408 g at scale 1
+    Time step: at most 1.0000 ms
+    Drift limit: 35.00 mm
 
-      Scale 0.9: OVER THE LIMIT in stories 1, 3
-      Story  Peak drift (mm)  Permanent drift (mm)  Yielding (kJ)  Damping (kJ)
-          1            42.64                 25.40         105.61         50.15
-          2            18.87                  1.27           4.65         35.12
-          3            36.33                 21.88          51.67         28.74
-          4             8.18                  0.00           0.00          5.50
-      Absorbed 281.42 kJ of the 281.46 kJ put in.
+    Scale 0.9: OVER THE LIMIT in stories 1, 3
+    Story  Peak drift (mm)  Permanent drift (mm)  Yielding (kJ)  Damping (kJ)
+        1            42.64                 25.40         105.61         50.15
+        2            18.87                  1.27           4.65         35.12
+        3            36.33                 21.88          51.67         28.74
+        4             8.18                  0.00           0.00          5.50
+    Absorbed 281.42 kJ of the 281.46 kJ put in.
 
-      The limit is first exceeded at scale 0.9.
-      The weakest is story 1, with a peak drift of 42.64 mm at scale 0.9.
+    The limit is first exceeded at scale 0.9.
+    The weakest is story 1, with a peak drift of 42.64 mm at scale 0.9.
 
-      """
-  })
+    """
 }
 
 table Note    | cell: Str        | has_break: Bool {
@@ -1211,7 +1058,7 @@ table Note    | cell: Str        | has_break: Bool {
   over_cr     | "\"\rb\""        | true
 }
 
-// Each file has a header and four rows, and the notes go in its first column or its last.
+// The file has a header and four rows, and the notes go in its first column or its last.
 test "notes never change a report, unless one has a line break and the file is refused" (
   notes: [Note; 5],
   is_in_record: Bool,
@@ -1219,33 +1066,23 @@ test "notes never change a report, unless one has a line break and the file is r
   has_mark: Bool,
   is_crlf: Bool,
 ) with scenarios {
-  with_tool(() => {
-    building_lines = [tall_header.trim()] + office_rows[..]
-    record_lines = [record_header.trim()] + wave_rows[..4]
-    write_file("office.csv", building_lines.join("\n"))
-    write_file("ground.csv", record_lines.join("\n"))
-    study = "office.csv ground.csv --limit-percent 1 --scales 1"
-    without_notes = run_command(study)
+  lines = (if is_in_record { waves } else { office }).lines()[..5]
+  files = if is_in_record { "office.csv noted.csv" } else { "noted.csv waves.csv" }
+  study = "{files} --limit-percent 1 --scales 1"
+  without_notes = sway(study, [("noted.csv", lines.join("\n"))])
 
-    (file, lines) = if is_in_record {
-      ("ground.csv", record_lines)
-    } else {
-      ("office.csv", building_lines)
-    }
+  var text = if has_mark { "\u{feff}" } else { "" }
+  for index, line in lines {
+    text.add(if is_first { "{notes[index].cell},{line}" } else { "{line},{notes[index].cell}" })
+    text.add(if is_crlf { "\r\n" } else { "\n" })
+  }
 
-    var text = if has_mark { "\u{feff}" } else { "" }
-    for index, line in lines {
-      text.add(if is_first { "{notes[index].cell},{line}" } else { "{line},{notes[index].cell}" })
-      text.add(if is_crlf { "\r\n" } else { "\n" })
-    }
-
-    write_file(file, text)
-    if notes.find_where(note => note.has_break) is some(index) {
-      expect run_command(study) == line_break_refusal(file, index + 1)
-    } else {
-      expect run_command(study) == without_notes and without_notes.stderr == ""
-    }
-  })
+  outcome = sway(study, [("noted.csv", text)])
+  if notes.find_where(note => note.has_break) is some(index) {
+    expect outcome == line_break_refusal("noted.csv", index + 1)
+  } else {
+    expect outcome == without_notes and without_notes.stderr == ""
+  }
 }
 
 test "an option that takes a value is refused by name if it's given twice" with scenarios {
@@ -1261,92 +1098,80 @@ test "an option that takes a value is refused by name if it's given twice" with 
   limit = if name.starts_with("--limit") { "" } else { "--limit-mm 30 " }
   earlier = "{name}{each(" ", "=")}{first}"
   later = "{name}{each(" ", "=")}{each(first, second)}"
-  with_tool(() => {
-    write_file("office.csv", tall_header + office_rows.join("\n"))
-    expect run_command("{earlier} office.csv waves.csv {limit}{later}")
-      == CommandResult { exit_code: 2, stderr: "sway: {name} was given twice (see --help)\n" }
-  })
+  expect sway("{earlier} office.csv waves.csv {limit}{later}")
+    == CommandResult { exit_code: 2, stderr: "sway: {name} was given twice (see --help)\n" }
 }
 
 test "a flag that's repeated does what it does once" with scenarios {
   flag = each("--p-delta", "--refine")
-  with_tool(() => {
-    study = "tall_hut.csv waves.csv --limit-mm 30 --scales 0.25,1"
-    once = run_command("{study} {flag}")
-    expect once != run_command(study) and run_command("{flag} {study} {flag}") == once
-  })
+  study = "tall_cabin.csv waves.csv --limit-mm 30 --scales 0.25,1"
+  once = sway("{study} {flag}")
+  expect once != sway(study) and sway("{flag} {study} {flag}") == once
 }
 
 test "a limit of three decimals in percent is shown with them, and so are the shares"
     with scenarios {
-  with_tool(() => {
-    write_file("office.csv", tall_header + office_rows.join("\n"))
-    outcome = run_command("office.csv waves.csv --limit-percent 0.333 --scales 0.43,0.432")
-    expect outcome.exit_code == 1
-    expect outcome.stdout == """
-      Natural periods
-      Mode  Period (s)
-         1      0.6443
-         2      0.2484
-         3      0.1692
-         4      0.1349
+  outcome = sway("office.csv waves.csv --limit-percent 0.333 --scales 0.43,0.432")
+  expect outcome.exit_code == 1
+  expect outcome.stdout == """
+    Natural periods
+    Mode  Period (s)
+       1      0.6443
+       2      0.2484
+       3      0.1692
+       4      0.1349
 
-      Record: 7 samples over 1.50 s, with a peak of 0.408 g at scale 1
-      Time step: at most 1.0000 ms
-      Drift limit: 0.333% of story height
+    Record: 7 samples over 1.50 s, with a peak of 0.408 g at scale 1
+    Time step: at most 1.0000 ms
+    Drift limit: 0.333% of story height
 
-      Scale 0.43: passes
-      Story  Peak drift (mm)  Peak drift (%)  Permanent drift (mm)  Yielding (kJ)  Damping (kJ)
-          1            12.83           0.285                  0.00           0.00         13.63
-          2            11.64           0.332                  0.00           0.00         11.24
-          3            10.89           0.311                  0.00           0.00          7.98
-          4             5.24           0.150                  0.00           0.00          1.73
-      Absorbed 34.58 kJ of the 34.59 kJ put in.
+    Scale 0.43: passes
+    Story  Peak drift (mm)  Peak drift (%)  Permanent drift (mm)  Yielding (kJ)  Damping (kJ)
+        1            12.83           0.285                  0.00           0.00         13.63
+        2            11.64           0.332                  0.00           0.00         11.24
+        3            10.89           0.311                  0.00           0.00          7.98
+        4             5.24           0.150                  0.00           0.00          1.73
+    Absorbed 34.58 kJ of the 34.59 kJ put in.
 
-      Scale 0.432: OVER THE LIMIT in story 2
-      Story  Peak drift (mm)  Peak drift (%)  Permanent drift (mm)  Yielding (kJ)  Damping (kJ)
-          1            12.89           0.286                  0.00           0.00         13.76
-          2            11.69           0.334                  0.00           0.00         11.35
-          3            10.94           0.313                  0.00           0.00          8.05
-          4             5.26           0.150                  0.00           0.00          1.75
-      Absorbed 34.90 kJ of the 34.91 kJ put in.
+    Scale 0.432: OVER THE LIMIT in story 2
+    Story  Peak drift (mm)  Peak drift (%)  Permanent drift (mm)  Yielding (kJ)  Damping (kJ)
+        1            12.89           0.286                  0.00           0.00         13.76
+        2            11.69           0.334                  0.00           0.00         11.35
+        3            10.94           0.313                  0.00           0.00          8.05
+        4             5.26           0.150                  0.00           0.00          1.75
+    Absorbed 34.90 kJ of the 34.91 kJ put in.
 
-      The limit is first exceeded at scale 0.432.
-      The weakest is story 2, with a peak drift of 11.69 mm (0.334%) at scale 0.432.
+    The limit is first exceeded at scale 0.432.
+    The weakest is story 2, with a peak drift of 11.69 mm (0.334%) at scale 0.432.
 
-      """
-  })
+    """
 }
 
 test "so is one in millimeters, with the peaks and the reach" with scenarios {
-  with_tool(() => {
-    write_file("shed.csv", "{building_header}1,10,2000,300,0\n2,10,6000,200,0\n")
-    write_file("pulse.csv", "{record_header}0,0\n0.125,2\n0.25,0\n")
-    outcome = run_command("shed.csv pulse.csv --limit-mm 31.5450 --scales 1")
-    expect outcome.exit_code == 0
-    expect outcome.stdout == """
-      Natural periods
-      Mode  Period (s)
-         1      0.6561
-         2      0.1737
+  outcome = sway("shed.csv pulse.csv --limit-mm 31.5450 --scales 1")
+  expect outcome.exit_code == 0
+  expect outcome.stdout == """
+    Natural periods
+    Mode  Period (s)
+       1      0.6561
+       2      0.1737
 
-      Record: 3 samples over 0.25 s, with a peak of 0.204 g at scale 1
-      Time step: at most 1.0000 ms
-      Drift limit: 31.545 mm
+    Record: 3 samples over 0.25 s, with a peak of 0.204 g at scale 1
+    Time step: at most 1.0000 ms
+    Drift limit: 31.545 mm
 
-      Scale 1: passes
-      Story  Peak drift (mm)  Permanent drift (mm)  Yielding (kJ)  Damping (kJ)
-          1           21.144                  0.00           0.00          0.00
-          2            3.935                  0.00           0.00          0.00
-      Absorbed 0.00 kJ of the 0.49 kJ put in.
-      Still swaying long after the record, so these figures may not be final. No drift can exceed 22.079 mm from then on.
+    Scale 1: passes
+    Story  Peak drift (mm)  Permanent drift (mm)  Yielding (kJ)  Damping (kJ)
+        1           21.144                  0.00           0.00          0.00
+        2            3.935                  0.00           0.00          0.00
+    Absorbed 0.00 kJ of the 0.49 kJ put in.
+    Still swaying long after the record, so these figures may not be final. No drift can exceed 22.079 mm from then on.
 
-      The limit isn't exceeded at any tested scale.
-      The weakest is story 1, with a peak drift of 21.144 mm at scale 1.
-      That peak may not be final.
+    The limit isn't exceeded at any tested scale.
+    The weakest is story 1, with a peak drift of 21.144 mm at scale 1.
+    That peak may not be final.
 
-      """
-  })
+    """
 }
 
 test "a limit has the fewest decimals from two to six that give it, or is rounded to six"
@@ -1365,10 +1190,8 @@ test "a limit has the fewest decimals from two to six that give it, or is rounde
   )
 
   (option, unit) = each(("--limit-mm", " mm"), ("--limit-percent", "% of story height"))
-  with_tool(() => {
-    outcome = run_command("tall_hut.csv kick.csv {option} {given} --scales 1")
-    expect outcome.stdout.lines().has("Drift limit: {shown}{unit}")
-  })
+  outcome = sway("tall_cabin.csv kick.csv {option} {given} --scales 1")
+  expect outcome.stdout.lines().has("Drift limit: {shown}{unit}")
 }
 
 type Digit = Int where 0 <= it <= 9
@@ -1380,7 +1203,7 @@ fn decimals_in(report: Str, phrase: Str) -> List<Int> {
     .filter_map(word => word.trim_chars(ascii_set("(%).")).cut('.').1.map(digits => digits.size))
 }
 
-// The shed is still swaying at the first scale, and over any of these limits at the second.
+// The booth is still swaying at the first scale, and over any of these limits at the second.
 test "any limit is shown as typed, and just the figures judged against it have its decimals" (
   whole: u8,
   digits: [Digit; 6],
@@ -1391,83 +1214,63 @@ test "any limit is shown as typed, and just the figures judged against it have i
   texts = digits.map(digit => "{digit}")
   (option, unit) = if in_percent { ("percent", "% of story height") } else { ("mm", " mm") }
   peak: List<Int> = if in_percent { [2, places] } else { [places] }
-  with_tool(() => {
-    write_file("shed.csv", "{tall_header}1,10,40000,300,0,2\n")
-    limit = "--limit-{option} {whole}.{texts.join("")}"
-    report = run_command("shed.csv bump.csv {limit} --scales 1,100").stdout
-    expect report.lines().has("Drift limit: {whole}.{texts[..places].join("")}{unit}")
-    expect decimals_in(report, "    1  ") == peak + [2, 2, 2]
-    expect decimals_in(report, "Absorbed") == [2, 2]
-    expect decimals_in(report, "No drift can exceed") == [places]
-    expect decimals_in(report, "The weakest") == peak
-  })
-}
-
-fn write_unix_study() {
-  write_file("frame.csv", "{tall_header}1,3,50,40,8,6\n2,1,300,0.6,2,2.5\n")
-  write_file(
-    "unix.csv",
-    "{record_header}1700000000,0\n1700000060,0\n1700000060.25,2\n1700000060.5,0\n",
-  )
+  limit = "--limit-{option} {whole}.{texts.join("")}"
+  report = sway("booth.csv bump.csv {limit} --scales 1,100").stdout
+  expect report.lines().has("Drift limit: {whole}.{texts[..places].join("")}{unit}")
+  expect decimals_in(report, "    1  ") == peak + [2, 2, 2]
+  expect decimals_in(report, "Absorbed") == [2, 2]
+  expect decimals_in(report, "No drift can exceed") == [places]
+  expect decimals_in(report, "The weakest") == peak
 }
 
 test "a collapse is timed in Unix time, in the free sway and in the record" with scenarios {
-  with_tool(() => {
-    write_unix_study()
-    outcome = run_command("frame.csv unix.csv --limit-mm 1000 --p-delta --scales 3,6")
-    expect outcome.exit_code == 1
-    expect outcome.stdout == """
-      Natural periods
-      Mode  Period (s)
-         1      1.9151
-         2      0.3148
+  outcome = sway("gantry.csv unix_bump.csv --limit-mm 1000 --p-delta --scales 3,6")
+  expect outcome.exit_code == 1
+  expect outcome.stdout == """
+    Natural periods
+    Mode  Period (s)
+       1      1.9151
+       2      0.3148
 
-      P-delta
-      Story  Stability ratio  Collapse drift (mm)
-          1           0.1308              6118.30
-          2           0.0131               152.96
+    P-delta
+    Story  Stability ratio  Collapse drift (mm)
+        1           0.1308              6118.30
+        2           0.0131               152.96
 
-      Record: 4 samples over 60.50 s, with a peak of 0.204 g at scale 1
-      Time step: at most 1.0000 ms
-      Drift limit: 1000.00 mm
+    Record: 4 samples over 60.50 s, with a peak of 0.204 g at scale 1
+    Time step: at most 1.0000 ms
+    Drift limit: 1000.00 mm
 
-      Scale 3: OVER THE LIMIT in story 2
-      Story  Peak drift (mm)  Permanent drift (mm)  Yielding (kJ)  Damping (kJ)
-          1           248.77                  0.00           0.00          1.18
-          2           153.62             collapsed           0.09          0.17
-      Absorbed 1.44 kJ of the 3.54 kJ put in.
-      Stopped at 1700000060.577 s because story 2 collapsed. These figures only go that far.
+    Scale 3: OVER THE LIMIT in story 2
+    Story  Peak drift (mm)  Permanent drift (mm)  Yielding (kJ)  Damping (kJ)
+        1           248.77                  0.00           0.00          1.18
+        2           153.62             collapsed           0.09          0.17
+    Absorbed 1.44 kJ of the 3.54 kJ put in.
+    Stopped at 1700000060.577 s because story 2 collapsed. These figures only go that far.
 
-      Scale 6: OVER THE LIMIT in story 2
-      Story  Peak drift (mm)  Permanent drift (mm)  Yielding (kJ)  Damping (kJ)
-          1           389.35                  0.00           0.00          3.87
-          2           154.13             collapsed           0.09          0.24
-      Absorbed 4.19 kJ of the 13.39 kJ put in.
-      Stopped at 1700000060.450 s because story 2 collapsed. These figures only go that far.
+    Scale 6: OVER THE LIMIT in story 2
+    Story  Peak drift (mm)  Permanent drift (mm)  Yielding (kJ)  Damping (kJ)
+        1           389.35                  0.00           0.00          3.87
+        2           154.13             collapsed           0.09          0.24
+    Absorbed 4.19 kJ of the 13.39 kJ put in.
+    Stopped at 1700000060.450 s because story 2 collapsed. These figures only go that far.
 
-      The first collapse seen is at scale 3, in story 2.
-      The limit is first exceeded at scale 3.
-      The weakest is story 2, which collapses at scale 3.
+    The first collapse seen is at scale 3, in story 2.
+    The limit is first exceeded at scale 3.
+    The weakest is story 2, which collapses at scale 3.
 
-      """
-  })
+    """
 }
 
 test "a shorter step doesn't skew the time of that collapse" with scenarios {
-  with_tool(() => {
-    write_unix_study()
-    study = "frame.csv unix.csv --limit-mm 1000 --p-delta --scales 3 --max-step 0.00002"
-    expect run_command(study).stdout.contains("Stopped at 1700000060.576 s because story 2")
-  })
+  study = "gantry.csv unix_bump.csv --limit-mm 1000 --p-delta --scales 3 --max-step 0.00002"
+  expect sway(study).stdout.contains("Stopped at 1700000060.576 s because story 2")
 }
 
 // These are at 0.5765 s and 0.4495 s. Either millisecond would be right, but a report that was
 // right shouldn't change.
 test "a time that's halfway between two milliseconds is shown as it always was" with scenarios {
-  with_tool(() => {
-    write_unix_study()
-    study = "frame.csv bump.csv --limit-mm 1000 --p-delta --scales 3,6 --max-step 0.0005"
-    report = run_command(study).stdout
-    expect report.contains("Stopped at 0.576 s") and report.contains("Stopped at 0.450 s")
-  })
+  study = "gantry.csv bump.csv --limit-mm 1000 --p-delta --scales 3,6 --max-step 0.0005"
+  report = sway(study).stdout
+  expect report.contains("Stopped at 0.576 s") and report.contains("Stopped at 0.450 s")
 }
