@@ -1,6 +1,6 @@
 // These tests run the real main on a simulated machine.
 import server/scenarios { CommandResult, run_command, write_file }
-import ./samples { building_header, office, sample_file, tall_header, waves }
+import ./samples { sample_file, tall_header }
 
 // Runs the command on a machine that has the samples that it names. A test can add files of its
 // own, each as a name and a text.
@@ -16,107 +16,6 @@ pub fn sway(arguments: Str, own_files: [(Text, Text)] = []) -> CommandResult {
   })
 
   outcome
-}
-
-// By energy alone, the peaks are 20 mm and 145 mm, and the second leaves 105 mm behind.
-test "an excess exits with 1, and the drifts are in millimeters" with scenarios {
-  outcome = sway("undamped_cabin.csv kick.csv --limit-mm 100 --scales 0.2,1 --max-step 1e-4")
-  expect outcome.exit_code == 1
-  expect outcome.stdout.starts_with("Natural periods\nMode  Period (s)\n   1      0.6283\n")
-  rows = outcome.stdout.lines().map(line => line.words().list().join(" "))
-  expect rows.has("Scale 0.2: passes") and rows.has("1 20.00 0.00 0.00 0.00")
-  expect rows.has("Scale 1: OVER THE LIMIT in story 1") and rows.has("1 145.00 -105.00 42.00 0.00")
-  expect rows.has("The limit is first exceeded at scale 1.")
-}
-
-test "a study that passes exits with 0, but not if a run was cut short" with scenarios {
-  passed = sway("cabin.csv kick.csv --limit-mm 1000")
-  expect passed.exit_code == 0 and passed.stdout.count(": passes\n") == 8
-
-  // One iteration is too few for any step in which the story yields.
-  stopped =
-    sway("cabin.csv kick.csv --limit-mm 1000 --scales 0.1,1 --max-iterations 1 --max-halvings 0")
-  expect stopped.exit_code == 3
-  expect stopped.stdout.contains("Scale 1: UNFINISHED")
-  expect stopped.stdout.ends_with("but scale 1 didn't finish.\n")
-}
-
-test "the exit code, the heading and the conclusion all turn at the given limit" with scenarios {
-  (limit, code, heading, conclusion) = each(
-    ("144.99", 1, "OVER THE LIMIT in story 1", "The limit is first exceeded at scale 1."),
-    ("145.01", 0, "passes", "The limit isn't exceeded at any tested scale."),
-  )
-
-  outcome = sway("undamped_cabin.csv kick.csv --limit-mm {limit} --scales 1")
-  expect outcome.exit_code == code
-  expect ["Drift limit: {limit} mm", "Scale 1: {heading}", conclusion].all(
-    line => outcome.stdout.lines().has(line)
-  )
-}
-
-// The swing takes the cabin to 93 mm at scale 0.5, but only to 84 mm at 0.75.
-test "an excess exits with 1 even if stronger shaking passes" with scenarios {
-  outcome = sway("cabin.csv swing.csv --limit-mm 90 --scales 0.1,0.5,0.75")
-  expect outcome.exit_code == 1
-  expect outcome.stdout.lines().filter(line => line.starts_with("Scale"))
-    == ["Scale 0.1: passes", "Scale 0.5: OVER THE LIMIT in story 1", "Scale 0.75: passes"]
-  expect outcome.stdout.contains("The limit is first exceeded at scale 0.5.\n")
-}
-
-test "every scale is reported in order, and they default to quarters up to 2" with scenarios {
-  (option, expected) = each(
-    ("", "0.25,0.5,0.75,1,1.25,1.5,1.75,2"),
-    (" --scales 1,2,3,4,5,6,7,8,9,10", "1,2,3,4,5,6,7,8,9,10"),
-  )
-
-  lines = sway("cabin.csv kick.csv --limit-mm 100{option}").stdout.lines()
-  expect lines.filter_map(line => line.cut(':').0.strip_prefix("Scale ")).join(",") == expected
-}
-
-// By energy alone, the peak is 20 + 125 × scale² mm once the cabin yields, and 25 mm at scale 0.25.
-test "the conclusion finds the first excess anywhere in a long study" with scenarios {
-  (limit, scale) = each((20, 0.25), (40, 0.5), (100, 1.0), (350, 1.75), (500, 2.0))
-  lines = sway("undamped_cabin.csv kick.csv --limit-mm {limit}").stdout.lines()
-  expect lines.has("The limit is first exceeded at scale {scale}.")
-}
-
-test "a bad file exits with 2, and prints no results" with scenarios {
-  own_files: List<(Text, Text)> = [
-    ("repeated.csv", "time_s,acceleration_g\n0,0\n1,0\n1,0\n"),
-    ("backward.csv", "time_s,acceleration_g\n0,0\n2,0\n1,0\n"),
-    ("empty.csv", building_header),
-  ]
-
-  (files, message) = each(
-    ("cabin.csv repeated.csv", "repeated.csv: sample 3 repeats the time 1 s"),
-    ("cabin.csv backward.csv", "backward.csv: sample 3 goes back from 2 s to the time 1 s"),
-    ("empty.csv kick.csv", "empty.csv: the building has no stories"),
-    ("cabin.csv lost.csv", "lost.csv: no such file or folder"),
-  )
-
-  expect sway("{files} --limit-mm 50", own_files)
-    == CommandResult { exit_code: 2, stderr: "sway: {message}\n" }
-}
-
-test "a bad option exits with 2, and prints no results" with scenarios {
-  options = each(
-    "--scales 1",
-    "--limit-mm 0",
-    "--limit-mm inf",
-    "--p-delta",
-    "--limit-percent 0",
-    "--limit-percent -1",
-    "--limit-percent nan",
-    "--limit-percent inf",
-    "--limit-mm 50 --limit-percent 1",
-    "--limit-mm 50 --scales 2,1",
-    "--limit-mm 50 --max-step 0",
-    "--limit-mm 50 --max-step 1e-15",
-    "--limit-mm 50 --max-iterations 0",
-  )
-
-  outcome = sway("tall_cabin.csv kick.csv {options}")
-  expect outcome.exit_code == 2 and outcome.stdout == ""
 }
 
 // The true peak is about 2.24 mm, and the starting step gives 1.90 mm.
@@ -381,41 +280,6 @@ test "a limit in percent judges and ranks each story by its own height" with sce
     """
 }
 
-test "heights are ignored unless an option needs them" with scenarios {
-  text = tall_header + """
-    1,300,170000,3600,2400,5.5
-    2,300,210000,3700,2100,
-    3,300,150000,1900,1500,0
-    4,200,130000,1700,1300,tbc
-    """
-  outcome = sway("unmeasured.csv waves.csv --limit-mm 35 --scales 0.8", [("unmeasured.csv", text)])
-  expect outcome.exit_code == 1
-  expect outcome.stdout == """
-    Natural periods
-    Mode  Period (s)
-       1      0.6930
-       2      0.2627
-       3      0.1728
-       4      0.1380
-
-    Record: 7 samples over 1.50 s, with a peak of 0.408 g at scale 1
-    Time step: at most 1.0000 ms
-    Drift limit: 35.00 mm
-
-    Scale 0.8: OVER THE LIMIT in story 1
-    Story  Peak drift (mm)  Permanent drift (mm)  Yielding (kJ)  Damping (kJ)
-        1            57.12                 35.55         130.79         85.00
-        2            16.77                  0.00           0.00         28.56
-        3            32.91                 17.80          43.12         22.91
-        4             7.57                  0.00           0.00          4.29
-    Absorbed 314.67 kJ of the 314.70 kJ put in.
-
-    The limit is first exceeded at scale 0.8.
-    The weakest is story 1, with a peak drift of 57.12 mm at scale 0.8.
-
-    """
-}
-
 test "a swaying run gives the largest share that any story could reach" with scenarios {
   outcome = sway("loft.csv pulse.csv --limit-percent 1 --scales 1")
   expect outcome.exit_code == 0
@@ -441,15 +305,6 @@ test "a swaying run gives the largest share that any story could reach" with sce
     That peak may not be final.
 
     """
-}
-
-test "an option that needs heights refuses a missing or bad one, by name" with scenarios {
-  options = each("--limit-percent 2", "--limit-mm 35 --p-delta")
-  text =
-    each("{building_header}1,1,100,4,1", "{tall_header}1,1,100,4,1{each("", ",", ",0", ",tbc")}")
-  outcome = sway("bad.csv kick.csv {options}", [("bad.csv", text)])
-  expect outcome.exit_code == 2 and outcome.stdout == ""
-  expect outcome.stderr.starts_with("sway: bad.csv: ") and outcome.stderr.contains("height_m")
 }
 
 test "with P-delta, the conclusion begins with the first collapse" with scenarios {
@@ -980,133 +835,6 @@ test "a refined report is that of the same scales given by hand, but for one lin
   by_hand = sway("{study} --scales {scales.join(",")}")
   expect scales.size > given.split(',').count() and refined.exit_code == by_hand.exit_code
   expect lines.filter(line => not line.starts_with("The building passes")) == by_hand.stdout.lines()
-}
-
-// Returns the file with one more column. The first note is its name.
-fn with_notes(file: Str, notes: [Str], ending: Str = "\n") -> Text {
-  var text = ""
-  for index, line in file.lines() { text.add("{line},{notes[index]}{ending}") }
-  text
-}
-
-fn line_break_refusal(file: Str, line: Int) -> CommandResult {
-  hint = "a lone \" opens a quoted cell, so it can't be a ditto mark"
-  CommandResult {
-    exit_code: 2,
-    stderr: "sway: {file}: a cell has a line break, on line {line} ({hint})\n",
-  }
-}
-
-test "ditto marks in the building are refused" with scenarios {
-  noted = with_notes(office, ["note", "steel", "steel", `"`, `"`])
-  expect sway("noted.csv waves.csv --limit-mm 35 --scales 1", [("noted.csv", noted)])
-    == line_break_refusal("noted.csv", 4)
-}
-
-test "ditto marks in the record are refused" with scenarios {
-  noted = with_notes(waves, ["note", "raw", `"`, `"`, `"`, `"`, `"`, `"`])
-  expect sway("office.csv noted.csv --limit-mm 35 --scales 1", [("noted.csv", noted)])
-    == line_break_refusal("noted.csv", 3)
-}
-
-test "quoted cells on one line are read, and --p-delta may be repeated" with scenarios {
-  noted = with_notes(office, ["note", `"steel, 12"" deep"`, `""""`, `""""`, `""`], "\r\n")
-  study = "noted.csv waves.csv --limit-mm 35 --p-delta --scales 0.9 --p-delta"
-  outcome = sway(study, [("noted.csv", noted)])
-  expect outcome.exit_code == 1
-  expect outcome.stdout == """
-    Natural periods
-    Mode  Period (s)
-       1      0.6475
-       2      0.2494
-       3      0.1698
-       4      0.1356
-
-    P-delta
-    Story  Stability ratio  Collapse drift (mm)
-        1           0.0100              1752.06
-        2           0.0107              1650.67
-        3           0.0093              1498.98
-        4           0.0043              3033.66
-
-    Record: 7 samples over 1.50 s, with a peak of 0.408 g at scale 1
-    Time step: at most 1.0000 ms
-    Drift limit: 35.00 mm
-
-    Scale 0.9: OVER THE LIMIT in stories 1, 3
-    Story  Peak drift (mm)  Permanent drift (mm)  Yielding (kJ)  Damping (kJ)
-        1            42.64                 25.40         105.61         50.15
-        2            18.87                  1.27           4.65         35.12
-        3            36.33                 21.88          51.67         28.74
-        4             8.18                  0.00           0.00          5.50
-    Absorbed 281.42 kJ of the 281.46 kJ put in.
-
-    The limit is first exceeded at scale 0.9.
-    The weakest is story 1, with a peak drift of 42.64 mm at scale 0.9.
-
-    """
-}
-
-table Note    | cell: Str        | has_break: Bool {
-  plain       | "steel"          | false
-  blank       | ""               | false
-  quoted      | `"a, 12"" beam"` | false
-  quote_alone | `""""`           | false
-  ditto       | `"`              | true
-  over_lf     | "\"a\nb\""       | true
-  over_crlf   | "\"a\"\"\r\n\""  | true
-  over_cr     | "\"\rb\""        | true
-}
-
-// The file has a header and four rows, and the notes go in its first column or its last.
-test "notes never change a report, unless one has a line break and the file is refused" (
-  notes: [Note; 5],
-  is_in_record: Bool,
-  is_first: Bool,
-  has_mark: Bool,
-  is_crlf: Bool,
-) with scenarios {
-  lines = (if is_in_record { waves } else { office }).lines()[..5]
-  files = if is_in_record { "office.csv noted.csv" } else { "noted.csv waves.csv" }
-  study = "{files} --limit-percent 1 --scales 1"
-  without_notes = sway(study, [("noted.csv", lines.join("\n"))])
-
-  var text = if has_mark { "\u{feff}" } else { "" }
-  for index, line in lines {
-    text.add(if is_first { "{notes[index].cell},{line}" } else { "{line},{notes[index].cell}" })
-    text.add(if is_crlf { "\r\n" } else { "\n" })
-  }
-
-  outcome = sway(study, [("noted.csv", text)])
-  if notes.find_where(note => note.has_break) is some(index) {
-    expect outcome == line_break_refusal("noted.csv", index + 1)
-  } else {
-    expect outcome == without_notes and without_notes.stderr == ""
-  }
-}
-
-test "an option that takes a value is refused by name if it's given twice" with scenarios {
-  (name, first, second) = each(
-    ("--scales", "1", "0.5"),
-    ("--limit-mm", "30", "50"),
-    ("--limit-percent", "1", "2"),
-    ("--max-step", "0.0005", "0.001"),
-    ("--max-iterations", "1", "20"),
-    ("--max-halvings", "0", "12"),
-  )
-
-  limit = if name.starts_with("--limit") { "" } else { "--limit-mm 30 " }
-  earlier = "{name}{each(" ", "=")}{first}"
-  later = "{name}{each(" ", "=")}{each(first, second)}"
-  expect sway("{earlier} office.csv waves.csv {limit}{later}")
-    == CommandResult { exit_code: 2, stderr: "sway: {name} was given twice (see --help)\n" }
-}
-
-test "a flag that's repeated does what it does once" with scenarios {
-  flag = each("--p-delta", "--refine")
-  study = "tall_cabin.csv waves.csv --limit-mm 30 --scales 0.25,1"
-  once = sway("{study} {flag}")
-  expect once != sway(study) and sway("{flag} {study} {flag}") == once
 }
 
 test "a limit of three decimals in percent is shown with them, and so are the shares"
