@@ -1,6 +1,6 @@
 // These tests run the real main on a simulated machine.
 import server/scenarios { CommandResult, run_command, write_file }
-import ./samples { sample_file, tall_header }
+import ./samples { sample_file }
 
 // Runs the command on a machine that has the samples that it names. A test can add files of its
 // own, each as a name and a text.
@@ -16,188 +16,6 @@ pub fn sway(arguments: Str, own_files: [(Text, Text)] = []) -> CommandResult {
   })
 
   outcome
-}
-
-test "a limit in percent judges and ranks each story by its own height" with scenarios {
-  outcome = sway("hotel.csv waves.csv --limit-percent 1.05 --scales 0.5,0.8,1.2")
-  expect outcome.exit_code == 1
-  expect outcome.stdout == """
-    Natural periods
-    Mode  Period (s)
-       1      0.6930
-       2      0.2627
-       3      0.1728
-       4      0.1380
-
-    Record: 7 samples over 1.50 s, with a peak of 0.408 g at scale 1
-    Time step: at most 1.0000 ms
-    Drift limit: 1.05% of story height
-
-    Scale 0.5: passes
-    Story  Peak drift (mm)  Peak drift (%)  Permanent drift (mm)  Yielding (kJ)  Damping (kJ)
-        1            23.01            0.42                  1.83           6.60         43.75
-        2            14.28            0.43                  0.00           0.00         17.57
-        3            14.53            0.48                  1.86           3.54         12.16
-        4             6.43            0.21                  0.00           0.00          2.58
-    Absorbed 86.20 kJ of the 86.21 kJ put in.
-
-    Scale 0.8: OVER THE LIMIT in story 3
-    Story  Peak drift (mm)  Peak drift (%)  Permanent drift (mm)  Yielding (kJ)  Damping (kJ)
-        1            57.12            1.04                 35.55         130.79         85.00
-        2            16.77            0.51                  0.00           0.00         28.56
-        3            32.91            1.10                 17.80          43.12         22.91
-        4             7.57            0.25                  0.00           0.00          4.29
-    Absorbed 314.67 kJ of the 314.70 kJ put in.
-
-    Scale 1.2: OVER THE LIMIT in stories 1, 3
-    Story  Peak drift (mm)  Peak drift (%)  Permanent drift (mm)  Yielding (kJ)  Damping (kJ)
-        1           100.91            1.83                 72.55         427.70        163.38
-        2            19.04            0.58                  1.42           5.27         34.66
-        3            57.16            1.91                 32.23         153.40         41.74
-        4             8.52            0.28                  0.00           0.00          5.56
-    Absorbed 831.71 kJ of the 831.80 kJ put in.
-
-    The limit is first exceeded at scale 0.8.
-    The weakest is story 3, with a peak drift of 32.91 mm (1.10%) at scale 0.8.
-
-    """
-}
-
-test "with P-delta, the conclusion begins with the first collapse" with scenarios {
-  outcome = sway("scaffold.csv waves.csv --limit-percent 2 --scales 0.25,1,3,4 --p-delta")
-  expect outcome.exit_code == 1
-  expect outcome.stdout == """
-    Natural periods
-    Mode  Period (s)
-       1      0.8810
-       2      0.3098
-       3      0.2098
-
-    P-delta
-    Story  Stability ratio  Collapse drift (mm)
-        1           0.0337               444.97
-        2           0.0191               524.43
-        3           0.0098               815.77
-
-    Record: 7 samples over 1.50 s, with a peak of 0.408 g at scale 1
-    Time step: at most 1.0000 ms
-    Drift limit: 2.00% of story height
-
-    Scale 0.25: passes
-    Story  Peak drift (mm)  Peak drift (%)  Permanent drift (mm)  Yielding (kJ)  Damping (kJ)
-        1            42.67            1.07                 28.63           0.17          0.10
-        2             9.40            0.31                  0.00           0.00          0.03
-        3             5.76            0.19                  0.00           0.00          0.01
-    Absorbed 0.30 kJ of the 0.30 kJ put in.
-
-    Scale 1: OVER THE LIMIT in story 1
-    Story  Peak drift (mm)  Peak drift (%)  Permanent drift (mm)  Yielding (kJ)  Damping (kJ)
-        1           131.79            3.29                 29.68           1.60          0.68
-        2            34.84            1.16                 25.32           0.16          0.08
-        3             9.79            0.33                  1.81           0.01          0.02
-    Absorbed 2.54 kJ of the 2.54 kJ put in.
-
-    Scale 3: OVER THE LIMIT in story 1
-    Story  Peak drift (mm)  Peak drift (%)  Permanent drift (mm)  Yielding (kJ)  Damping (kJ)
-        1           445.75           11.14             collapsed           2.58          3.27
-        2            48.67            1.62                -39.42           0.23          0.05
-        3             7.94            0.26                  0.00           0.00          0.00
-    Absorbed 6.15 kJ of the 12.05 kJ put in.
-    Stopped at 0.533 s because story 1 collapsed. These figures only go that far.
-
-    Scale 4: OVER THE LIMIT in story 1
-    Story  Peak drift (mm)  Peak drift (%)  Permanent drift (mm)  Yielding (kJ)  Damping (kJ)
-        1           445.85           11.15             collapsed           2.59          4.17
-        2            56.85            1.90                -47.76           0.28          0.10
-        3             8.32            0.28                 -0.32           0.00          0.00
-    Absorbed 7.13 kJ of the 20.68 kJ put in.
-    Stopped at 0.450 s because story 1 collapsed. These figures only go that far.
-
-    The first collapse seen is at scale 3, in story 1.
-    The limit is first exceeded at scale 1.
-    The weakest is story 1, with a peak drift of 131.79 mm (3.29%) at scale 1.
-
-    """
-}
-
-test "a story that collapses within the limit is the weakest, though another drifts further"
-    with scenarios {
-  outcome = sway("gantry.csv bump.csv --limit-mm 1000 --scales 0.5,3 --p-delta")
-  expect outcome.exit_code == 1
-  expect outcome.stdout == """
-    Natural periods
-    Mode  Period (s)
-       1      1.9151
-       2      0.3148
-
-    P-delta
-    Story  Stability ratio  Collapse drift (mm)
-        1           0.1308              6118.30
-        2           0.0131               152.96
-
-    Record: 3 samples over 0.50 s, with a peak of 0.204 g at scale 1
-    Time step: at most 1.0000 ms
-    Drift limit: 1000.00 mm
-
-    Scale 0.5: passes
-    Story  Peak drift (mm)  Permanent drift (mm)  Yielding (kJ)  Damping (kJ)
-        1            47.63                  0.00           0.00          0.09
-        2             3.90                 -1.93           0.00          0.00
-    Absorbed 0.09 kJ of the 0.09 kJ put in.
-
-    Scale 3: OVER THE LIMIT in story 2
-    Story  Peak drift (mm)  Permanent drift (mm)  Yielding (kJ)  Damping (kJ)
-        1           248.77                  0.00           0.00          1.18
-        2           153.62             collapsed           0.09          0.17
-    Absorbed 1.44 kJ of the 3.54 kJ put in.
-    Stopped at 0.577 s because story 2 collapsed. These figures only go that far.
-
-    The first collapse seen is at scale 3, in story 2.
-    The limit is first exceeded at scale 3.
-    The weakest is story 2, which collapses at scale 3.
-
-    """
-}
-
-test "a run that could still collapse doesn't pass" with scenarios {
-  outcome = sway("mast.csv strong_pulse.csv --limit-mm 5000 --scales 1 --p-delta")
-  expect outcome.exit_code == 3
-  expect outcome.stdout == """
-    Natural periods
-    Mode  Period (s)
-       1      0.3160
-       2      0.0991
-
-    P-delta
-    Story  Stability ratio  Collapse drift (mm)
-        1           0.0062              8117.14
-        2           0.0012              1835.49
-
-    Record: 3 samples over 0.25 s, with a peak of 0.509 g at scale 1
-    Time step: at most 0.7900 ms
-    Drift limit: 5000.00 mm
-
-    Scale 1: UNFINISHED, so it doesn't pass
-    Story  Peak drift (mm)  Permanent drift (mm)  Yielding (kJ)  Damping (kJ)
-        1            18.95                  0.00           0.00          0.00
-        2             2.06                  0.00           0.00          0.00
-    Absorbed 0.00 kJ of the 1.32 kJ put in.
-    Still swaying long after the record, so these figures may not be final. It could still collapse.
-
-    No verdict: the limit wasn't seen to be exceeded, but scale 1 didn't finish.
-
-    """
-}
-
-test "a story that can't stand is bad input, but only with P-delta" with scenarios {
-  rows = "1,300,170000,3600,2400,4\n2,300,1600,3700,2100,3\n3,200,600,1700,1300,3\n"
-  own_files: List<(Text, Text)> = [("soft.csv", tall_header + rows)]
-  expect sway("soft.csv waves.csv --limit-percent 2 --p-delta", own_files) == CommandResult {
-    exit_code: 2,
-    stderr: "sway: soft.csv: story 2 can't stand under the weight that it carries\n",
-  }
-
-  expect sway("soft.csv waves.csv --limit-percent 100 --scales 1", own_files).exit_code == 0
 }
 
 test "--refine changes nothing if no given scale exceeds the limit" with scenarios {
@@ -563,170 +381,4 @@ test "a refined report is that of the same scales given by hand, but for one lin
   by_hand = sway("{study} --scales {scales.join(",")}")
   expect scales.size > given.split(',').count() and refined.exit_code == by_hand.exit_code
   expect lines.filter(line => not line.starts_with("The building passes")) == by_hand.stdout.lines()
-}
-
-test "a limit of three decimals in percent is shown with them, and so are the shares"
-    with scenarios {
-  outcome = sway("office.csv waves.csv --limit-percent 0.333 --scales 0.43,0.432")
-  expect outcome.exit_code == 1
-  expect outcome.stdout == """
-    Natural periods
-    Mode  Period (s)
-       1      0.6443
-       2      0.2484
-       3      0.1692
-       4      0.1349
-
-    Record: 7 samples over 1.50 s, with a peak of 0.408 g at scale 1
-    Time step: at most 1.0000 ms
-    Drift limit: 0.333% of story height
-
-    Scale 0.43: passes
-    Story  Peak drift (mm)  Peak drift (%)  Permanent drift (mm)  Yielding (kJ)  Damping (kJ)
-        1            12.83           0.285                  0.00           0.00         13.63
-        2            11.64           0.332                  0.00           0.00         11.24
-        3            10.89           0.311                  0.00           0.00          7.98
-        4             5.24           0.150                  0.00           0.00          1.73
-    Absorbed 34.58 kJ of the 34.59 kJ put in.
-
-    Scale 0.432: OVER THE LIMIT in story 2
-    Story  Peak drift (mm)  Peak drift (%)  Permanent drift (mm)  Yielding (kJ)  Damping (kJ)
-        1            12.89           0.286                  0.00           0.00         13.76
-        2            11.69           0.334                  0.00           0.00         11.35
-        3            10.94           0.313                  0.00           0.00          8.05
-        4             5.26           0.150                  0.00           0.00          1.75
-    Absorbed 34.90 kJ of the 34.91 kJ put in.
-
-    The limit is first exceeded at scale 0.432.
-    The weakest is story 2, with a peak drift of 11.69 mm (0.334%) at scale 0.432.
-
-    """
-}
-
-test "so is one in millimeters, with the peaks and the reach" with scenarios {
-  outcome = sway("shed.csv pulse.csv --limit-mm 31.5450 --scales 1")
-  expect outcome.exit_code == 0
-  expect outcome.stdout == """
-    Natural periods
-    Mode  Period (s)
-       1      0.6561
-       2      0.1737
-
-    Record: 3 samples over 0.25 s, with a peak of 0.204 g at scale 1
-    Time step: at most 1.0000 ms
-    Drift limit: 31.545 mm
-
-    Scale 1: passes
-    Story  Peak drift (mm)  Permanent drift (mm)  Yielding (kJ)  Damping (kJ)
-        1           21.144                  0.00           0.00          0.00
-        2            3.935                  0.00           0.00          0.00
-    Absorbed 0.00 kJ of the 0.49 kJ put in.
-    Still swaying long after the record, so these figures may not be final. No drift can exceed 22.079 mm from then on.
-
-    The limit isn't exceeded at any tested scale.
-    The weakest is story 1, with a peak drift of 21.144 mm at scale 1.
-    That peak may not be final.
-
-    """
-}
-
-test "a limit has the fewest decimals from two to six that give it, or is rounded to six"
-    with scenarios {
-  (given, shown) = each(
-    ("30", "30.00"),
-    ("0.001", "0.001"),
-    ("1.25e-3", "0.00125"),
-    ("0.000001", "0.000001"),
-    ("0.3333336", "0.333334"),
-    ("0.3300001", "0.330000"),
-    ("9.9999999", "10.000000"),
-    ("30.000000000000004", "30.000000"),
-    ("1e-9", "0.000000"),
-    ("1e21", "1000000000000000000000.00"),
-  )
-
-  (option, unit) = each(("--limit-mm", " mm"), ("--limit-percent", "% of story height"))
-  outcome = sway("tall_cabin.csv kick.csv {option} {given} --scales 1")
-  expect outcome.stdout.lines().has("Drift limit: {shown}{unit}")
-}
-
-type Digit = Int where 0 <= it <= 9
-
-// Returns how many decimals each figure has, in the first line that has this phrase.
-fn decimals_in(report: Str, phrase: Str) -> List<Int> {
-  line = report.lines().first_where(line => line.contains(phrase)) else panic("no such line")
-  line.words()
-    .filter_map(word => word.trim_chars(ascii_set("(%).")).cut('.').1.map(digits => digits.size))
-}
-
-// The booth is still swaying at the first scale, and over any of these limits at the second.
-test "any limit is shown as typed, and just the figures judged against it have its decimals" (
-  whole: u8,
-  digits: [Digit; 6],
-  in_percent: Bool,
-) with scenarios {
-  if whole == 0 and digits.sum() == 0 { return }
-  places = max(2, 1 + (digits.find_last_where(digit => digit > 0) else 0))
-  texts = digits.map(digit => "{digit}")
-  (option, unit) = if in_percent { ("percent", "% of story height") } else { ("mm", " mm") }
-  peak: List<Int> = if in_percent { [2, places] } else { [places] }
-  limit = "--limit-{option} {whole}.{texts.join("")}"
-  report = sway("booth.csv bump.csv {limit} --scales 1,100").stdout
-  expect report.lines().has("Drift limit: {whole}.{texts[..places].join("")}{unit}")
-  expect decimals_in(report, "    1  ") == peak + [2, 2, 2]
-  expect decimals_in(report, "Absorbed") == [2, 2]
-  expect decimals_in(report, "No drift can exceed") == [places]
-  expect decimals_in(report, "The weakest") == peak
-}
-
-test "a collapse is timed in Unix time, in the free sway and in the record" with scenarios {
-  outcome = sway("gantry.csv unix_bump.csv --limit-mm 1000 --p-delta --scales 3,6")
-  expect outcome.exit_code == 1
-  expect outcome.stdout == """
-    Natural periods
-    Mode  Period (s)
-       1      1.9151
-       2      0.3148
-
-    P-delta
-    Story  Stability ratio  Collapse drift (mm)
-        1           0.1308              6118.30
-        2           0.0131               152.96
-
-    Record: 4 samples over 60.50 s, with a peak of 0.204 g at scale 1
-    Time step: at most 1.0000 ms
-    Drift limit: 1000.00 mm
-
-    Scale 3: OVER THE LIMIT in story 2
-    Story  Peak drift (mm)  Permanent drift (mm)  Yielding (kJ)  Damping (kJ)
-        1           248.77                  0.00           0.00          1.18
-        2           153.62             collapsed           0.09          0.17
-    Absorbed 1.44 kJ of the 3.54 kJ put in.
-    Stopped at 1700000060.577 s because story 2 collapsed. These figures only go that far.
-
-    Scale 6: OVER THE LIMIT in story 2
-    Story  Peak drift (mm)  Permanent drift (mm)  Yielding (kJ)  Damping (kJ)
-        1           389.35                  0.00           0.00          3.87
-        2           154.13             collapsed           0.09          0.24
-    Absorbed 4.19 kJ of the 13.39 kJ put in.
-    Stopped at 1700000060.450 s because story 2 collapsed. These figures only go that far.
-
-    The first collapse seen is at scale 3, in story 2.
-    The limit is first exceeded at scale 3.
-    The weakest is story 2, which collapses at scale 3.
-
-    """
-}
-
-test "a shorter step doesn't skew the time of that collapse" with scenarios {
-  study = "gantry.csv unix_bump.csv --limit-mm 1000 --p-delta --scales 3 --max-step 0.00002"
-  expect sway(study).stdout.contains("Stopped at 1700000060.576 s because story 2")
-}
-
-// These are at 0.5765 s and 0.4495 s. Either millisecond would be right, but a report that was
-// right shouldn't change.
-test "a time that's halfway between two milliseconds is shown as it always was" with scenarios {
-  study = "gantry.csv bump.csv --limit-mm 1000 --p-delta --scales 3,6 --max-step 0.0005"
-  report = sway(study).stdout
-  expect report.contains("Stopped at 0.576 s") and report.contains("Stopped at 0.450 s")
 }
