@@ -21,6 +21,7 @@ fn building_file(name: Str) -> Text? {
     "kiosk.csv" => "{building_header}1,10,4000,30,40\n"
 
     "office.csv" => office
+    "clinic.csv" => "{tall_header}1,200,90000,700,700,4.5\n2,150,60000,330,450,3\n"
 
     // Its tall lobby drifts furthest, but story 3 does as a share of its height.
     "hotel.csv" => tall_header + """
@@ -61,6 +62,9 @@ fn record_file(name: Str) -> Text? {
       "{record_header}1700000000,0\n1700000060,0\n1700000060.25,2\n1700000060.5,0\n"
     "lurch.csv" => "{record_header}0,0\n0.125,6\n0.375,-6\n0.5,0\n"
     "waves.csv" => waves
+    "early_waves.csv" => "{record_header}-1,0\n-0.75,3\n-0.5,0\n-0.25,-4\n0,0\n0.25,1\n0.5,0\n"
+    "tremor_in_g.csv" =>
+      "time_s,acceleration_g\n0,0\n0.125,0.15\n0.25,0\n0.375,-0.2\n0.5,0\n0.625,0.05\n0.75,0\n"
 
     // It takes the cabin to 93 mm at scale 0.5, but only to 84 mm at 0.75.
     "swing.csv" => "{record_header}0,0\n0.2,5\n0.4,5\n0.6,-10\n0.8,10\n1,0\n"

@@ -33,13 +33,22 @@ test "a bad file exits with 2, and prints no results" with scenarios {
   own_files: List<(Text, Text)> = [
     ("repeated.csv", "time_s,acceleration_g\n0,0\n1,0\n1,0\n"),
     ("backward.csv", "time_s,acceleration_g\n0,0\n2,0\n1,0\n"),
+    ("respelled.csv", "time_s,acceleration_g\n0,0\n0.1,0.2\n0.10,-0.2\n0.3,0\n"),
+    ("swapped.csv", "time_s,acceleration_g\n0,0\n0.2,0.2\n0.1,-0.2\n0.3,0\n"),
     ("empty.csv", building_header),
+    ("roof_first.csv", "{building_header}2,150,60000,330,450\n1,200,90000,700,700\n"),
   ]
 
   (files, message) = each(
     ("cabin.csv repeated.csv", "repeated.csv: sample 3 repeats the time 1 s"),
     ("cabin.csv backward.csv", "backward.csv: sample 3 goes back from 2 s to the time 1 s"),
+    ("clinic.csv respelled.csv", "respelled.csv: sample 3 repeats the time 0.1 s"),
+    ("clinic.csv swapped.csv", "swapped.csv: sample 3 goes back from 0.2 s to the time 0.1 s"),
     ("empty.csv kick.csv", "empty.csv: the building has no stories"),
+    (
+      "roof_first.csv tremor_in_g.csv",
+      "roof_first.csv: expected story 1 but found 2: list them from the ground up, starting at 1",
+    ),
     ("cabin.csv lost.csv", "lost.csv: no such file or folder"),
   )
 

@@ -161,3 +161,34 @@ test "any limit is shown as typed, and just the figures judged against it have i
   expect decimals_in(report, "No drift can exceed") == [places]
   expect decimals_in(report, "The weakest") == peak
 }
+
+test "a limit of seven decimals is shown with six, and so are the shares" with scenarios {
+  outcome = sway("clinic.csv tremor_in_g.csv --limit-percent 0.3333333 --scales 0.5,1")
+  expect outcome.exit_code == 1
+  expect outcome.stdout == """
+    Natural periods
+    Mode  Period (s)
+       1      0.4596
+       2      0.2025
+
+    Record: 7 samples over 0.75 s, with a peak of 0.200 g at scale 1
+    Time step: at most 1.0000 ms
+    Drift limit: 0.333333% of story height
+
+    Scale 0.5: passes
+    Story  Peak drift (mm)  Peak drift (%)  Permanent drift (mm)  Yielding (kJ)  Damping (kJ)
+        1             7.07        0.157111                  0.00           0.00          3.07
+        2             5.97        0.198979                  0.08           0.28          1.52
+    Absorbed 4.87 kJ of the 4.87 kJ put in.
+
+    Scale 1: OVER THE LIMIT in stories 1, 2
+    Story  Peak drift (mm)  Peak drift (%)  Permanent drift (mm)  Yielding (kJ)  Damping (kJ)
+        1            17.01        0.378027                  9.23           6.46          4.84
+        2            16.01        0.533800                  7.55           4.59          2.58
+    Absorbed 18.48 kJ of the 18.48 kJ put in.
+
+    The limit is first exceeded at scale 1.
+    The weakest is story 2, with a peak drift of 16.01 mm (0.533800%) at scale 1.
+
+    """
+}

@@ -366,3 +366,59 @@ test "a scale above 1000 is bad input, but only with --refine" with scenarios {
   expect sway("{study} --scales 1,1001").stdout.contains("Scale 1001: ")
   expect sway("{study} --scales 1,1000 --refine").stdout.contains("Scale 1000: ")
 }
+
+test "--refine searches on above runs that didn't finish, and names them" with scenarios {
+  outcome = sway("shed.csv pulse.csv --limit-mm 21.2 --scales 0.94,1.02 --refine")
+  expect outcome.exit_code == 1
+  expect outcome.stdout == """
+    Natural periods
+    Mode  Period (s)
+       1      0.6561
+       2      0.1737
+
+    Record: 3 samples over 0.25 s, with a peak of 0.204 g at scale 1
+    Time step: at most 1.0000 ms
+    Drift limit: 21.20 mm
+
+    Scale 0.94: passes
+    Story  Peak drift (mm)  Permanent drift (mm)  Yielding (kJ)  Damping (kJ)
+        1            19.88                  0.00           0.00          0.00
+        2             3.70                  0.00           0.00          0.00
+    Absorbed 0.00 kJ of the 0.43 kJ put in.
+    Still swaying long after the record, so these figures may not be final. No drift can exceed 20.75 mm from then on.
+
+    Scale 0.98: UNFINISHED, so it doesn't pass
+    Story  Peak drift (mm)  Permanent drift (mm)  Yielding (kJ)  Damping (kJ)
+        1            20.72                  0.00           0.00          0.00
+        2             3.86                  0.00           0.00          0.00
+    Absorbed 0.00 kJ of the 0.47 kJ put in.
+    Still swaying long after the record, so these figures may not be final. No drift can exceed 21.64 mm from then on.
+
+    Scale 1: UNFINISHED, so it doesn't pass
+    Story  Peak drift (mm)  Permanent drift (mm)  Yielding (kJ)  Damping (kJ)
+        1            21.14                  0.00           0.00          0.00
+        2             3.94                  0.00           0.00          0.00
+    Absorbed 0.00 kJ of the 0.49 kJ put in.
+    Still swaying long after the record, so these figures may not be final. No drift can exceed 22.08 mm from then on.
+
+    Scale 1.01: OVER THE LIMIT in story 1
+    Story  Peak drift (mm)  Permanent drift (mm)  Yielding (kJ)  Damping (kJ)
+        1            21.36                  0.00           0.00          0.00
+        2             3.97                  0.00           0.00          0.00
+    Absorbed 0.00 kJ of the 0.50 kJ put in.
+    Still swaying long after the record, so these figures may not be final. No drift can exceed 22.30 mm from then on.
+
+    Scale 1.02: OVER THE LIMIT in story 1
+    Story  Peak drift (mm)  Permanent drift (mm)  Yielding (kJ)  Damping (kJ)
+        1            21.57                  0.00           0.00          0.00
+        2             4.01                  0.00           0.00          0.00
+    Absorbed 0.00 kJ of the 0.51 kJ put in.
+    Still swaying long after the record, so these figures may not be final. No drift can exceed 22.52 mm from then on.
+
+    The limit is first exceeded at scale 1.01.
+    It may be exceeded sooner, as scales 0.98, 1 didn't finish.
+    The weakest is story 1, with a peak drift of 21.36 mm at scale 1.01.
+    That peak may not be final.
+
+    """
+}

@@ -54,3 +54,67 @@ test "a stop that's halfway between two milliseconds is shown as the plain sum o
   report = sway(study).stdout
   expect report.contains("Stopped at 0.576 s") and report.contains("Stopped at 0.450 s")
 }
+
+test "a run that won't converge within the limit is unfinished" with scenarios {
+  study = "cabin.csv early_waves.csv --limit-mm 100 --scales 0.25,1.25"
+  outcome = sway("{study} --max-iterations 1 --max-halvings 3")
+  expect outcome.exit_code == 3
+  expect outcome.stdout == """
+    Natural periods
+    Mode  Period (s)
+       1      0.6283
+
+    Record: 7 samples over 1.50 s, with a peak of 0.408 g at scale 1
+    Time step: at most 1.0000 ms
+    Drift limit: 100.00 mm
+
+    Scale 0.25: passes
+    Story  Peak drift (mm)  Permanent drift (mm)  Yielding (kJ)  Damping (kJ)
+        1            16.81                  0.00           0.00          1.02
+    Absorbed 1.02 kJ of the 1.02 kJ put in.
+
+    Scale 1.25: UNFINISHED, so it doesn't pass
+    Story  Peak drift (mm)  Permanent drift (mm)  Yielding (kJ)  Damping (kJ)
+        1            39.99                  0.00           0.00          0.79
+    Absorbed 0.79 kJ of the 11.66 kJ put in.
+    Subdivided 3 steps.
+    Stopped at -0.699 s because a step wouldn't converge. These figures only go that far.
+
+    No verdict: the limit wasn't seen to be exceeded, but scale 1.25 didn't finish.
+
+    """
+}
+
+test "a run that goes over the limit and then won't converge exceeds it" with scenarios {
+  study = "tall_cabin.csv early_waves.csv --limit-percent 0.875 --p-delta --scales 0.25,2"
+  outcome = sway("{study} --max-iterations 1 --max-halvings 0")
+  expect outcome.exit_code == 1
+  expect outcome.stdout == """
+    Natural periods
+    Mode  Period (s)
+       1      0.6362
+
+    P-delta
+    Story  Stability ratio  Collapse drift (mm)
+        1           0.0245              1631.55
+
+    Record: 7 samples over 1.50 s, with a peak of 0.408 g at scale 1
+    Time step: at most 1.0000 ms
+    Drift limit: 0.875% of story height
+
+    Scale 0.25: passes
+    Story  Peak drift (mm)  Peak drift (%)  Permanent drift (mm)  Yielding (kJ)  Damping (kJ)
+        1            17.50           0.438                  0.00           0.00          1.13
+    Absorbed 1.13 kJ of the 1.13 kJ put in.
+
+    Scale 2: OVER THE LIMIT in story 1
+    Story  Peak drift (mm)  Peak drift (%)  Permanent drift (mm)  Yielding (kJ)  Damping (kJ)
+        1            39.93           0.998                  0.00           0.00          1.06
+    Absorbed 1.06 kJ of the 16.87 kJ put in.
+    Stopped at -0.759 s because a step wouldn't converge. These figures only go that far.
+
+    The limit is first exceeded at scale 2.
+    The weakest so far is story 1, which had drifted 39.93 mm (0.998%) when that run stopped.
+
+    """
+}
