@@ -1,10 +1,5 @@
 import math { pi }
-import ./building { NotNegative, Positive, Story }
-
-// A single story with a circular frequency of 10 rad/s.
-fn hut(strength: Positive, damping: NotNegative) -> Motion {
-  Motion.at_rest([Story { mass: 1.0, stiffness: 100.0, strength, damping }])
-}
+import ./samples { hut }
 
 fn steady(duration: F64, ground: F64) -> Step {
   Step { duration, ground_start: ground, ground_end: ground }
@@ -17,7 +12,7 @@ fn push(edit motion: Motion, ground: F64) {
 
 test "a sudden push overshoots the static drift by the textbook's amount" {
   ratio = each(0.0, 0.05, 0.5)
-  var motion = hut(1e9, 20.0 * ratio)
+  var motion = Motion.at_rest(hut(1e9, 20.0 * ratio))
   push(edit motion, 1.0)
   overshoot = (-pi * ratio / (1.0 - ratio * ratio).sqrt()).exp()
   expect motion.levels[0].peak_drift.is_near(0.01 * (1.0 + overshoot), 1e-8)
@@ -26,7 +21,7 @@ test "a sudden push overshoots the static drift by the textbook's amount" {
 
 // By work and energy, the peak is the yield drift divided by 2 (1 - load / strength).
 test "a sudden push of 3/4 of the strength doubles the yield drift, against the ground's motion" {
-  var motion = hut(4.0, 0.0)
+  var motion = Motion.at_rest(hut(4.0, 0.0))
   push(edit motion, 3.0)
   expect motion.levels[0].peak_drift.is_near(0.08, 1e-6)
   expect motion.levels[0].frame.permanent_drift().is_near(-0.04, 1e-6)
@@ -34,15 +29,15 @@ test "a sudden push of 3/4 of the strength doubles the yield drift, against the 
 }
 
 test "a step needs a second iteration just when a story yields" {
-  var motion = hut(4.0, 0.0)
+  var motion = Motion.at_rest(hut(4.0, 0.0))
   expect motion.attempt(steady(0.1, 100.0), 1) == :not_converged
-  expect motion.levels == hut(4.0, 0.0).levels
+  expect motion.levels == Motion.at_rest(hut(4.0, 0.0)).levels
   expect motion.attempt(steady(0.1, 1.0), 1) == :converged
   expect motion.attempt(steady(0.1, 100.0), 2) == :converged
 }
 
 test "a step that overflows says so" {
-  var motion = hut(4.0, 0.0)
+  var motion = Motion.at_rest(hut(4.0, 0.0))
   expect motion.attempt(steady(1.0, each(1e200, 1e308, F64.nan())), 5) == :overflowed
 }
 

@@ -1,7 +1,12 @@
-const header = "time_s,acceleration_m/s2\n"
+import ./samples { record_header }
+
+fn refusal(rows: Str) -> Text {
+  _ = parse("{record_header}{rows}") catch e { return "{e}" }
+  "accepted"
+}
 
 test "a record is read in either unit, and its times needn't be evenly spaced" {
-  expect parse("{header}-1,0\n0.5,-2\n0.75,1e-1\n").samples == [
+  expect parse("{record_header}-1,0\n0.5,-2\n0.75,1e-1\n").samples == [
     Sample { time: -1.0, acceleration: 0.0 },
     Sample { time: 0.5, acceleration: -2.0 },
     Sample { time: 0.75, acceleration: 0.1 },
@@ -17,7 +22,7 @@ test "a record in g is the same as one in m/s² of 9.80665 times as much" (
   start: i8,
   values: [i8; 5],
 ) {
-  var in_g = "time_s,acceleration_g\n", metric = "{header}"
+  var in_g = "time_s,acceleration_g\n", metric = "{record_header}"
   for index, value in values {
     time = F64(start) + 0.25 * F64(index)
     in_g.add("{time},{value}\n")
@@ -27,11 +32,6 @@ test "a record in g is the same as one in m/s² of 9.80665 times as much" (
   expect parse(in_g).samples == parse(metric).samples
 }
 
-fn refusal(rows: Str) -> Text {
-  _ = parse("{header}{rows}") catch e { return "{e}" }
-  "accepted"
-}
-
 test "a repeated or backward time is refused, however it's spelled" {
   expect refusal("0,0\n0.1,0\n0.10,0") == "sample 3 repeats the time 0.1 s"
   expect refusal("-0,0\n0,0") == "sample 2 repeats the time 0 s"
@@ -39,7 +39,7 @@ test "a repeated or backward time is refused, however it's spelled" {
 }
 
 test "a file is accepted just when its times are sorted and distinct" (times: List<u8>) {
-  text = header + times.map(time => "{time},1\n").join("")
+  text = record_header + times.map(time => "{time},1\n").join("")
   if times.size >= 2 and times.is_sorted() and Set.of(times).size == times.size {
     expect parse(text).samples.map(sample => sample.time) == times.map(time => F64(time))
   } else {
@@ -48,13 +48,13 @@ test "a file is accepted just when its times are sorted and distinct" (times: Li
 }
 
 test "a record needs two samples, and one column of accelerations with a unit" {
-  expect parse("{header}0,1") fails Problem.too_short
+  expect parse("{record_header}0,1") fails Problem.too_short
   expect parse("time_s,acceleration\n0,0\n1,0") fails Problem.unclear_units
   expect parse("time_s,acceleration_g,acceleration_m/s2\n0,0,0\n1,0,0") fails Problem.unclear_units
 }
 
-test "a value that isn't a finite number is refused" {
+test "a time or an acceleration that isn't a finite number is refused" {
   value = each("nan", "inf", "-inf", "", "soon")
   row = each("{value},0", "1,{value}")
-  expect parse("{header}0,0\n{row}") fails csv.RecordError { line: 3, .. }
+  expect parse("{record_header}0,0\n{row}") fails csv.RecordError { line: 3, .. }
 }

@@ -1,5 +1,6 @@
-import ./building { Story }
-import ./helpers { plan_for }
+import ./building
+import ./record
+import ./samples { sample_file }
 import ./shaking { Solver }
 
 // Returns a number of thousandths as it would be read from the command line.
@@ -53,15 +54,14 @@ fn model_scales(given: [Int], exceeds: fn(Int) -> Bool) -> List<Int> {
   scales.sorted()
 }
 
-// The swing takes the hut to 93 mm at scale 0.5, but only to 84 mm at 0.75. With one iteration,
-// a run stops as soon as the hut yields, at 40 mm.
+// The swing takes the cabin to 93 mm at scale 0.5, but only to 84 mm at 0.75. With one iteration,
+// a run stops as soon as the cabin yields, at 40 mm.
 test "the added runs are those of a plain search, even if drifts fall or runs don't finish" {
   solver = each(Solver {}, Solver { max_iterations: 1, max_halvings: 0 })
   mm = each(0.1, 30.0, 39.9, 86.0, 90.0, 5000.0)
   given = each<List<Int>>([1500], [100, 500, 750, 2000], [750, 2000], [5, 333, 1007], [290, 570])
-  hut = Story { mass: 100.0, stiffness: 10000.0, strength: 400.0, damping: 100.0 }
-  swing = [(0.0, 0.0), (0.2, 5.0), (0.4, 5.0), (0.6, -10.0), (0.8, 10.0), (1.0, 0.0)]
-  plan = plan_for([hut], swing, solver)
+  cabin = building.parse(try sample_file("cabin.csv"))
+  plan = Plan(cabin, record.parse(try sample_file("swing.csv")), solver)
   expected =
     model_scales(given, scale => checked_run(plan, typed(scale)).levels[0].peak_drift > mm / 1000.0)
   expect close_in(plan, given.map(scale => checked_run(plan, typed(scale))), :length(mm))

@@ -263,7 +263,7 @@ test "the conclusion of every small study agrees with a plain model" {
   }
 }
 
-test "so does that of every pair of runs that may collapse, with either kind of limit" {
+test "the conclusion of any two runs agrees with a plain model, with collapses and either limit" {
   in_percent = each(false, true)
   cases = runs_that_end_in(Outcome.all)
   for first in cases {

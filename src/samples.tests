@@ -1,4 +1,23 @@
 // The buildings and records that tests share, each under one name.
+import ./building { Building, NotNegative, Positive, Story }
+
+// A single story with a circular frequency of 10 rad/s.
+pub fn hut(strength: Positive, damping: NotNegative) -> Building {
+  [Story { mass: 1.0, stiffness: 100.0, strength, damping }]
+}
+
+// This one yields at 0.04 m, and collapses beyond 0.16 m.
+pub fn weighted_hut(damping: NotNegative) -> Building {
+  [Story { ..hut(4.0, damping)[0], softening: 25.0 }]
+}
+
+// A story for tests in which its strength and damping play no part.
+pub fn plain_story(mass: Positive, stiffness: Positive) -> Story {
+  Story { mass, stiffness, strength: 1.0, damping: 0.0 }
+}
+
+// Times and accelerations that give the ground a velocity of 1 m/s, almost at once.
+pub const kick = [(0.0, 0.0), (1e-4, 1e4), (2e-4, 0.0)]
 
 pub const building_header = "story,mass_t,stiffness_kN/m,strength_kN,damping_kNs/m\n"
 pub const tall_header = building_header.replace("\n", ",height_m\n")
@@ -52,9 +71,7 @@ fn building_file(name: Str) -> Text? {
 
 fn record_file(name: Str) -> Text? {
   match name {
-    // It gives the ground a velocity of 1 m/s, almost at once.
-    "kick.csv" => "{record_header}0,0\n0.0001,10000\n0.0002,0\n"
-
+    "kick.csv" => record_header + kick.map(((time, ground)) => "{time},{ground}\n").join("")
     "pulse.csv" => "{record_header}0,0\n0.125,2\n0.25,0\n"
     "strong_pulse.csv" => "{record_header}0,0\n0.125,4.99\n0.25,0\n"
     "bump.csv" => "{record_header}0,0\n0.25,2\n0.5,0\n"

@@ -1,15 +1,8 @@
 import math { tau }
 import random
-import ./building { NotNegative, Positive, Story }
+import ./building { Positive, Story }
 import ./helpers { plan_for }
-
-// A single story with a circular frequency of 10 rad/s.
-fn hut(strength: Positive, damping: NotNegative) -> Building {
-  [Story { mass: 1.0, stiffness: 100.0, strength, damping }]
-}
-
-// This gives the ground a velocity of 1 m/s, almost at once.
-const kick = [(0.0, 0.0), (1e-4, 1e4), (2e-4, 0.0)]
+import ./samples { hut, kick, weighted_hut }
 
 // Returns how far a story of a run that's still swaying could yet drift.
 fn reach_of(run: Run, story: Int = 0) -> F64 {
@@ -462,11 +455,6 @@ test "rigid stories slide and stick, without ending the run" {
   for index, peak in [0.11872, 0.01619, 0.11071, 0.0] {
     expect run.levels[index].peak_drift.is_near(peak, 0.005 * peak + 5e-6)
   }
-}
-
-// This one yields at 0.04 m, and collapses beyond 0.16 m.
-fn weighted_hut(damping: NotNegative) -> Building {
-  [Story { ..hut(4.0, damping)[0], softening: 25.0 }]
 }
 
 // It takes 0.06 kJ to yield the hut, and 0.24 kJ in all to topple it. A kick gives 0.5 × scale².
