@@ -4,6 +4,10 @@ import ./newmark { Level }
 import ./record { Record, Sample }
 import ./shaking { Ending, Plan, Run, Solver }
 
+// A generated building has a few stories, and each of their properties has one of four grades.
+pub type Grade = Int where 1 <= it <= 4
+pub type StoryCount = Int where 1 <= it <= 4
+
 pub fn plan_for(stories: Building, samples: [(F64, F64)], solver: Solver = Solver {}) -> Plan {
   record = Record(samples.map(((time, acceleration)) => Sample { time, acceleration }))
   Plan(stories, record, solver)
