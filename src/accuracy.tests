@@ -1,10 +1,11 @@
 // Compares whole runs with the explicit model.
 import random
-import ./building { Positive, Story }
+import ./building { Story }
 import ./explicit_model { model }
 import ./helpers { Grade, StoryCount, plan_for }
 import ./samples { hut, kick }
 import ./shaking { Solver }
+import ./quantities { Positive }
 
 fn graded_story(grade: [Grade; 4]) -> Story {
   Story {

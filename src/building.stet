@@ -1,12 +1,6 @@
-// A building is a stack of stories, from the ground up. Its units are tonnes, kilonewtons, meters
-// and seconds, which need no conversion factors, and give energy in kilojoules.
+// A building is a stack of stories, from the ground up.
 import csv
-
-pub type Finite = F64 where it.is_finite(), "must be a finite number"
-pub type Positive = Finite where it > 0.0, "must be above zero"
-pub type NotNegative = Finite where it >= 0.0, "can't be negative"
-
-pub const standard_gravity = 9.80665
+import ./quantities { NotNegative, Positive, standard_gravity }
 
 // Rounding can take a stability ratio of exactly 1 to just below it.
 const max_stability_ratio = 1.0 - 1e-12

@@ -1,5 +1,5 @@
 // How far the stories may drift. They're named by their positions from the ground, starting at 0.
-import ./building { Positive }
+import ./quantities { Positive }
 
 // The figure is kept as it was given, since the report has to state it.
 pub type Limit =

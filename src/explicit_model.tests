@@ -1,5 +1,6 @@
 // A plain model that shares no code with the solver: Newton's second law in tiny explicit steps.
-import ./building { Positive, Story }
+import ./building { Story }
+import ./quantities { Positive }
 
 pub data ModelStory {
   displacement: F64 = 0.0,

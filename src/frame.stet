@@ -1,7 +1,8 @@
 // The part of a story that resists drift. It's a spring until its force reaches its strength, and
 // then it slips at that force, and stays bent by as much as it slipped. The weight on it pushes
 // it further the more that it leans, so what it resists with is its force less that push.
-import ./building { NotNegative, Positive, Story }
+import ./building { Story }
+import ./quantities { NotNegative, Positive }
 
 pub type Frame {
   pub readonly stiffness: Positive,

@@ -2,7 +2,7 @@ import cli
 import io
 import parallel
 import system
-import ./building { Building, Positive }
+import ./building { Building }
 import ./csv_lines
 import ./drift_limit { Limit }
 import ./record
@@ -12,6 +12,7 @@ import ./scales { Scales }
 import ./shaking { Plan, Solver }
 import ./step_check { checked_run, is_confirmed }
 import ./verdict { Verdict }
+import ./quantities { Positive }
 
 // Shakes a stack of floors with a ground motion record, harder and harder, and finds the weakest
 // story. Exits with 0 if every run passes, 1 if the limit is exceeded, 2 for bad input, or 3 if a

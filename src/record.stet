@@ -1,6 +1,6 @@
 // A ground motion record. Between two samples, the acceleration changes along a straight line.
 import csv
-import ./building { Finite, standard_gravity }
+import ./quantities { Finite, standard_gravity }
 
 // The time is in seconds, and the acceleration in m/s².
 pub data Sample { time: F64, acceleration: F64 }

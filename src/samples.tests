@@ -1,5 +1,6 @@
 // The buildings and records that tests share, each under one name.
-import ./building { Building, NotNegative, Positive, Story }
+import ./building { Building, Story }
+import ./quantities { NotNegative, Positive }
 
 // A single story with a circular frequency of 10 rad/s.
 pub fn hut(strength: Positive, damping: NotNegative) -> Building {
