@@ -1,5 +1,6 @@
 // A building is a stack of stories, from the ground up.
 import csv
+import ./csv_lines { refuse_line_breaks }
 import ./quantities { NotNegative, Positive, standard_gravity }
 
 // Rounding can take a stability ratio of exactly 1 to just below it.
@@ -55,6 +56,7 @@ pub Problem is Shown {
 }
 
 pub fn parse(text: Str) -> Building {
+  refuse_line_breaks(text)
   var stories = List<Story>()
   for index, row in csv.decode<Row>(text, ',', csv.RecordOptions { trim_cells: true }) {
     // Engineers often list stories from the roof down, which would turn the building over.
@@ -70,6 +72,8 @@ pub fn parse(text: Str) -> Building {
 // Reads the heights from the same file. They're apart from the rest, since most studies ignore
 // them.
 pub fn parse_heights(text: Str) -> List<Positive> {
+  refuse_line_breaks(text)
+
   // `parse` refuses a short row, but wouldn't say that it's the height that's missing.
   options = csv.Options { header_rules: csv.HeaderRules { allow_short_rows: true } }
   csv.decode_with<HeightRow>(text, options, records: csv.RecordOptions { trim_cells: true })

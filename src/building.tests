@@ -36,6 +36,12 @@ test "a column in other units is refused" {
   }
 }
 
+test "ditto marks can't swallow a story or a height" {
+  text = "{tall_header.trim()},note\n1,1,1,1,1,3,\"\n2,1,1,1,1,3,\"\n"
+  expect parse(text) fails csv_lines.LineBreak { line: 2 }
+  expect parse_heights(text) fails csv_lines.LineBreak { line: 2 }
+}
+
 test "heights are read from the ground up" {
   expect parse_heights("{tall_header}1,1,1,1,1, 5.5\r\n\n2,1,1,1,1,3\n") == [5.5, 3.0]
 }

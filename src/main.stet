@@ -3,7 +3,6 @@ import io
 import parallel
 import system
 import ./building { Building }
-import ./csv_lines
 import ./drift_limit { Limit }
 import ./record
 import ./refine { close_in, max_scale }
@@ -54,10 +53,8 @@ table exit_code(overall: Verdict) -> u8 {
 
 data BadInput { message: Text }
 
-fn read_csv(file: cli.File) -> Text {
-  text = io.read_text(file.path()) catch e { fail BadInput { message: e.unquoted() } }
-  csv_lines.refuse_line_breaks(text) catch e { fail BadInput { message: "{file}: {e}" } }
-  text
+fn read_text(file: cli.File) -> Text {
+  io.read_text(file.path()) catch e { fail BadInput { message: e.unquoted() } }
 }
 
 data Study { plan: Plan, limit: Limit }
@@ -79,7 +76,7 @@ fn read_building(options: Options) -> (Building, List<Positive>) {
     any building.parse_heights(_) returned parsed { identical(parsed, result.1) }
   }
 
-  text = read_csv(options.building)
+  text = read_text(options.building)
   needs_heights = options.p_delta or options.limit_percent is not none
   {
     heights = if needs_heights { building.parse_heights(text) } else { [] }
@@ -117,7 +114,7 @@ fn read_study(options: Options) -> Study {
   }
 
   (stories, heights) = read_building(options)
-  record_text = read_csv(options.record)
+  record_text = read_text(options.record)
   ground_motion = record.parse(record_text) catch e {
     fail BadInput { message: "{options.record}: {e}" }
   }

@@ -1,5 +1,6 @@
 // A ground motion record. Between two samples, the acceleration changes along a straight line.
 import csv
+import ./csv_lines { refuse_line_breaks }
 import ./quantities { Finite, standard_gravity }
 
 // The time is in seconds, and the acceleration in m/s².
@@ -59,6 +60,7 @@ RowInG is csv.Csv
 MetricRow is csv.Csv { acceleration as "acceleration_m/s2" }
 
 pub fn parse(text: Str) -> Record {
+  refuse_line_breaks(text)
   columns = csv.named_reader(text, ',').names.map(name => name.trim())
   is_in_g = columns.has("acceleration_g")
   if is_in_g == columns.has("acceleration_m/s2") { fail Problem.unclear_units }

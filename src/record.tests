@@ -58,3 +58,8 @@ test "a time or an acceleration that isn't a finite number is refused" {
   row = each("{value},0", "1,{value}")
   expect parse("{record_header}0,0\n{row}") fails csv.RecordError { line: 3, .. }
 }
+
+test "ditto marks can't swallow a sample" {
+  text = "{record_header.trim()},note\n0,0,raw\n1,5,\"\n2,0,\"\n"
+  expect parse(text) fails csv_lines.LineBreak { line: 3 }
+}
