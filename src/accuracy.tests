@@ -107,7 +107,7 @@ test "with P-delta, drifts and collapses agree with the model" {
 
     heights: List<Positive> = List.filled_by(count, _ => 0.5 + 3.0 * rng.float())
     ground = List.filled_by(12, at => (0.1 * F64(at), 16.0 * rng.float() - 8.0))
-    run = plan_for(building.under_weight(stories, heights), ground).run(1.0)
+    run = plan_for(building.with_p_delta(stories, heights), ground).run(1.0)
     expected = model(stories, ground, 30, heights)
     if run.ending is :collapsed(time) {
       collapses += 1

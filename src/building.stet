@@ -13,12 +13,12 @@ pub data Story {
   strength: Positive,  // The sideways force at which the story yields.
   damping: NotNegative,
 
-  // The sideways push of the weight that it carries, for each meter that it leans. That's W / h, or
-  // zero in a study without P-delta.
-  softening: NotNegative = 0.0,
-} where softening < stiffness
+  // P-delta is the sideways push of the weight on a story that leans. This is that force for each
+  // meter of drift, W / h, and it comes off the stiffness. It's zero in a study without P-delta.
+  p_delta_stiffness: NotNegative = 0.0,
+} where p_delta_stiffness < stiffness
 
-pub fn Story.net_stiffness(self) -> F64 { @stiffness - @softening }
+pub fn Story.net_stiffness(self) -> F64 { @stiffness - @p_delta_stiffness }
 
 pub type Building = List<Story> where it.size > 0
 
@@ -85,14 +85,14 @@ spec fn carried_mass(stories: [Story], index: Int) -> F64 {
   carried_mass(stories, index + 1) + stories[index].mass
 }
 
-// Returns the same stories, each softened by the weight of its own floor and all above.
-pub fn under_weight(stories: Building, heights: [Positive]) -> Building {
+// Returns the same stories, each with the P-delta of the weight of its own floor and all above.
+pub fn with_p_delta(stories: Building, heights: [Positive]) -> Building {
   require heights.size == stories.size
   claim if succeeds {
     result.size == stories.size and every index, story in result {
-      identical(story, Story { ..stories[index], softening: story.softening })
-        and story.softening == carried_mass(stories, index) * 9.80665 / heights[index]
-        and story.softening / story.stiffness < 1.0
+      identical(story, Story { ..stories[index], p_delta_stiffness: story.p_delta_stiffness })
+        and story.p_delta_stiffness == carried_mass(stories, index) * 9.80665 / heights[index]
+        and story.p_delta_stiffness / story.stiffness < 1.0
     }
   }
 
@@ -107,12 +107,15 @@ pub fn under_weight(stories: Building, heights: [Positive]) -> Building {
     weights[index] = mass * standard_gravity
   }
 
-  var softened = List<Story>()
+  var loaded = List<Story>()
   for index, story in stories {
-    softening = weights[index] / heights[index]
-    if not (softening / story.stiffness < max_stability_ratio) { fail Problem.unstable(index + 1) }
-    softened.push(Story { ..story, softening })
+    p_delta_stiffness = weights[index] / heights[index]
+    if not (p_delta_stiffness / story.stiffness < max_stability_ratio) {
+      fail Problem.unstable(index + 1)
+    }
+
+    loaded.push(Story { ..story, p_delta_stiffness })
   }
 
-  softened
+  loaded
 }

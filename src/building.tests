@@ -58,28 +58,28 @@ test "a row or a file that has no cell for the height is refused by name" {
 }
 
 test "a story carries its own floor and all above, over its own height" {
-  stories = under_weight(
+  stories = with_p_delta(
     [plain_story(4.0, 1e3), plain_story(2.0, 1e3), plain_story(1.0, 1e3)],
     [7.0, 1.5, 4.0],
   )
   for index, expected in [9.80665, 19.6133, 2.4516625] {
-    expect stories[index].softening.is_near(expected, 1e-12)
+    expect stories[index].p_delta_stiffness.is_near(expected, 1e-12)
   }
 }
 
 test "the lowest story that can't stand is the one that's named" {
   stories: Building = [plain_story(1.0, 100.0), plain_story(1.0, 19.0), plain_story(1.0, 9.0)]
-  expect under_weight(stories, [1.0, 1.0, 1.0]) fails Problem.unstable(2)
-  expect under_weight(stories, [1.0, 2.0, 1.0]) fails Problem.unstable(3)
-  expect under_weight(stories, [1e-320, 2.0, 2.0]) fails Problem.unstable(1)
-  expect under_weight(stories, [1.0, 2.0, 2.0]) succeeds
+  expect with_p_delta(stories, [1.0, 1.0, 1.0]) fails Problem.unstable(2)
+  expect with_p_delta(stories, [1.0, 2.0, 1.0]) fails Problem.unstable(3)
+  expect with_p_delta(stories, [1e-320, 2.0, 2.0]) fails Problem.unstable(1)
+  expect with_p_delta(stories, [1.0, 2.0, 2.0]) succeeds
 }
 
 test "a stability ratio of exactly 1 is refused, however it rounds" {
   for tonnes in 1..400 {
     stiffness = F64(tonnes * 980665) / 400000.0
-    expect under_weight([plain_story(F64(tonnes), stiffness)], [4.0]) fails Problem.unstable(1)
-    expect under_weight([plain_story(F64(tonnes), stiffness)], [4.000000001]) succeeds
+    expect with_p_delta([plain_story(F64(tonnes), stiffness)], [4.0]) fails Problem.unstable(1)
+    expect with_p_delta([plain_story(F64(tonnes), stiffness)], [4.000000001]) succeeds
   }
 }
 

@@ -28,12 +28,12 @@ pub fn swaying_to(reach: F64) -> Ending {
 
 // Puts enough weight on one of `run_with`'s stories to collapse it beyond this drift, and leaves
 // its stiffness net of that weight at 1.
-pub fn weigh_down(edit run: Run, story: Int, collapse_drift: Positive) {
+pub fn add_p_delta(edit run: Run, story: Int, collapse_drift: Positive) {
   run.levels[story].frame = Frame(Story {
     mass: 1.0,
     stiffness: 2.0,
     strength: collapse_drift,
     damping: 0.0,
-    softening: 1.0,
+    p_delta_stiffness: 1.0,
   })
 }

@@ -4,7 +4,7 @@
 // of length h removes its acceleration, and leaves
 //
 //     (4 m / h²) Δu + V - V_above = 4 m v / h - m (ground_start + ground_end)
-//     V = force_start + force_end + (2 c / h) Δd - softening (2 d + Δd)
+//     V = force_start + force_end + (2 c / h) Δd - p_delta_stiffness (2 d + Δd)
 //
 // where Δu is how far the floor moves, v is its velocity at the start, and Δd is the change in the
 // drift d of the story below it. Only force_end isn't linear, so Newton's method iterates on that.
@@ -31,7 +31,7 @@ pub data Level {
 
 // The collapse drift is strength × h / W.
 pub spec fn is_beyond_collapse(frame: Frame, drift: F64) -> Bool {
-  frame.softening > 0.0 and drift > frame.strength / frame.softening
+  frame.p_delta_stiffness > 0.0 and drift > frame.strength / frame.p_delta_stiffness
 }
 
 pub fn Level.has_collapsed(self) -> Bool {
@@ -54,9 +54,9 @@ pub type Motion {
   pub readonly levels: List<Level>,
   pub readonly input_energy: F64 = 0.0,  // The work that the ground and the weight have done.
   trials: List<Trial>,  // This is only kept so that a step needn't allocate.
-  has_weight: Bool,  // This is only kept so that a step can skip P-delta's work.
+  has_p_delta: Bool,  // This is only kept so that a step can skip P-delta's work.
 }
-  claim @has_weight or every level in @levels { level.frame.softening == 0.0 }
+  claim @has_p_delta or every level in @levels { level.frame.p_delta_stiffness == 0.0 }
 
   // No story has drifted beyond the peak that's kept for it.
   claim every level in @levels { not (level.frame.drift().abs() > level.peak_drift) }
@@ -83,7 +83,7 @@ pub spec fn is_building(levels: [Level], stories: [Story]) -> Bool {
     identical((level.mass, level.damping), (story.mass, story.damping))
       and level.frame.stiffness == story.stiffness
       and level.frame.strength == story.strength
-      and level.frame.softening == story.softening
+      and level.frame.p_delta_stiffness == story.p_delta_stiffness
   }
 }
 
@@ -95,7 +95,7 @@ pub fn Motion.at_rest(stories: Building) -> Motion {
       Level { mass: story.mass, damping: story.damping, frame: Frame(story) }
     }),
     trials: List.filled(stories.size, Trial {}),
-    has_weight: stories.any(story => story.softening > 0.0),
+    has_p_delta: stories.any(story => story.p_delta_stiffness > 0.0),
   }
 }
 
@@ -108,7 +108,7 @@ pub spec fn is_same_story(later: Level, earlier: Level) -> Bool {
   identical((later.mass, later.damping), (earlier.mass, earlier.damping))
     and later.frame.stiffness == earlier.frame.stiffness
     and later.frame.strength == earlier.frame.strength
-    and later.frame.softening == earlier.frame.softening
+    and later.frame.p_delta_stiffness == earlier.frame.p_delta_stiffness
 }
 
 // A step leaves a story as it was entered, and takes nothing off its peak. Only a load of its full
@@ -154,11 +154,11 @@ pub fn Motion.attempt(edit self, step: Step, max_iterations: Int) -> Attempt {
   // Starting from the last step's yielding would overshoot whenever a story unloads.
   for edit trial in @trials { trial.yield_force = none }
   for _ in 0..max_iterations {
-    solve(@levels, @has_weight, step, edit @trials)
+    solve(@levels, @has_p_delta, step, edit @trials)
     if not @trials.all(trial => trial.change.is_finite()) { return :overflowed }
     if revise_guesses(@levels, edit @trials) { continue }
     @accept(step)
-    if @has_weight and @levels.any(level => level.has_collapsed()) { return :collapsed }
+    if @has_p_delta and @levels.any(level => level.has_collapsed()) { return :collapsed }
     is_finite = @input_energy.is_finite() and @levels.all(level => level.peak_drift.is_finite())
     return if is_finite { :converged } else { :overflowed }
   }
@@ -185,7 +185,7 @@ pub fn Motion.drop_spent_sway(edit self) {
 // Finds each story's change in drift, supposing that the trials are right about which ones yield.
 // It solves for drifts and not for displacements, since a stiff story's drift would be the
 // difference of two displacements that are almost equal.
-fn solve(levels: [Level], has_weight: Bool, step: Step, edit trials: [Trial]) {
+fn solve(levels: [Level], has_p_delta: Bool, step: Step, edit trials: [Trial]) {
   rate = 2.0 / step.duration
   ground = step.ground_start + step.ground_end
 
@@ -200,9 +200,9 @@ fn solve(levels: [Level], has_weight: Bool, step: Step, edit trials: [Trial]) {
     var shear = level.frame.force + (trial.yield_force else level.frame.force)
     tangent = if trial.yield_force is none { level.frame.stiffness } else { 0.0 }
     var slope = tangent + rate * level.damping
-    if has_weight {
-      shear -= 2.0 * level.frame.push()
-      slope -= level.frame.softening
+    if has_p_delta {
+      shear -= 2.0 * level.frame.p_delta_force()
+      slope -= level.frame.p_delta_stiffness
     }
 
     trial.free_change = (load - shear) / (slope + stiffness)
@@ -252,8 +252,9 @@ fn Motion.accept(edit self, step: Step) {
     level.damping_energy += 0.5 * rate * level.damping * change * change
     level.velocity = rate * movement - level.velocity
     level.peak_drift = max(level.peak_drift, moved.drift().abs())
-    if @has_weight {
-      @input_energy += (level.frame.push() + 0.5 * moved.softening * change) * change
+    if @has_p_delta {
+      @input_energy += (level.frame.p_delta_force() + 0.5 * moved.p_delta_stiffness * change)
+        * change
     }
 
     level.frame = moved

@@ -51,15 +51,15 @@ fn story_from(values: [u8; 4]) -> Story {
 }
 
 // The stability ratios run from 0 to over a half.
-fn weighted_story_from(values: [u8; 4]) -> Story {
-  Story { ..story_from(values), softening: F64(values[0] % 64) }
+fn p_delta_story_from(values: [u8; 4]) -> Story {
+  Story { ..story_from(values), p_delta_stiffness: F64(values[0] % 64) }
 }
 
-test "under weight, the input includes W d² / 2h, and is all in motion, frames or absorbed" (
+test "with P-delta, the input includes W d² / 2h, and is all in motion, frames or absorbed" (
   values: [[u8; 4]; 3],
   steps: List<(u8, i8, i8)>,
 ) {
-  stories = values.map(weighted_story_from)
+  stories = values.map(p_delta_story_from)
   var motion = Motion.at_rest(stories), ground_work = 0.0, largest_input = 0.0
   for (milliseconds, start, end) in steps {
     earlier = motion.levels
@@ -71,7 +71,7 @@ test "under weight, the input includes W d² / 2h, and is all in motion, frames 
       drift = level.frame.drift()
       movement += drift - earlier[index].frame.drift()
       ground_work -= level.mass * movement * (F64(start) + F64(end)) / 2.0
-      weight_work += stories[index].softening * drift * drift / 2.0
+      weight_work += stories[index].p_delta_stiffness * drift * drift / 2.0
       found += level.mass * level.velocity.powi(2) / 2.0 + level.damping_energy
       found += level.frame.force.powi(2) / level.frame.stiffness / 2.0 + level.yielding_energy
     }

@@ -1,4 +1,4 @@
-// Finds the natural periods of a building that hasn't yielded, softened by any weight. Each comes
+// Finds the natural periods of a building that hasn't yielded, with any P-delta. Each comes
 // from an eigenvalue, the square of a circular frequency, which is found by bisection.
 import math { tau }
 import ./building { Building }

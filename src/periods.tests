@@ -18,12 +18,12 @@ test "a frame whose lower story is twice as heavy and stiff has eigenvalues of 1
   expect is_close(found[1], tau / 2.0.sqrt())
 }
 
-test "the periods are those of the stiffness that the weight leaves" {
-  softened: Building = [
-    Story { ..plain_story(2.0, 1e3), softening: 998.0 },
-    Story { ..plain_story(1.0, 4.0), softening: 3.0 },
+test "the periods are those of the stiffness that P-delta leaves" {
+  with_p_delta: Building = [
+    Story { ..plain_story(2.0, 1e3), p_delta_stiffness: 998.0 },
+    Story { ..plain_story(1.0, 4.0), p_delta_stiffness: 3.0 },
   ]
-  expect natural_periods(softened)
+  expect natural_periods(with_p_delta)
     == natural_periods([plain_story(2.0, 2.0), plain_story(1.0, 1.0)])
 }
 

@@ -12,7 +12,7 @@ type Places = Int where 2 <= it <= max_places
 
 pub fn describe_study(plan: Plan, runs: [Run], limit: Limit, is_refined: Bool) -> Text {
   var sections: List<Text> = [describe_periods(plan.periods)]
-  if plan.stories.any(story => story.softening > 0.0) {
+  if plan.stories.any(story => story.p_delta_stiffness > 0.0) {
     sections.push(describe_p_delta(plan.stories))
   }
 

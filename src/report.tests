@@ -1,4 +1,4 @@
-import ./helpers { run_with, swaying_to, weigh_down }
+import ./helpers { run_with, swaying_to, add_p_delta }
 import ./shaking { Ending }
 
 const limit = Limit.length(20.0)
@@ -91,7 +91,7 @@ test "a tie between runs that pass goes to the lowest story" {
 
 test "every story that collapsed in the last step says so, and sentences name the lowest" {
   var run = run_with([0.03, 0.011, 0.015], :collapsed(1.5), 2.0)
-  for story in [1, 2] { weigh_down(edit run, story, 0.01) }
+  for story in [1, 2] { add_p_delta(edit run, story, 0.01) }
   expect describe_run(run, limit) == """
     Scale 2: OVER THE LIMIT in stories 1, 2, 3
     Story  Peak drift (mm)  Permanent drift (mm)  Yielding (kJ)  Damping (kJ)
@@ -113,7 +113,7 @@ test "every story that collapsed in the last step says so, and sentences name th
 
 test "a run that could still collapse promises no drift, even if it's already over the limit" {
   var run = run_with([each(0.01, 0.03), 0.0], :still_swaying(1.01))
-  weigh_down(edit run, each(0..2), 2.0)
+  add_p_delta(edit run, each(0..2), 2.0)
   expect describe_run(run, limit).ends_with("may not be final. It could still collapse.\n")
 }
 
@@ -285,9 +285,9 @@ fn expect_like_model(study: [([Drift; 2], Outcome)], in_percent: Bool) {
     }
 
     var run = run_with(drifts.map(drift => F64(drift.mm) / 1000.0), ending, F64(index + 1))
-    if outcome == :could_collapse { weigh_down(edit run, 1, 0.045) }
-    if outcome is :lower_collapsed | :both_collapsed { weigh_down(edit run, 0, 0.005) }
-    if outcome is :upper_collapsed | :both_collapsed { weigh_down(edit run, 1, 0.005) }
+    if outcome == :could_collapse { add_p_delta(edit run, 1, 0.045) }
+    if outcome is :lower_collapsed | :both_collapsed { add_p_delta(edit run, 0, 0.005) }
+    if outcome is :upper_collapsed | :both_collapsed { add_p_delta(edit run, 1, 0.005) }
     run
   })
 

@@ -8,8 +8,8 @@ pub fn hut(strength: Positive, damping: NotNegative) -> Building {
 }
 
 // This one yields at 0.04 m, and collapses beyond 0.16 m.
-pub fn weighted_hut(damping: NotNegative) -> Building {
-  [Story { ..hut(4.0, damping)[0], softening: 25.0 }]
+pub fn p_delta_hut(damping: NotNegative) -> Building {
+  [Story { ..hut(4.0, damping)[0], p_delta_stiffness: 25.0 }]
 }
 
 // A story for tests in which its strength and damping play no part.

@@ -1,7 +1,7 @@
 import math { tau }
 import ./building { Story }
 import ./helpers { Grade, StoryCount, plan_for }
-import ./samples { hut, kick, weighted_hut }
+import ./samples { hut, kick, p_delta_hut }
 
 // Returns how far a story of a run that's still swaying could yet drift.
 fn reach_of(run: Run, story: Int = 0) -> F64 {
@@ -301,7 +301,7 @@ test "rigid stories slide and stick, without ending the run" {
 
 // It takes 0.06 kJ to yield the hut, and 0.24 kJ in all to topple it. A kick gives 0.5 × scale².
 test "a story collapses just if a kick has the energy to topple it, either way" {
-  plan = plan_for(weighted_hut(0.0), kick)
+  plan = plan_for(p_delta_hut(0.0), kick)
   side = each(-1.0, 1.0)
   fallen = plan.run(side * (2.0 * 0.2401).sqrt())
   expect fallen.ending is :collapsed(_) and 0.16 < fallen.levels[0].peak_drift < 0.1601
@@ -314,17 +314,17 @@ test "a story collapses just if a kick has the energy to topple it, either way" 
 
 // The frame hardly matters at 1e6 m/s², so the drift passes 0.16 m after 0.57 ms.
 test "a collapse during the record stops the run at the end of that step" {
-  run = plan_for(weighted_hut(0.0), [(5.0, 1e6), (6.0, 1e6)], Solver { max_step: 1e-4 }).run(1.0)
+  run = plan_for(p_delta_hut(0.0), [(5.0, 1e6), (6.0, 1e6)], Solver { max_step: 1e-4 }).run(1.0)
   expect run.ending is :collapsed(time) and time.is_near(5.0006, 1e-9)
   expect run.levels[0].peak_drift.is_near(0.18, 1e-4)
 }
 
 test "a step that both collapses a story and overflows is a collapse" {
-  expect plan_for(weighted_hut(1.0), kick).run(1e200).ending is :collapsed(_)
+  expect plan_for(p_delta_hut(1.0), kick).run(1e200).ending is :collapsed(_)
 }
 
 // Stops the sway at any moment, and then goes on with it to see what the energy really does.
-test "under weight, no story goes beyond its reach, or collapses unless it was said that it could" (
+test "with P-delta, no story goes beyond its reach, or collapses unless it was said that it could" (
   grades: [[Grade; 4]; 3],
   count: StoryCount,
   pulses: [i8; 4],
@@ -337,7 +337,7 @@ test "under weight, no story goes beyond its reach, or collapses unless it was s
       stiffness,
       strength: [1.0, 4.0, 10.0, 1e3][grade[1] - 1],
       damping: [0.0, 0.1, 1.0, 20.0][grade[2] - 1],
-      softening: stiffness * [0.01, 0.05, 0.3, 0.8][grade[3] - 1],
+      p_delta_stiffness: stiffness * [0.01, 0.05, 0.3, 0.8][grade[3] - 1],
     }
   })
 
@@ -370,14 +370,14 @@ test "under weight, no story goes beyond its reach, or collapses unless it was s
 // The strongest kick that it survives leaves it creeping, with almost no energy, to its collapse
 // drift.
 test "a story that leans far isn't at rest while it could still yield" {
-  plan = plan_for(weighted_hut(0.1), kick)
+  plan = plan_for(p_delta_hut(0.1), kick)
   var standing = 0.5, fallen = 1.0
   for _ in 0..30 {
     middle = 0.5 * (standing + fallen)
     if plan.run(middle).ending is :collapsed(_) { fallen = middle } else { standing = middle }
   }
 
-  strongest = plan_for(weighted_hut(0.1), kick.map(((time, ground)) => (time, standing * ground)))
+  strongest = plan_for(p_delta_hut(0.1), kick.map(((time, ground)) => (time, standing * ground)))
   expect check_ending(strongest) == :at_rest
   expect strongest.run(1.0).levels[0].frame.permanent_drift().is_near(-0.16, 1e-4)
 }
@@ -400,7 +400,7 @@ test "however a sway dies away on still ground, it never leaves numbers that are
       stiffness: 2e3 * F64(grade[0]),
       strength: [1e3, 30.0, 10.0, 3.0][grade[1] - 1],
       damping: [100.0, 50.0, 200.0, 20.0][grade[2] - 1],
-      softening: [0.0, 0.0, 0.1, 3.0][grade[3] - 1],
+      p_delta_stiffness: [0.0, 0.0, 0.1, 3.0][grade[3] - 1],
     }
   })
 
@@ -438,18 +438,18 @@ fn stop_time(run: Run) -> F64 {
 
 // The hut is still for 2 s, and is then pushed for 1/64 s. Those times are exact from each start.
 // The weaker pushes stop the run in its free sway, and the stronger ones in the record.
-table Mishap        | has_weight: Bool | iterations: Iterations | push: F64 {
-  falls_later       | true             | 20                     | 200.0
-  falls_at_once     | true             | 20                     | 1e5
-  diverges_later    | false            | 1                      | 200.0
-  diverges_at_once  | false            | 1                      | 1e5
-  overflows_at_once | false            | 20                     | 1e158
+table Mishap        | has_p_delta: Bool | iterations: Iterations | push: F64 {
+  falls_later       | true              | 20                     | 200.0
+  falls_at_once     | true              | 20                     | 1e5
+  diverges_later    | false             | 1                      | 200.0
+  diverges_at_once  | false             | 1                      | 1e5
+  overflows_at_once | false             | 20                     | 1e158
 }
 
 test "a run stops just as long after its record starts, whenever that is and at any step" {
   mishap = each(Mishap.all)
   (max_step, divisor) = each((1e-3, 1), (7e-4, 4), (2e-5, 1))
-  stories = if mishap.has_weight { weighted_hut(0.1) } else { hut(4.0, 0.1) }
+  stories = if mishap.has_p_delta { p_delta_hut(0.1) } else { hut(4.0, 0.1) }
   solver = Solver { max_step, max_iterations: mishap.iterations }
   ground = [(0.0, 0.0), (2.0, 0.0), (2.0078125, mishap.push), (2.015625, 0.0)]
   elapsed = stop_time(plan_for(stories, ground, solver).run(1.0, divisor))

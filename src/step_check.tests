@@ -56,7 +56,7 @@ test "a repeat that stops early is reported as stopped, even if it's the last" {
 
 // The block's period is under 3 ms, and long steps fall short of its true peak.
 test "a collapse is reported from the first run or repeat that sees it" {
-  block = Story { mass: 1.0, stiffness: 6e6, strength: 6e4, damping: 100.0, softening: 1e6 }
+  block = Story { mass: 1.0, stiffness: 6e6, strength: 6e4, damping: 100.0, p_delta_stiffness: 1e6 }
   plan = plan_for([block, soft], [(0.0, 0.0), (0.001, 1e4), (0.002, 0.0)])
   var seen = Set<Int>()
   for tenths in 60..160 {

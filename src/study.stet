@@ -64,12 +64,12 @@ data BuildingFile {
 }
 
 fn read_building(options: Options) -> BuildingFile {
-  // The stories are under their weight just when that was asked for.
+  // The stories have P-delta just when that was asked for.
   claim if succeeds {
     any building.parse(_) returned parsed {
       if options.p_delta {
         result.heights is some(heights)
-          and identical(result.stories, building.under_weight(parsed, heights))
+          and identical(result.stories, building.with_p_delta(parsed, heights))
       } else {
         identical(result.stories, parsed)
       }
@@ -92,7 +92,7 @@ fn read_building(options: Options) -> BuildingFile {
     // The heights come first, so that a row that leaves one off is refused by that column's name.
     heights = building.parse_heights(text)
     var stories = building.parse(text)
-    if options.p_delta { stories = building.under_weight(stories, heights) }
+    if options.p_delta { stories = building.with_p_delta(stories, heights) }
     BuildingFile { stories, heights }
   } catch e {
     fail BadInput { message: "{options.building}: {e}" }

@@ -1,4 +1,4 @@
-import ./helpers { run_with, swaying_to, weigh_down }
+import ./helpers { run_with, swaying_to, add_p_delta }
 import ./shaking { Ending }
 
 test "stories with equal drifts are each listed, and one at the limit isn't" {
@@ -58,18 +58,18 @@ test "a swaying story is held to its own limit, and not to the shortest story's"
 
 test "a collapsed story is listed once, whether or not it's also over its limit" {
   var run = run_with([1.0, 1.0, 3.0, 3.0, 1.0], :collapsed(1.0))
-  weigh_down(edit run, 0, 1.0)
-  for story in [1, 3] { weigh_down(edit run, story, 0.9) }
+  add_p_delta(edit run, 0, 1.0)
+  for story in [1, 3] { add_p_delta(edit run, story, 0.9) }
   expect stories_over_limit(run, :length(2000.0)) == [1, 2, 3]
   expect stories_over_limit(run, :length(F64.infinity())) == [1, 3]
   expect judge(run, :length(F64.infinity())) == :exceeds
   expect lowest_collapsed(run) == 1
 }
 
-// It takes 1 kJ to topple the weighted story.
+// It takes 1 kJ to topple the story with P-delta.
 test "a run that could still collapse is unfinished under any limit, unless a peak is over it" {
   var run = run_with([0.5, 0.5], :still_swaying(1.01))
-  weigh_down(edit run, each(0..2), 2.0)
+  add_p_delta(edit run, each(0..2), 2.0)
   limit = each(Limit.length(1e303), Limit.share(1e308, [1e308, 1e308]))
   expect judge(run, limit) == :unfinished
   expect judge(run, :length(400.0)) == :exceeds
