@@ -18,9 +18,9 @@ pub data Story {
   p_delta_stiffness: NotNegative = 0.0,
 } where p_delta_stiffness < stiffness
 
-pub fn Story.net_stiffness(self) -> F64 { @stiffness - @p_delta_stiffness }
-
 pub type Building = List<Story> where it.size > 0
+
+pub fn has_p_delta(stories: [Story]) -> Bool { stories.any(story => story.p_delta_stiffness > 0.0) }
 
 // The column names carry their units, so that a file in other units is noticed.
 data Row {

@@ -24,6 +24,8 @@ pub fn Frame.new(story: Story) -> Frame {
 
 pub fn Frame.drift(self) -> F64 { @slip + @force / @stiffness }
 
+pub fn Frame.net_stiffness(self) -> F64 { @stiffness - @p_delta_stiffness }
+
 pub fn Frame.stability_ratio(self) -> F64 { @p_delta_stiffness / @stiffness }
 
 // Returns how far the story has to lean for its P-delta force to be this large.
@@ -56,12 +58,12 @@ pub fn Frame.moved_by(self, change: F64) -> Frame {
   Frame { ..self, force, slip: @slip + (elastic_force - force) / @stiffness }
 }
 
-pub fn Frame.unloaded(self) -> Frame { Frame { ..self, force: 0.0 } }
+pub fn Frame.without_force(self) -> Frame { Frame { ..self, force: 0.0 } }
 
 // The energy that the story would give back if it returned to its permanent drift.
 pub fn Frame.sway_energy(self) -> F64 {
   resistance = @force - @p_delta_force()
-  0.5 * resistance * (resistance / (@stiffness - @p_delta_stiffness))
+  0.5 * resistance * (resistance / @net_stiffness())
 }
 
 // From rest, the story yields most easily the way that it already leans. Returns how far it has to
@@ -81,7 +83,7 @@ pub fn Frame.energy_to_yield(self) -> F64 {
 pub fn Frame.reach(self, energy: F64) -> F64? {
   spare_energy = energy - @energy_to_yield()
   if spare_energy <= 0.0 {
-    return @permanent_drift().abs() + (2.0 * energy / (@stiffness - @p_delta_stiffness)).sqrt()
+    return @permanent_drift().abs() + (2.0 * energy / @net_stiffness()).sqrt()
   }
 
   // As it slips, its resistance falls along a straight line, and it topples where none is left.

@@ -1,17 +1,17 @@
-fn unloaded() -> Frame {
+fn plain_frame() -> Frame {
   Frame(Story { mass: 1.0, stiffness: 4.0, strength: 8.0, damping: 0.0 })
 }
 
 test "a frame springs back from any drift up to its yield drift" {
   change = each(-2.0, 0.5, 2.0)
-  pushed = unloaded().moved_by(change)
+  pushed = plain_frame().moved_by(change)
   expect pushed.force == 4.0 * change
   expect pushed.sway_energy() == 2.0 * change * change
-  expect pushed.moved_by(-change) == unloaded()
+  expect pushed.moved_by(-change) == plain_frame()
 }
 
 test "a frame that has yielded stays bent, and yields back at the same strength" {
-  pushed = unloaded().moved_by(5.0)
+  pushed = plain_frame().moved_by(5.0)
   expect (pushed.force, pushed.slip) == (8.0, 3.0)
   released = pushed.moved_by(-2.0)
   expect (released.force, released.drift()) == (0.0, 3.0)
@@ -20,7 +20,7 @@ test "a frame that has yielded stays bent, and yields back at the same strength"
 }
 
 test "a frame's drift is the sum of its moves" (changes: List<i8>) {
-  var frame = unloaded(), total = 0.0
+  var frame = plain_frame(), total = 0.0
   for change in changes {
     frame = frame.moved_by(F64(change))
     total += F64(change)
@@ -29,9 +29,9 @@ test "a frame's drift is the sum of its moves" (changes: List<i8>) {
 }
 
 test "energy takes a frame up its slope, and then along at its strength" {
-  expect [0.0, 2.0, 8.0, 24.0].filter_map(energy => unloaded().reach(energy))
+  expect [0.0, 2.0, 8.0, 24.0].filter_map(energy => plain_frame().reach(energy))
     == [0.0, 1.0, 2.0, 4.0]
-  expect unloaded().moved_by(-5.0).reach(2.0) == 4.0
+  expect plain_frame().moved_by(-5.0).reach(2.0) == 4.0
 }
 
 // It yields at a drift of 2, and resists with nothing at 8.

@@ -95,7 +95,7 @@ pub fn Motion.at_rest(stories: Building) -> Motion {
       Level { mass: story.mass, damping: story.damping, frame: Frame(story) }
     }),
     trials: List.filled(stories.size, Trial {}),
-    has_p_delta: stories.any(story => story.p_delta_stiffness > 0.0),
+    has_p_delta: building.has_p_delta(stories),
   }
 }
 
@@ -176,7 +176,7 @@ pub fn Motion.drop_spent_sway(edit self) {
     if level.velocity.abs() < spent_share * level.peak_drift { level.velocity = 0.0 }
     peak_force = min(level.frame.stiffness * level.peak_drift, level.frame.strength)
     if level.frame.force.abs() < spent_share * peak_force {
-      level.frame = level.frame.unloaded()
+      level.frame = level.frame.without_force()
       level.peak_drift = max(level.peak_drift, level.frame.drift().abs())
     }
   }

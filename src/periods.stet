@@ -2,6 +2,7 @@
 // from an eigenvalue, the square of a circular frequency, which is found by bisection.
 import math { tau }
 import ./building { Building }
+import ./frame { Frame }
 
 pub data OutOfRange {}
 
@@ -23,15 +24,16 @@ pub fn natural_periods(stories: Building) -> List<F64> {
 fn eigenvalue_bounds(stories: Building) -> (F64, F64) {
   var flexibility = 0.0, dunkerley = 0.0, gershgorin = 0.0, total_mass = 0.0
   for index, story in stories {
-    flexibility += 1.0 / story.net_stiffness()
+    stiffness = Frame(story).net_stiffness()
+    flexibility += 1.0 / stiffness
     dunkerley += story.mass * flexibility
     stiffness_above = if index + 1 < stories.size {
-      stories[index + 1].net_stiffness()
+      Frame(stories[index + 1]).net_stiffness()
     } else {
       0.0
     }
 
-    gershgorin = max(gershgorin, 2.0 * (story.net_stiffness() + stiffness_above) / story.mass)
+    gershgorin = max(gershgorin, 2.0 * (stiffness + stiffness_above) / story.mass)
     total_mass += story.mass
   }
 
@@ -61,11 +63,12 @@ fn eigenvalue(stories: Building, mode: Int, lower_bound: F64, upper_bound: F64) 
 fn modes_below(stories: Building, trial: F64) -> Int {
   var count = 0, stiffness_above = 0.0
   for story in reverse stories {
+    stiffness = Frame(story).net_stiffness()
     carried = stiffness_above - trial * story.mass
-    var pivot = story.net_stiffness() + carried
-    if pivot == 0.0 { pivot = -story.net_stiffness() * F64.epsilon() }
+    var pivot = stiffness + carried
+    if pivot == 0.0 { pivot = -stiffness * F64.epsilon() }
     if pivot < 0.0 { count += 1 }
-    stiffness_above = carried * (story.net_stiffness() / pivot)
+    stiffness_above = carried * (stiffness / pivot)
   }
 
   count

@@ -12,9 +12,7 @@ type Places = Int where 2 <= it <= max_places
 
 pub fn describe_study(plan: Plan, runs: [Run], limit: Limit, is_refined: Bool) -> Text {
   var sections: List<Text> = [describe_periods(plan.periods)]
-  if plan.stories.any(story => story.p_delta_stiffness > 0.0) {
-    sections.push(describe_p_delta(plan.stories))
-  }
+  if building.has_p_delta(plan.stories) { sections.push(describe_p_delta(plan.stories)) }
 
   sections.push(describe_inputs(plan, limit))
   for run in runs { sections.push(describe_run(run, limit)) }
