@@ -109,7 +109,7 @@ test "with P-delta, drifts and collapses agree with the model" {
     ground = List.filled_by(12, at => (0.1 * F64(at), 16.0 * rng.float() - 8.0))
     run = plan_for(building.with_p_delta(stories, heights), ground).run(1.0)
     expected = model(stories, ground, 30, heights)
-    if run.ending is :collapsed(time) {
+    if run.ending is :stopped(:collapsed, time) {
       collapses += 1
       for index, level in run.levels {
         expect level.has_collapsed() == (expected[index].collapse_time is not none)

@@ -1,8 +1,9 @@
 import ./building { Building, Story }
+import ./ending { Ending }
 import ./frame { Frame }
 import ./newmark { Level }
 import ./record { Record, Sample }
-import ./shaking { Ending, Plan, Run, Solver }
+import ./shaking { Plan, Run, Solver }
 import ./quantities { Positive }
 
 // A generated building has a few stories, and each of their properties has one of four grades.

@@ -34,10 +34,10 @@ spec fn is_outcome(code: u8, options: Options, study: Study) -> Bool {
 
 fn main() -> u8 {
   // No run is reported as passing, or as having finished, on the word of one time step. `judge`
-  // claims that only these two endings can pass.
+  // claims that only a complete run can pass.
   claim before report.describe_study(plan, runs, _, _) {
     every run in runs {
-      if run.ending is :at_rest | :still_swaying(_) { is_confirmed(run, plan) }
+      if run.ending.is_complete() { is_confirmed(run, plan) }
     }
   }
 

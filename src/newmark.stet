@@ -9,6 +9,7 @@
 // where Δu is how far the floor moves, v is its velocity at the start, and Δd is the change in the
 // drift d of the story below it. Only force_end isn't linear, so Newton's method iterates on that.
 import ./building { Building, Story }
+import ./ending { Stop }
 import ./frame { Frame }
 
 // A step has converged when no story's force is wrong by more than this share of its strength.
@@ -74,7 +75,7 @@ pub fn Step.second_half(self) -> Step {
   Step { ..self, duration: 0.5 * @duration, ground_start: @ground_middle() }
 }
 
-pub type Attempt = converged | not_converged | overflowed | collapsed
+pub type Attempt = converged | stopped(Stop)
 
 // Says that the levels are the building's stories, all in order and each as it was entered.
 pub spec fn is_building(levels: [Level], stories: [Story]) -> Bool {
@@ -125,7 +126,7 @@ pub fn Motion.attempt(edit self, step: Step, max_iterations: Int) -> Attempt {
   claim every story, level in @levels { can_follow(level, (old @levels)[story]) }
 
   // A step is taken once if it converged, and only when its latest forces were found to balance.
-  claim if result is :converged | :collapsed { Motion.accept.calls.size == 1 }
+  claim if result is :converged | :stopped(:collapsed) { Motion.accept.calls.size == 1 }
   claim before Motion.accept(_, taken) {
     identical(taken, step) and last revise_guesses returned false
   }
@@ -142,12 +143,12 @@ pub fn Motion.attempt(edit self, step: Step, max_iterations: Int) -> Attempt {
     }
   }
 
-  claim if result == :collapsed {
+  claim if result == :stopped(:collapsed) {
     any level in @levels { level.has_collapsed() }
   }
 
   // A step that didn't converge leaves no trace, so it can be tried again in smaller parts.
-  claim if result == :not_converged {
+  claim if result == :stopped(:not_converged) {
     identical(@levels, old @levels) and identical(@input_energy, old @input_energy)
   }
 
@@ -155,15 +156,15 @@ pub fn Motion.attempt(edit self, step: Step, max_iterations: Int) -> Attempt {
   for edit trial in @trials { trial.yield_force = none }
   for _ in 0..max_iterations {
     solve(@levels, @has_p_delta, step, edit @trials)
-    if not @trials.all(trial => trial.change.is_finite()) { return :overflowed }
+    if not @trials.all(trial => trial.change.is_finite()) { return :stopped(:overflowed) }
     if revise_guesses(@levels, edit @trials) { continue }
     @accept(step)
-    if @has_p_delta and @levels.any(level => level.has_collapsed()) { return :collapsed }
+    if @has_p_delta and @levels.any(level => level.has_collapsed()) { return :stopped(:collapsed) }
     is_finite = @input_energy.is_finite() and @levels.all(level => level.peak_drift.is_finite())
-    return if is_finite { :converged } else { :overflowed }
+    return if is_finite { :converged } else { :stopped(:overflowed) }
   }
 
-  :not_converged
+  :stopped(:not_converged)
 }
 
 // On still ground, a damped sway would shrink into the subnormal floats and never reach zero, and a

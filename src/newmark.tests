@@ -30,7 +30,7 @@ test "a sudden push of 3/4 of the strength doubles the yield drift, against the 
 
 test "a step needs a second iteration just when a story yields" {
   var motion = Motion.at_rest(hut(4.0, 0.0))
-  expect motion.attempt(steady(0.1, 100.0), 1) == :not_converged
+  expect motion.attempt(steady(0.1, 100.0), 1) == :stopped(:not_converged)
   expect motion.levels == Motion.at_rest(hut(4.0, 0.0)).levels
   expect motion.attempt(steady(0.1, 1.0), 1) == :converged
   expect motion.attempt(steady(0.1, 100.0), 2) == :converged
@@ -38,7 +38,7 @@ test "a step needs a second iteration just when a story yields" {
 
 test "a step that overflows says so" {
   var motion = Motion.at_rest(hut(4.0, 0.0))
-  expect motion.attempt(steady(1.0, each(1e200, 1e308, F64.nan())), 5) == :overflowed
+  expect motion.attempt(steady(1.0, each(1e200, 1e308, F64.nan())), 5) == :stopped(:overflowed)
 }
 
 fn story_from(values: [u8; 4]) -> Story {
@@ -65,7 +65,7 @@ test "with P-delta, the input includes W d² / 2h, and is all in motion, frames 
     earlier = motion.levels
     duration = (1.0 + F64(milliseconds)) / 10000.0
     step = Step { duration, ground_start: F64(start), ground_end: F64(end) }
-    if motion.attempt(step, 20) == :not_converged { continue }
+    if motion.attempt(step, 20) == :stopped(:not_converged) { continue }
     var movement = 0.0, weight_work = 0.0, found = 0.0
     for index, level in motion.levels {
       drift = level.frame.drift()
@@ -92,7 +92,7 @@ test "the input energy is all in sway, yielding or damping, whatever the steps" 
   for (milliseconds, start, end) in steps {
     duration = (1.0 + F64(milliseconds)) / 1000.0
     step = Step { duration, ground_start: F64(start), ground_end: F64(end) }
-    expect motion.attempt(step, 20) != :overflowed
+    expect motion.attempt(step, 20) != :stopped(:overflowed)
     largest_input = max(largest_input, motion.input_energy)
     absorbed = motion.levels.sum(level => level.yielding_energy + level.damping_energy)
     expect (absorbed + motion.sway_energy()).is_near(motion.input_energy, 1e-8 * largest_input)

@@ -16,7 +16,7 @@ spec fn is_among(run: Run, runs: [Run]) -> Bool {
 
 spec fn is_as_if_given(run: Run, plan: Plan) -> Bool {
   identical(run, checked_run(plan, run.scale))
-    and (run.ending is not :at_rest | :still_swaying(_) or is_confirmed(run, plan))
+    and (not run.ending.is_complete() or is_confirmed(run, plan))
 }
 
 // Says that no multiple of 0.01, up to 1000, is strictly inside a gap.

@@ -2,6 +2,7 @@
 import unicode
 import ./building { Story }
 import ./drift_limit { Limit }
+import ./ending { Stop }
 import ./frame { Frame }
 import ./shaking { Plan, Run }
 import ./verdict
@@ -128,9 +129,7 @@ fn describe_ending(run: Run, limit: Limit) -> Text {
       "Still swaying long after the record, so these figures may not be final."
         + " {describe_reach(run, energy, limit)}\n"
     :unsettled => "The drifts still depend on the time step, so these figures may not be final.\n"
-    :not_converged(time) => describe_stop(time, "a step wouldn't converge")
-    :overflowed(time) => describe_stop(time, "the numbers overflowed")
-    :collapsed(time) => describe_stop(time, "story {collapsed_story(run) + 1} collapsed")
+    :stopped(cause, time) => describe_stop(run, cause, time)
   }
 }
 
@@ -156,8 +155,14 @@ fn describe_measure(measure: F64, limit: Limit) -> Text {
   }
 }
 
-fn describe_stop(time: F64, cause: Str) -> Text {
-  "Stopped at {time.to_fixed(3)} s because {cause}. These figures only go that far.\n"
+fn describe_stop(run: Run, cause: Stop, time: F64) -> Text {
+  reason: Text = match cause {
+    :not_converged => "a step wouldn't converge"
+    :overflowed => "the numbers overflowed"
+    :collapsed => "story {collapsed_story(run) + 1} collapsed"
+  }
+
+  "Stopped at {time.to_fixed(3)} s because {reason}. These figures only go that far.\n"
 }
 
 // The runs are in order of increasing scale, and there's at least one.
@@ -221,7 +226,7 @@ fn describe_unfinished(runs: [Run], limit: Limit) -> Text {
 }
 
 fn describe_weakest(run: Run, limit: Limit) -> Text {
-  if run.ending is :collapsed(_) {
+  if run.ending is :stopped(:collapsed, _) {
     return "The weakest is story {collapsed_story(run) + 1}, which collapses at scale {run.scale}.\n"
   }
 
@@ -229,7 +234,7 @@ fn describe_weakest(run: Run, limit: Limit) -> Text {
   peak = run.levels[story].peak_drift
   judged = describe_measure(limit.measure(story, peak), limit)
   drift = if limit is :share(_, _) { "{millimeters(peak)} mm ({judged})" } else { judged }
-  if run.ending is :not_converged(_) | :overflowed(_) {
+  if run.ending is :stopped(_, _) {
     return "The weakest so far is story {story + 1},"
       + " which had drifted {drift} when that run stopped.\n"
   }

@@ -1,5 +1,5 @@
+import ./ending { Ending }
 import ./helpers { run_with, swaying_to, add_p_delta }
-import ./shaking { Ending }
 
 const limit = Limit.length(20.0)
 
@@ -31,8 +31,8 @@ test "a run's heading names just the stories that are over the limit" (is_over: 
 
 test "an unfinished run says why" {
   (ending, reason) = each(
-    (Ending.not_converged(1.5), "Stopped at 1.500 s because a step wouldn't converge."),
-    (Ending.overflowed(1.5), "Stopped at 1.500 s because the numbers overflowed."),
+    (Ending.stopped(:not_converged, 1.5), "Stopped at 1.500 s because a step wouldn't converge."),
+    (Ending.stopped(:overflowed, 1.5), "Stopped at 1.500 s because the numbers overflowed."),
     (swaying_to(0.03), "No drift can exceed 30.00 mm"),
   )
 
@@ -49,7 +49,7 @@ test "a repeat gives its step after any subdividing, and before how it ended" {
   (ending, last_line) = each(
     (Ending.unsettled, "The drifts still depend on the time step"),
     (swaying_to(0.015), "Still swaying"),
-    (Ending.not_converged(1.5), "Stopped at"),
+    (Ending.stopped(:not_converged, 1.5), "Stopped at"),
   )
 
   lines = describe_run(Run { ..run_with([0.01], ending), divisor: 16, halvings: 3 }, limit).lines()
@@ -60,7 +60,7 @@ test "a repeat gives its step after any subdividing, and before how it ended" {
 expect millimeters(-1e-9) == "0.00"
 
 test "the conclusion gives the first excess, and doubts it if a weaker run didn't finish" {
-  stopped = run_with([0.0, 0.0], :not_converged(0.0), 1.0)
+  stopped = run_with([0.0, 0.0], :stopped(:not_converged, 0.0), 1.0)
   first = run_with([0.03, 0.04], scale: 2.0)
   later = run_with([0.09, 0.05], scale: 3.0)
   found = "The limit is first exceeded at scale 2.\n"
@@ -68,7 +68,7 @@ test "the conclusion gives the first excess, and doubts it if a weaker run didn'
   expect conclude([first, later, Run { ..stopped, scale: 4.0 }], limit) == "{found}{weakest}"
   expect conclude([stopped, first, later], limit)
     == "{found}It may be exceeded sooner, as scale 1 didn't finish.\n{weakest}"
-  expect conclude([Run { ..first, ending: :not_converged(1.0) }], limit)
+  expect conclude([Run { ..first, ending: :stopped(:not_converged, 1.0) }], limit)
     == "{found}The weakest so far is story 2, which had drifted 40.00 mm when that run stopped.\n"
 }
 
@@ -79,7 +79,7 @@ test "with no excess, the conclusion is a pass only if every run finished" {
     The weakest is story 2, with a peak drift of 15.00 mm at scale 1.
 
     """
-  expect conclude(runs + [run_with([0.0, 0.0], :overflowed(0.0), 3.0)], limit)
+  expect conclude(runs + [run_with([0.0, 0.0], :stopped(:overflowed, 0.0), 3.0)], limit)
     == "No verdict: the limit wasn't seen to be exceeded, but scale 3 didn't finish.\n"
 }
 
@@ -90,7 +90,7 @@ test "a tie between runs that pass goes to the lowest story" {
 }
 
 test "every story that collapsed in the last step says so, and sentences name the lowest" {
-  var run = run_with([0.03, 0.011, 0.015], :collapsed(1.5), 2.0)
+  var run = run_with([0.03, 0.011, 0.015], :stopped(:collapsed, 1.5), 2.0)
   for story in [1, 2] { add_p_delta(edit run, story, 0.01) }
   expect describe_run(run, limit) == """
     Scale 2: OVER THE LIMIT in stories 1, 2, 3
@@ -145,7 +145,7 @@ test "with a share of height, the conclusion picks the largest share and quotes 
   runs = [run_with([0.04, 0.01]), run_with([0.03, 0.018], scale: 2.0)]
   expect conclude(runs, one_percent)
     .ends_with("The weakest is story 2, with a peak drift of 18.00 mm (0.90%) at scale 2.\n")
-  expect conclude([run_with([0.06, 0.03], :not_converged(1.0))], one_percent)
+  expect conclude([run_with([0.06, 0.03], :stopped(:not_converged, 1.0))], one_percent)
     .ends_with("so far is story 2, which had drifted 30.00 mm (1.50%) when that run stopped.\n")
 }
 
@@ -279,9 +279,9 @@ fn expect_like_model(study: [([Drift; 2], Outcome)], in_percent: Bool) {
       :swaying_within => swaying_to(0.02)
       :swaying_beyond => swaying_to(0.03)
       :unsettled => :unsettled
-      :stopped => :not_converged(1.0)
+      :stopped => :stopped(:not_converged, 1.0)
       :could_collapse => swaying_to(0.05)
-      :lower_collapsed | :upper_collapsed | :both_collapsed => :collapsed(1.0)
+      :lower_collapsed | :upper_collapsed | :both_collapsed => :stopped(:collapsed, 1.0)
     }
 
     var run = run_with(drifts.map(drift => F64(drift.mm) / 1000.0), ending, F64(index + 1))

@@ -1,5 +1,6 @@
 // One run: the whole record at one scale, and then free sway on still ground.
 import ./building { Building }
+import ./ending { Ending, Stop }
 import ./newmark { Level, Motion, Step }
 import ./periods { natural_periods }
 import ./record { Record, Sample }
@@ -50,14 +51,6 @@ pub type Plan {
   free_sway_time: F64,
   solver: Solver,
 }
-
-pub type Ending =
-  | at_rest
-  | still_swaying(energy: F64)  // The energy that's left limits how far each story can yet drift.
-  | unsettled                   // It ran to its end, but its peaks still depend on the time step.
-  | not_converged(time: F64)
-  | overflowed(time: F64)
-  | collapsed(time: F64)
 
 pub data Run {
   scale: F64,
@@ -120,18 +113,18 @@ fn Plan.steps_in(self, duration: F64) -> Int {
 pub fn Plan.run(self, scale: F64, divisor: Divisor = 1) -> Run {
   claim identical(result.scale, scale) and result.divisor == divisor
   claim newmark.is_building(result.levels, @stories)
-  claim if result.ending is :at_rest | :still_swaying(_) {
+  claim if result.ending.is_complete() {
     Progress.follow_record(_, self, scale, divisor) returned _
       and Progress.sway_freely(_, self, divisor) returned _
   }
 
   // A run that ends in a collapse has a story to name for it.
-  claim if result.ending is :collapsed(_) {
+  claim if result.ending is :stopped(:collapsed, _) {
     any level in result.levels { level.has_collapsed() }
   }
 
   // The figures are the ones that the free sway ended with.
-  claim if result.ending is :at_rest | :still_swaying(_) {
+  claim if result.ending.is_complete() {
     any Progress.sway_freely(last, _) returned _ {
       is_finished_as(result.ending, last.motion)
         and identical(result.levels, last.motion.levels)
@@ -143,12 +136,8 @@ pub fn Plan.run(self, scale: F64, divisor: Divisor = 1) -> Run {
   ending = {
     progress.follow_record(self, scale, divisor)
     progress.sway_freely(self, divisor)
-  } catch stop {
-    match stop {
-      :not_converged => Ending.not_converged(progress.time)
-      :overflowed => Ending.overflowed(progress.time)
-      :collapsed => Ending.collapsed(progress.time)
-    }
+  } catch cause {
+    Ending.stopped(cause, progress.time)
   }
 
   Run {
@@ -174,8 +163,6 @@ spec fn has_same_stories(later: [Level], earlier: [Level]) -> Bool {
   later.size == earlier.size
     and every story, level in later { newmark.is_same_story(level, earlier[story]) }
 }
-
-type Stop = not_converged | overflowed | collapsed
 
 // No step spans a sample, so none of the record's peaks is missed.
 fn Progress.follow_record(edit self, plan: Plan, scale: F64, divisor: Divisor) {
@@ -262,7 +249,7 @@ spec fn is_finished_as(ending: Ending, motion: Motion) -> Bool {
         and reach <= level.peak_drift
     }
     :still_swaying(left) => identical(left, energy)
-    :unsettled | :not_converged(_) | :overflowed(_) | :collapsed(_) => false
+    :unsettled | :stopped(_, _) => false
   }
 }
 
@@ -327,16 +314,15 @@ fn Progress.advance(edit self, step: Step, max_iterations: Int, halvings_left: H
 
   match @motion.attempt(step, max_iterations) {
     :converged => @pass_time(step.duration)
-    :overflowed => fail Stop.overflowed
-    :collapsed => {
-      @pass_time(step.duration)
-      fail Stop.collapsed
-    }
-    :not_converged => {
-      if halvings_left == 0 { fail Stop.not_converged }
+    :stopped(:not_converged) if halvings_left > 0 => {
       @halvings += 1
       @advance(step.first_half(), max_iterations, halvings_left - 1)
       @advance(step.second_half(), max_iterations, halvings_left - 1)
+    }
+    :stopped(cause) => {
+      // A collapse is timed at the end of its step, and any other stop at the start.
+      if cause == :collapsed { @pass_time(step.duration) }
+      fail cause
     }
   }
 }

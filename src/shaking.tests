@@ -112,14 +112,14 @@ test "a step that won't converge ends the run, at the time when it began" {
   run = plan_for(hut(4.0, 0.0), [(5.0, 4.0), (9.0, 4.0)], solver).run(1.0)
 
   // A push of the story's own strength yields it after a quarter of a period.
-  expect run.ending is :not_converged(time) and time.is_near(5.0 + tau / 40.0, 0.002)
+  expect run.ending is :stopped(:not_converged, time) and time.is_near(5.0 + tau / 40.0, 0.002)
   expect run.levels[0].frame.permanent_drift() == 0.0
   expect run.halvings == halvings
 }
 
 test "by default, a step is halved 12 times over before it ends the run" {
   run = plan_for(hut(4.0, 0.0), kick, Solver { max_iterations: 1 }).run(1.0)
-  expect run.ending is :not_converged(_) and run.halvings == 12
+  expect run.ending is :stopped(:not_converged, _) and run.halvings == 12
 }
 
 // The steps are long and the iterations few, so that some are halved and some end the run.
@@ -184,7 +184,7 @@ test "a step's halves cover it" {
 }
 
 test "shaking that overflows ends the run" {
-  expect plan_for(hut(4.0, 1.0), kick).run(each(1e200, 1e308)).ending is :overflowed(_)
+  expect plan_for(hut(4.0, 1.0), kick).run(each(1e200, 1e308)).ending is :stopped(:overflowed, _)
 }
 
 // The upper story's force overflows as it slips, while the floors' movements and energy still fit.
@@ -195,7 +195,7 @@ test "a frame that overflows ends the run, before its drift stops being a number
   ]
 
   run = plan_for(stories, [(0.0, 0.0), (1.0, 1e41), (2.0, -1e42), (3.0, 1e43)]).run(1.0)
-  expect run.ending is :overflowed(_)
+  expect run.ending is :stopped(:overflowed, _)
   expect run.levels.all(level => level.peak_drift > 1.0)
 }
 
@@ -292,7 +292,7 @@ test "rigid stories slide and stick, without ending the run" {
   stiffness = each(1e20, 1e12)
   blocks = [9.0, 5.0, 4.0].map(strength => Story { mass: 1.0, stiffness, strength, damping: 0.0 })
   run = plan_for(hut(1e3, 10.0) + blocks, kick).run(1.0)
-  expect run.ending is :at_rest | :still_swaying(_)
+  expect run.ending.is_complete()
   expect run.halvings == 0
   for index, peak in [0.11872, 0.01619, 0.11071, 0.0] {
     expect run.levels[index].peak_drift.is_near(peak, 0.005 * peak + 5e-6)
@@ -304,7 +304,7 @@ test "a story collapses just if a kick has the energy to topple it, either way" 
   plan = plan_for(p_delta_hut(0.0), kick)
   side = each(-1.0, 1.0)
   fallen = plan.run(side * (2.0 * 0.2401).sqrt())
-  expect fallen.ending is :collapsed(_) and 0.16 < fallen.levels[0].peak_drift < 0.1601
+  expect fallen.ending is :stopped(:collapsed, _) and 0.16 < fallen.levels[0].peak_drift < 0.1601
   standing = plan.run(side * (2.0 * 0.195).sqrt())
   expect standing.levels[0].peak_drift.is_near(0.1, 1e-4)
   expect standing.levels[0].frame.permanent_drift().is_near(-side * 0.08, 1e-4)
@@ -315,12 +315,12 @@ test "a story collapses just if a kick has the energy to topple it, either way" 
 // The frame hardly matters at 1e6 m/s², so the drift passes 0.16 m after 0.57 ms.
 test "a collapse during the record stops the run at the end of that step" {
   run = plan_for(p_delta_hut(0.0), [(5.0, 1e6), (6.0, 1e6)], Solver { max_step: 1e-4 }).run(1.0)
-  expect run.ending is :collapsed(time) and time.is_near(5.0006, 1e-9)
+  expect run.ending is :stopped(:collapsed, time) and time.is_near(5.0006, 1e-9)
   expect run.levels[0].peak_drift.is_near(0.18, 1e-4)
 }
 
 test "a step that both collapses a story and overflows is a collapse" {
-  expect plan_for(p_delta_hut(1.0), kick).run(1e200).ending is :collapsed(_)
+  expect plan_for(p_delta_hut(1.0), kick).run(1e200).ending is :stopped(:collapsed, _)
 }
 
 // Stops the sway at any moment, and then goes on with it to see what the energy really does.
@@ -374,7 +374,11 @@ test "a story that leans far isn't at rest while it could still yield" {
   var standing = 0.5, fallen = 1.0
   for _ in 0..30 {
     middle = 0.5 * (standing + fallen)
-    if plan.run(middle).ending is :collapsed(_) { fallen = middle } else { standing = middle }
+    if plan.run(middle).ending is :stopped(:collapsed, _) {
+      fallen = middle
+    } else {
+      standing = middle
+    }
   }
 
   strongest = plan_for(p_delta_hut(0.1), kick.map(((time, ground)) => (time, standing * ground)))
@@ -430,10 +434,8 @@ test "a sway is followed over still ground, however faint the shaking was" {
 }
 
 fn stop_time(run: Run) -> F64 {
-  match run.ending {
-    :not_converged(time) | :overflowed(time) | :collapsed(time) => time
-    else => panic("the run didn't stop")
-  }
+  :stopped(_, time) = run.ending else panic("the run didn't stop")
+  time
 }
 
 // The hut is still for 2 s, and is then pushed for 1/64 s. Those times are exact from each start.

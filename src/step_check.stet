@@ -7,7 +7,7 @@ const agreement_meters = 1e-5
 
 // The rule in README.md, with its own numbers, so that a change to the code's is noticed.
 spec fn agrees_with(run: Run, finer: Run) -> Bool {
-  finer.ending is :at_rest | :still_swaying(_)
+  finer.ending.is_complete()
     and finer.levels.size == run.levels.size
     and every story, level in finer.levels {
       (run.levels[story].peak_drift - level.peak_drift).abs() <= 0.01 * level.peak_drift + 1e-5
@@ -23,19 +23,18 @@ pub spec fn is_confirmed(run: Run, plan: Plan) -> Bool {
 
 // Returns the one run that's reported for this scale.
 pub fn checked_run(plan: Plan, scale: F64) -> Run {
-  claim if result.ending is :at_rest | :still_swaying(_) { is_confirmed(result, plan) }
+  claim if result.ending.is_complete() { is_confirmed(result, plan) }
 
   // All of the figures come from one run, and only the finest can be unsettled.
   claim if result.ending is :unsettled {
     finest = plan.run(scale, 16)
-    finest.ending is :at_rest | :still_swaying(_)
-      and identical(result, Run { ..finest, ending: :unsettled })
+    finest.ending.is_complete() and identical(result, Run { ..finest, ending: :unsettled })
   } else {
     identical(result, plan.run(scale, result.divisor))
   }
 
   var run = plan.run(scale)
-  while run.ending is :at_rest | :still_swaying(_) {
+  while run.ending.is_complete() {
     invariant run.divisor is 1 | 2 | 4 | 8 | 16
     invariant identical(run, plan.run(scale, run.divisor))
 
@@ -53,7 +52,7 @@ fn confirms(finer: Run, run: Run) -> Bool {
   require finer.levels.size == run.levels.size
   claim result == agrees_with(run, finer)
 
-  if finer.ending is not :at_rest | :still_swaying(_) { return false }
+  if not finer.ending.is_complete() { return false }
   for story, level in finer.levels {
     difference = (run.levels[story].peak_drift - level.peak_drift).abs()
     if not (difference <= agreement_share * level.peak_drift + agreement_meters) { return false }

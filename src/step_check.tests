@@ -1,6 +1,7 @@
 import ./building { Story }
+import ./ending { Stop }
 import ./helpers { plan_for, run_with }
-import ./shaking { Ending, Solver }
+import ./shaking { Solver }
 
 // The peaks are in millimeters. The pairs at 100 mm would go the other way by 1% of the coarser.
 test "peaks agree within 1% of the finer one plus 0.01 mm, and have to in every story" {
@@ -22,10 +23,7 @@ test "peaks agree within 1% of the finer one plus 0.01 mm, and have to in every 
 test "a repeat that's still swaying can confirm a run, but one that stopped can't" {
   run = run_with([0.01])
   expect confirms(run_with([0.01], :still_swaying(1.0)), run)
-  expect not confirms(
-    run_with([0.01], each(Ending.not_converged(1.0), :overflowed(1.0), :collapsed(1.0))),
-    run,
-  )
+  expect not confirms(run_with([0.01], :stopped(each(Stop.all), 1.0)), run)
 }
 
 const soft = Story { mass: 0.01, stiffness: 0.02, strength: 1e3, damping: 0.02 }
@@ -39,9 +37,9 @@ fn jolted_block() -> Plan {
 
 test "a run that stops early isn't repeated" {
   stuck = checked_run(jolted_block(), 10.0)
-  expect stuck.divisor == 1 and stuck.ending is :not_converged(_)
+  expect stuck.divisor == 1 and stuck.ending is :stopped(:not_converged, _)
   huge = checked_run(jolted_block(), 1e308)
-  expect huge.divisor == 1 and huge.ending is :overflowed(_)
+  expect huge.divisor == 1 and huge.ending is :stopped(:overflowed, _)
 }
 
 test "a repeat that stops early is reported as stopped, even if it's the last" {
@@ -51,7 +49,7 @@ test "a repeat that stops early is reported as stopped, even if it's the last" {
   // At this scale the block just reaches its yield drift of 10 mm, and longer steps fall short.
   scale = 1.0001 * 0.01 / plan.run(1.0, divisor).levels[0].peak_drift
   run = checked_run(plan, scale)
-  expect run.ending is :not_converged(_) and run == plan.run(scale, divisor)
+  expect run.ending is :stopped(:not_converged, _) and run == plan.run(scale, divisor)
 }
 
 // The block's period is under 3 ms, and long steps fall short of its true peak.
@@ -63,7 +61,7 @@ test "a collapse is reported from the first run or repeat that sees it" {
     scale = F64(tenths) / 10.0
     run = checked_run(plan, scale)
     expect run == model(plan, scale)
-    if run.ending is :collapsed(_) { seen.add(run.divisor) }
+    if run.ending is :stopped(:collapsed, _) { seen.add(run.divisor) }
   }
 
   expect seen.has(1) and seen.has(2)
@@ -72,7 +70,7 @@ test "a collapse is reported from the first run or repeat that sees it" {
 // Picks from all five runs by the rules in README.md, with none of step_check.stet.
 fn model(plan: Plan, scale: F64) -> Run {
   runs = [1, 2, 4, 8, 16].map(divisor => plan.run(scale, divisor))
-  is_stopped = runs.map(run => run.ending is :not_converged(_) | :overflowed(_) | :collapsed(_))
+  is_stopped = runs.map(run => run.ending is :stopped(_, _))
   peaks_mm = runs.map(run => run.levels.map(level => 1000.0 * level.peak_drift))
   for at in 0..4 {
     var is_agreed = not is_stopped[at + 1]

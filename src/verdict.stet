@@ -33,7 +33,7 @@ pub fn judge(run: Run, limit: Limit) -> Verdict {
     level.has_collapsed() or limit.is_exceeded_by(story, level.peak_drift)
   }
 
-  claim if result == :passes { run.ending is :at_rest | :still_swaying(_) }
+  claim if result == :passes { run.ending.is_complete() }
 
   // Whatever the limit, nothing passes that has fallen or still could.
   claim if result == :passes {
@@ -59,7 +59,7 @@ pub fn judge(run: Run, limit: Limit) -> Verdict {
     }
   }
 
-  var is_passing = run.ending is :at_rest | :still_swaying(_)
+  var is_passing = run.ending.is_complete()
   for story, level in run.levels {
     if is_over(story, level, limit) { return :exceeds }
     if not limit.allows(story, level.peak_drift) { is_passing = false }

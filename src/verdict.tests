@@ -1,5 +1,5 @@
+import ./ending { Ending }
 import ./helpers { run_with, swaying_to, add_p_delta }
-import ./shaking { Ending }
 
 test "stories with equal drifts are each listed, and one at the limit isn't" {
   run = run_with([1.0, 3.0, 2.0, 3.0])
@@ -10,7 +10,8 @@ test "stories with equal drifts are each listed, and one at the limit isn't" {
 }
 
 test "a run that's unsettled or stopped early can exceed the limit but can't pass" {
-  ending = each(Ending.unsettled, Ending.not_converged(1.0), Ending.overflowed(1.0))
+  ending =
+    each(Ending.unsettled, Ending.stopped(:not_converged, 1.0), Ending.stopped(:overflowed, 1.0))
   expect judge(run_with([0.0], ending), :length(2000.0)) == :unfinished
   expect judge(run_with([3.0], ending), :length(2000.0)) == :exceeds
 }
@@ -29,7 +30,7 @@ test "any one story's reach keeps a swaying building from passing" {
 }
 
 test "a later pass hides neither an excess nor an unfinished run" {
-  stopped = run_with([0.0], :not_converged(0.0))
+  stopped = run_with([0.0], :stopped(:not_converged, 0.0))
   runs = [run_with([1.0]), stopped, run_with([3.0]), run_with([1.0]), run_with([4.0])]
   expect first_exceeding(runs, :length(2000.0)) == 2
   expect judge_all(runs, :length(2000.0)) == :exceeds
@@ -57,7 +58,7 @@ test "a swaying story is held to its own limit, and not to the shortest story's"
 }
 
 test "a collapsed story is listed once, whether or not it's also over its limit" {
-  var run = run_with([1.0, 1.0, 3.0, 3.0, 1.0], :collapsed(1.0))
+  var run = run_with([1.0, 1.0, 3.0, 3.0, 1.0], :stopped(:collapsed, 1.0))
   add_p_delta(edit run, 0, 1.0)
   for story in [1, 3] { add_p_delta(edit run, story, 0.9) }
   expect stories_over_limit(run, :length(2000.0)) == [1, 2, 3]
