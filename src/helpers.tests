@@ -19,7 +19,7 @@ pub fn plan_for(stories: Building, samples: [(F64, F64)], solver: Solver = Solve
 pub fn run_with(peaks: [F64], ending: Ending = :at_rest, scale: F64 = 1.0) -> Run {
   frame = Frame(Story { mass: 1.0, stiffness: 1.0, strength: 1.0, damping: 0.0 })
   levels = peaks.map(peak_drift => Level { mass: 1.0, damping: 0.0, frame, peak_drift })
-  Run { scale, divisor: 1, ending, levels, input_energy: 0.0, halvings: 0 }
+  Run { scale, divisor: 1, ending, levels, input_energy: 0.0, subdivided_steps: 0 }
 }
 
 // Leaves just enough energy to take one of `run_with`'s stories this far.

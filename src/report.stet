@@ -103,8 +103,8 @@ fn describe_run(run: Run, limit: Limit) -> Text {
   var text = "Scale {run.scale}: {describe_verdict(run, limit)}\n{describe_stories(run, limit)}"
   absorbed = run.levels.sum(level => level.yielding_energy + level.damping_energy)
   text.add("Absorbed {two_places(absorbed)} kJ of the {two_places(run.input_energy)} kJ put in.\n")
-  if run.halvings > 0 {
-    text.add("Subdivided {run.halvings.with_noun("step", "steps")}.\n")
+  if run.subdivided_steps > 0 {
+    text.add("Subdivided {run.subdivided_steps.with_noun("step", "steps")}.\n")
   }
 
   if run.divisor > 1 { text.add("Run at 1/{run.divisor} of the time step.\n") }

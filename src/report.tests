@@ -4,7 +4,7 @@ import ./helpers { run_with, swaying_to, add_p_delta }
 const limit = Limit.length(20.0)
 
 test "a run's table has each story's drifts and energies" {
-  var run = Run { ..run_with([0.0125, 1.5], scale: 0.5), input_energy: 7.0, halvings: 3 }
+  var run = Run { ..run_with([0.0125, 1.5], scale: 0.5), input_energy: 7.0, subdivided_steps: 3 }
   run.levels[0].damping_energy = 2.0
   run.levels[1].yielding_energy = 4.5
   run.levels[1].frame = run.levels[1].frame.moved_by(-1.5)
@@ -52,7 +52,8 @@ test "a repeat gives its step after any subdividing, and before how it ended" {
     (Ending.stopped(:not_converged, 1.5), "Stopped at"),
   )
 
-  lines = describe_run(Run { ..run_with([0.01], ending), divisor: 16, halvings: 3 }, limit).lines()
+  lines = describe_run(Run { ..run_with([0.01], ending), divisor: 16, subdivided_steps: 3 }, limit)
+    .lines()
   expect lines.size == 7 and lines[6].starts_with(last_line)
   expect lines[4..6] == ["Subdivided 3 steps.", "Run at 1/16 of the time step."]
 }

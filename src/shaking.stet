@@ -4,6 +4,7 @@ import ./ending { Ending, Stop }
 import ./newmark { Level, Motion, Step }
 import ./periods { natural_periods }
 import ./record { Record, Sample }
+import ./record_clock { RecordClock }
 
 // However slow a building's first mode is, the ground and its other stories can move quickly.
 const max_step_seconds = 0.001
@@ -22,12 +23,10 @@ const max_steps = 10_000_000_000
 // Looking for spent sway at every step would slow every run.
 const steps_between_drops = 256
 
-// What rounding takes off a run's time is put back once it comes to this. Any less could only tip a
-// time that's halfway between two milliseconds, and would change reports that are right.
-const max_lost_seconds = 1e-7
-
 pub type Iterations = Int where it >= 1
-pub type Halvings = Int where 0 <= it <= 50  // Beyond that, a float can't tell the times apart.
+
+// How many times over one step may be cut in two. Beyond 50, a float can't tell the times apart.
+pub type Halvings = Int where 0 <= it <= 50
 
 // A run cuts each of its plan's steps into this many equal ones.
 pub type Divisor = Int where 1 <= it <= max_divisor
@@ -58,7 +57,7 @@ pub data Run {
   ending: Ending,
   levels: List<Level>,
   input_energy: F64,
-  halvings: Int,  // Of steps that wouldn't converge.
+  subdivided_steps: Int,  // Those that wouldn't converge, and were cut in two.
 }
 
 pub data TooManySteps { time_step: F64 }
@@ -132,12 +131,16 @@ pub fn Plan.run(self, scale: F64, divisor: Divisor = 1) -> Run {
     }
   }
 
-  var progress = Progress { motion: Motion.at_rest(@stories), time: @record.samples[0].time }
+  var progress = Progress {
+    motion: Motion.at_rest(@stories),
+    clock: RecordClock(@record.samples[0].time),
+  }
+
   ending = {
     progress.follow_record(self, scale, divisor)
     progress.sway_freely(self, divisor)
   } catch cause {
-    Ending.stopped(cause, progress.time)
+    Ending.stopped(cause, progress.clock.time)
   }
 
   Run {
@@ -146,17 +149,11 @@ pub fn Plan.run(self, scale: F64, divisor: Divisor = 1) -> Run {
     ending,
     levels: progress.motion.levels,
     input_energy: progress.motion.input_energy,
-    halvings: progress.halvings,
+    subdivided_steps: progress.subdivided_steps,
   }
 }
 
-type Progress {
-  motion: Motion,
-  time: F64,
-  lost_time: F64 = 0.0,  // What rounding has left out of `time`.
-  steps: Int = 0,
-  halvings: Int = 0,
-}
+type Progress { motion: Motion, clock: RecordClock, steps: Int = 0, subdivided_steps: Int = 0 }
   claim every method { has_same_stories(@motion.levels, (old self).motion.levels) }
 
 spec fn has_same_stories(later: [Level], earlier: [Level]) -> Bool {
@@ -313,24 +310,16 @@ fn Progress.advance(edit self, step: Step, max_iterations: Int, halvings_left: H
   }
 
   match @motion.attempt(step, max_iterations) {
-    :converged => @pass_time(step.duration)
+    :converged => @clock.advance(step.duration)
     :stopped(:not_converged) if halvings_left > 0 => {
-      @halvings += 1
+      @subdivided_steps += 1
       @advance(step.first_half(), max_iterations, halvings_left - 1)
       @advance(step.second_half(), max_iterations, halvings_left - 1)
     }
     :stopped(cause) => {
       // A collapse is timed at the end of its step, and any other stop at the start.
-      if cause == :collapsed { @pass_time(step.duration) }
+      if cause == :collapsed { @clock.advance(step.duration) }
       fail cause
     }
   }
-}
-
-// A short step is rounded the same way each time that it's added to a large time, such as a Unix
-// time, so a plain sum would stray.
-fn Progress.pass_time(edit self, duration: F64) {
-  later = @time + if @lost_time.abs() < max_lost_seconds { duration } else { duration + @lost_time }
-  @lost_time += duration - (later - @time)
-  @time = later
 }

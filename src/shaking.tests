@@ -3,6 +3,10 @@ import ./building { Story }
 import ./helpers { Grade, StoryCount, plan_for }
 import ./samples { hut, kick, p_delta_hut }
 
+fn at_start(stories: Building) -> Progress {
+  Progress { motion: Motion.at_rest(stories), clock: RecordClock(0.0) }
+}
+
 // Returns how far a story of a run that's still swaying could yet drift.
 fn reach_of(run: Run, story: Int = 0) -> F64 {
   :still_swaying(energy) = run.ending else panic("the run isn't swaying")
@@ -39,7 +43,7 @@ test "a damped building comes to rest, and one that didn't yield is straight" {
 
 // Runs the plan, and then sways on for ten more periods to see if the ending told the truth.
 fn check_ending(plan: Plan) -> Ending {
-  var progress = Progress { motion: Motion.at_rest(plan.stories), time: 0.0 }
+  var progress = at_start(plan.stories)
   progress.follow_record(plan, 1.0, 1)
   ending = progress.sway_freely(plan, 1)
   reported = progress.motion.levels
@@ -114,12 +118,12 @@ test "a step that won't converge ends the run, at the time when it began" {
   // A push of the story's own strength yields it after a quarter of a period.
   expect run.ending is :stopped(:not_converged, time) and time.is_near(5.0 + tau / 40.0, 0.002)
   expect run.levels[0].frame.permanent_drift() == 0.0
-  expect run.halvings == halvings
+  expect run.subdivided_steps == halvings
 }
 
 test "by default, a step is halved 12 times over before it ends the run" {
   run = plan_for(hut(4.0, 0.0), kick, Solver { max_iterations: 1 }).run(1.0)
-  expect run.ending is :stopped(:not_converged, _) and run.halvings == 12
+  expect run.ending is :stopped(:not_converged, _) and run.subdivided_steps == 12
 }
 
 // The steps are long and the iterations few, so that some are halved and some end the run.
@@ -147,16 +151,16 @@ test "halving agrees with a plain list of the steps that are left to take" {
       }
     }
 
-    var progress = Progress { motion: Motion.at_rest(stories), time: 0.0 }
+    var progress = at_start(stories)
     if left.is_empty() {
       progress.advance(whole, 2, 2)
-      if progress.halvings > 0 { subdivided += 1 }
+      if progress.subdivided_steps > 0 { subdivided += 1 }
     } else {
       expect progress.advance(whole, 2, 2) fails Stop.not_converged
       stopped += 1
     }
 
-    expect progress.motion.levels == expected.levels and progress.time == time
+    expect progress.motion.levels == expected.levels and progress.clock.time == time
   }
 
   expect subdivided > 0 and stopped > 0
@@ -171,7 +175,7 @@ test "subdividing gives the same answer as iterating for longer" {
   iterated = plan_for(stories, samples).run(1.0)
   halved = plan_for(stories, samples, Solver { max_iterations: 2, max_halvings: 30 }).run(1.0)
   expect iterated.ending == :at_rest and halved.ending == :at_rest
-  expect halved.halvings > iterated.halvings
+  expect halved.subdivided_steps > iterated.subdivided_steps
   for index, level in halved.levels {
     expect level.peak_drift.is_near(iterated.levels[index].peak_drift, 1e-5)
   }
@@ -293,7 +297,7 @@ test "rigid stories slide and stick, without ending the run" {
   blocks = [9.0, 5.0, 4.0].map(strength => Story { mass: 1.0, stiffness, strength, damping: 0.0 })
   run = plan_for(hut(1e3, 10.0) + blocks, kick).run(1.0)
   expect run.ending.is_complete()
-  expect run.halvings == 0
+  expect run.subdivided_steps == 0
   for index, peak in [0.11872, 0.01619, 0.11071, 0.0] {
     expect run.levels[index].peak_drift.is_near(peak, 0.005 * peak + 5e-6)
   }
@@ -342,7 +346,7 @@ test "with P-delta, no story goes beyond its reach, or collapses unless it was s
   })
 
   plan = plan_for(stories, List.filled_by(4, at => (0.1 * F64(at), F64(pulses[at]) / 16.0)))
-  var progress = Progress { motion: Motion.at_rest(stories), time: 0.0 }
+  var progress = at_start(stories)
   still = Step { duration: 0.001, ground_start: 0.0, ground_end: 0.0 }
   {
     progress.follow_record(plan, 1.0, 1)
@@ -409,7 +413,7 @@ test "however a sway dies away on still ground, it never leaves numbers that are
   })
 
   plan = plan_for(stories, List.filled_by(3, at => (0.1 * F64(at), F64(pulses[at]) / 16.0)))
-  var progress = Progress { motion: Motion.at_rest(stories), time: 0.0 }
+  var progress = at_start(stories)
   progress.follow_record(plan, 1.0, 1)
 
   // Each stretch is as short as a record that's padded with zeros would have.
@@ -467,9 +471,9 @@ test "a run stops just as long after its record starts, whenever that is and at 
 // One step stands in for the billions that a record of 100 days would take.
 test "short steps add up to their length, however long the run has gone on" {
   duration = each(1e-3, 2e-5, 3e-10)
-  var progress = Progress { motion: Motion.at_rest(hut(4.0, 1.0)), time: 0.0 }
+  var progress = at_start(hut(4.0, 1.0))
   still = Step { duration, ground_start: 0.0, ground_end: 0.0 }
   progress.take_step(Step { ..still, duration: 9e6 }, Solver {})
   for _ in 0..1_000_000 { progress.take_step(still, Solver {}) }
-  expect progress.time.is_near(9e6 + 1e6 * duration, 2e-7)
+  expect progress.clock.time.is_near(9e6 + 1e6 * duration, 2e-7)
 }
