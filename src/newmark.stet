@@ -12,12 +12,10 @@ import ./building { Building, Story }
 import ./ending { Stop }
 import ./frame { Frame }
 
+part spent_sway
+
 // A step has converged when no story's force is wrong by more than this share of its strength.
 const force_tolerance = 1e-10
-
-// A force is spent below this share of the most that its spring has carried, and a velocity below
-// this share of its story's peak drift each second. That's far less than a float's rounding.
-const spent_share = 1e-100
 
 // One story and the floor on top of it, with what has happened to them so far.
 pub data Level {
@@ -56,6 +54,7 @@ pub type Motion {
   pub readonly input_energy: F64 = 0.0,  // The work that the ground and the weight have done.
   trials: List<Trial>,  // This is only kept so that a step needn't allocate.
   has_p_delta: Bool,  // This is only kept so that a step can skip P-delta's work.
+  whole_steps: Int = 0,  // This is only kept so that spent_sway.stet knows when to look.
 }
   claim @has_p_delta or every level in @levels { level.frame.p_delta_stiffness == 0.0 }
 
@@ -165,22 +164,6 @@ pub fn Motion.attempt(edit self, step: Step, max_iterations: Int) -> Attempt {
   }
 
   :stopped(:not_converged)
-}
-
-// On still ground, a damped sway would shrink into the subnormal floats and never reach zero, and a
-// processor can take many times as long over those.
-pub fn Motion.drop_spent_sway(edit self) {
-  claim @levels.size == (old @levels).size
-  claim every story, level in @levels { can_follow(level, (old @levels)[story]) }
-
-  for edit level in @levels {
-    if level.velocity.abs() < spent_share * level.peak_drift { level.velocity = 0.0 }
-    peak_force = min(level.frame.stiffness * level.peak_drift, level.frame.strength)
-    if level.frame.force.abs() < spent_share * peak_force {
-      level.frame = level.frame.without_force()
-      level.peak_drift = max(level.peak_drift, level.frame.drift().abs())
-    }
-  }
 }
 
 // Finds each story's change in drift, supposing that the trials are right about which ones yield.

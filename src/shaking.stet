@@ -20,9 +20,6 @@ const resting_energy_share = 1e-4
 // A run of this many steps would take hours, which points to a mistake in the units.
 const max_steps = 10_000_000_000
 
-// Looking for spent sway at every step would slow every run.
-const steps_between_drops = 256
-
 pub type Iterations = Int where it >= 1
 
 // How many times over one step may be cut in two. Beyond 50, a float can't tell the times apart.
@@ -153,7 +150,7 @@ pub fn Plan.run(self, scale: F64, divisor: Divisor = 1) -> Run {
   }
 }
 
-type Progress { motion: Motion, clock: RecordClock, steps: Int = 0, subdivided_steps: Int = 0 }
+type Progress { motion: Motion, clock: RecordClock, subdivided_steps: Int = 0 }
   claim every method { has_same_stories(@motion.levels, (old self).motion.levels) }
 
 spec fn has_same_stories(later: [Level], earlier: [Level]) -> Bool {
@@ -233,6 +230,7 @@ fn Progress.follow_interval(
     }
 
     @take_step(step, plan.solver)
+    @motion.drop_spent_sway_if_due()
   }
 }
 
@@ -263,6 +261,7 @@ fn Progress.sway_freely(edit self, plan: Plan, divisor: Divisor) -> Ending {
   for _ in 0..divisor * plan.steps_in(plan.free_sway_time) {
     if is_at_rest(@motion) { return :at_rest }
     @take_step(step, plan.solver)
+    @motion.drop_spent_sway_if_due()
   }
 
   :still_swaying(@motion.sway_energy())
@@ -290,8 +289,6 @@ fn Progress.take_step(edit self, step: Step, solver: Solver) {
   }
 
   @advance(step, solver.max_iterations, solver.max_halvings)
-  @steps += 1
-  if @steps % steps_between_drops == 0 { @motion.drop_spent_sway() }
 }
 
 fn Progress.advance(edit self, step: Step, max_iterations: Int, halvings_left: Halvings) {

@@ -7,6 +7,14 @@ fn at_start(stories: Building) -> Progress {
   Progress { motion: Motion.at_rest(stories), clock: RecordClock(0.0) }
 }
 
+// Takes steps on still ground as the free sway does, but doesn't stop at rest.
+fn Progress.sway_on(edit self, steps: Int, duration: F64) {
+  for _ in 0..steps {
+    @take_step(Step { duration, ground_start: 0.0, ground_end: 0.0 }, Solver {})
+    @motion.drop_spent_sway_if_due()
+  }
+}
+
 // Returns how far a story of a run that's still swaying could yet drift.
 fn reach_of(run: Run, story: Int = 0) -> F64 {
   :still_swaying(energy) = run.ending else panic("the run isn't swaying")
@@ -47,8 +55,7 @@ fn check_ending(plan: Plan) -> Ending {
   progress.follow_record(plan, 1.0, 1)
   ending = progress.sway_freely(plan, 1)
   reported = progress.motion.levels
-  still = Step { duration: plan.time_step, ground_start: 0.0, ground_end: 0.0 }
-  for _ in 0..plan.steps_in(10.0 * plan.periods[0]) { progress.take_step(still, Solver {}) }
+  progress.sway_on(plan.steps_in(10.0 * plan.periods[0]), plan.time_step)
   for index, level in progress.motion.levels {
     if ending is :still_swaying(energy) {
       reach = reported[index].frame.reach(energy) else return ending
@@ -347,19 +354,16 @@ test "with P-delta, no story goes beyond its reach, or collapses unless it was s
 
   plan = plan_for(stories, List.filled_by(4, at => (0.1 * F64(at), F64(pulses[at]) / 16.0)))
   var progress = at_start(stories)
-  still = Step { duration: 0.001, ground_start: 0.0, ground_end: 0.0 }
   {
     progress.follow_record(plan, 1.0, 1)
-    for _ in 0..4 * Int(pause) { progress.take_step(still, Solver {}) }
+    progress.sway_on(4 * Int(pause), 0.001)
   } catch :collapsed {
     return
   }
 
   earlier = progress.motion.levels
   energy = progress.motion.sway_energy()
-  {
-    for _ in 0..5000 { progress.take_step(still, Solver {}) }
-  } catch :collapsed {}
+  progress.sway_on(5000, 0.001) catch :collapsed {}
 
   for index, level in progress.motion.levels {
     reach = earlier[index].frame.reach(energy) else continue
@@ -472,8 +476,7 @@ test "a run stops just as long after its record starts, whenever that is and at 
 test "short steps add up to their length, however long the run has gone on" {
   duration = each(1e-3, 2e-5, 3e-10)
   var progress = at_start(hut(4.0, 1.0))
-  still = Step { duration, ground_start: 0.0, ground_end: 0.0 }
-  progress.take_step(Step { ..still, duration: 9e6 }, Solver {})
-  for _ in 0..1_000_000 { progress.take_step(still, Solver {}) }
+  progress.sway_on(1, 9e6)
+  progress.sway_on(1_000_000, duration)
   expect progress.clock.time.is_near(9e6 + 1e6 * duration, 2e-7)
 }
