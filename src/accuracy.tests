@@ -3,9 +3,10 @@ import random
 import ./building { Story }
 import ./explicit_model { model }
 import ./helpers { Grade, StoryCount, plan_for }
-import ./samples { hut, kick }
-import ./shaking { Solver }
+import ./plan { Solver }
 import ./quantities { Positive }
+import ./samples { hut, kick }
+import ./shaking { shake }
 
 fn graded_story(grade: [Grade; 4]) -> Story {
   Story {
@@ -29,7 +30,7 @@ fn uneven_ground(start: F64, pulses: [(Grade, i8)]) -> List<(F64, F64)> {
 fn expect_like_model(grades: [[Grade; 4]], ground: [(F64, F64)], solver: Solver) {
   stories = grades.map(graded_story)
   halved = ground.map(((time, acceleration)) => (time, acceleration / 2.0))
-  run = plan_for(stories, halved, solver).run(2.0)
+  run = shake(plan_for(stories, halved, solver), 2.0)
   expected = model(stories, ground, 10)
   expect run.ending == :at_rest
   for index, level in run.levels {
@@ -73,7 +74,8 @@ test "a very soft story doesn't spoil the drift of another" {
   tank = Story { mass: 0.01, stiffness: 1e-6, strength: 0.1, damping: 1.0 }
   stories = hut(4.0, 1.0) + [tank]
   expected = model(stories, kick, 10)[0].peak
-  expect plan_for(stories, kick).run(1.0).levels[0].peak_drift.is_near(expected, 0.005 * expected)
+  expect shake(plan_for(stories, kick), 1.0).levels[0].peak_drift
+    .is_near(expected, 0.005 * expected)
 }
 
 // The periods run from 30 ms to half an hour, and the gaps between samples from 0.5 ms to 256 ms. A
@@ -89,7 +91,7 @@ test "the usual step agrees with the model, however slow the building and quick 
 
   ground = uneven_ground(0.0, pulses)
   expected = model(stories, ground, 20)
-  for index, level in plan_for(stories, ground).run(1.0).levels {
+  for index, level in shake(plan_for(stories, ground), 1.0).levels {
     tolerance = 0.005 * expected[index].peak + 5e-6
     expect level.peak_drift.is_near(expected[index].peak, tolerance)
     expect level.frame.permanent_drift().is_near(expected[index].bend, tolerance)
@@ -107,7 +109,7 @@ test "with P-delta, drifts and collapses agree with the model" {
 
     heights: List<Positive> = List.filled_by(count, _ => 0.5 + 3.0 * rng.float())
     ground = List.filled_by(12, at => (0.1 * F64(at), 16.0 * rng.float() - 8.0))
-    run = plan_for(building.with_p_delta(stories, heights), ground).run(1.0)
+    run = shake(plan_for(building.with_p_delta(stories, heights), ground), 1.0)
     expected = model(stories, ground, 30, heights)
     if run.ending is :stopped(:collapsed, time) {
       collapses += 1

@@ -2,9 +2,10 @@ import ./building { Building, Story }
 import ./ending { Ending }
 import ./frame { Frame }
 import ./newmark { Level }
-import ./record { Record, Sample }
-import ./shaking { Plan, Run, Solver }
+import ./plan { Plan, Solver }
 import ./quantities { Positive }
+import ./record { Record, Sample }
+import ./shaking { Run }
 
 // A generated building has a few stories, and each of their properties has one of four grades.
 pub type Grade = Int where 1 <= it <= 4

@@ -1,9 +1,9 @@
 // The command line. The comments on `Options` and its fields are the text of --help.
 import cli
+import ./plan
 import ./quantities { Positive }
 import ./refine { max_scale }
 import ./scales { Scales }
-import ./shaking
 
 // Shakes a stack of floors with a ground motion record, harder and harder, and finds the weakest
 // story. Exits with 0 if every run passes, 1 if the limit is exceeded, 2 for bad input, or 3 if a
@@ -17,8 +17,8 @@ pub data Options {
   scales: Scales = Scales.standard(),  // increasing factors on the record
   refine: Bool,  // close in on the first scale that exceeds the limit, in steps of 0.01
   max_step: Positive?,  // shorten the time step to this
-  max_iterations: shaking.Iterations = shaking.default_iterations,  // before a step is halved
-  max_halvings: shaking.Halvings = shaking.default_halvings,  // of one step, before the run ends
+  max_iterations: plan.Iterations = plan.default_iterations,  // before a step is halved
+  max_halvings: plan.Halvings = plan.default_halvings,  // of one step, before the run ends
 }
   where (limit_mm is none) != (limit_percent is none),
     "exactly one of --limit-mm and --limit-percent is required",

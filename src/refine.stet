@@ -1,6 +1,7 @@
 // Closes in on the scale that first exceeds the limit, in hundredths.
 import ./drift_limit { Limit }
-import ./shaking { Plan, Run }
+import ./plan { Plan }
+import ./shaking { Run }
 import ./step_check { checked_run, is_confirmed }
 import ./verdict
 

@@ -1,7 +1,7 @@
 import ./building
+import ./plan { Solver }
 import ./record
 import ./samples { sample_file }
-import ./shaking { Solver }
 
 // Returns a number of thousandths as it would be read from the command line.
 fn typed(thousandths: Int) -> F64 {

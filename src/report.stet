@@ -4,7 +4,8 @@ import ./building { Story }
 import ./drift_limit { Limit }
 import ./ending { Stop }
 import ./frame { Frame }
-import ./shaking { Plan, Run }
+import ./plan { Plan }
+import ./shaking { Run }
 import ./verdict
 
 const max_places = 6

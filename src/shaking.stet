@@ -1,52 +1,16 @@
 // One run: the whole record at one scale, and then free sway on still ground.
-import ./building { Building }
 import ./ending { Ending, Stop }
 import ./newmark { Level, Motion, Step }
-import ./periods { natural_periods }
-import ./record { Record, Sample }
+import ./plan { Halvings, Plan, Solver }
+import ./record { Sample }
 import ./record_clock { RecordClock }
-
-// However slow a building's first mode is, the ground and its other stories can move quickly.
-const max_step_seconds = 0.001
-
-// A building that's still swaying after this many of its longest period, or after this many seconds
-// if that's sooner, is left at that.
-const max_free_periods = 200.0
-const max_free_seconds = 1800.0
 
 // A building isn't at rest until its sway has less than this share of the input energy.
 const resting_energy_share = 1e-4
 
-// A run of this many steps would take hours, which points to a mistake in the units.
-const max_steps = 10_000_000_000
-
-pub type Iterations = Int where it >= 1
-
-// How many times over one step may be cut in two. Beyond 50, a float can't tell the times apart.
-pub type Halvings = Int where 0 <= it <= 50
-
 // A run cuts each of its plan's steps into this many equal ones.
 pub type Divisor = Int where 1 <= it <= max_divisor
 pub const max_divisor = 16
-
-pub const default_iterations = 20
-pub const default_halvings = 12
-
-pub data Solver {
-  max_step: F64? = none,
-  max_iterations: Iterations = default_iterations,
-  max_halvings: Halvings = default_halvings,
-}
-
-// All that the runs have in common.
-pub type Plan {
-  pub readonly stories: Building,
-  pub readonly record: Record,
-  pub readonly periods: List<F64>,
-  pub readonly time_step: F64,
-  free_sway_time: F64,
-  solver: Solver,
-}
 
 pub data Run {
   scale: F64,
@@ -57,61 +21,12 @@ pub data Run {
   subdivided_steps: Int,  // Those that wouldn't converge, and were cut in two.
 }
 
-pub data TooManySteps { time_step: F64 }
-
-pub TooManySteps is Shown {
-  fn text(self) -> Text {
-    "a run would take over {max_steps.with_commas()} steps of {@time_step} s: check the units"
-  }
-}
-
-// The rule in NOTES.md, with its own numbers, so that a change to the code's is noticed.
-spec fn usual_step(shortest: F64, longest: F64) -> F64 {
-  min(max(longest / 4000.0, min(shortest / 40.0, longest / 400.0)), 0.001)
-}
-
-pub fn Plan.new(take stories: Building, take record: Record, solver: Solver) -> Plan {
-  claim if succeeds {
-    identical(result.stories, old stories)
-      and identical(result.record, old record)
-      and identical(result.solver, solver)
-      and identical(result.periods, natural_periods(old stories))
-  }
-
-  claim if succeeds {
-    usual = usual_step(result.periods[result.periods.size - 1], result.periods[0])
-    result.time_step == if solver.max_step is some(step) and step < usual { step } else { usual }
-  }
-
-  periods = natural_periods(stories)
-  longest = periods[0]
-  shortest = periods[periods.size - 1]
-
-  // The method is stable at any step, so a nearly rigid story's own mode needn't be followed.
-  step_for_modes = (shortest / 40.0).clamp(longest / 4000.0, longest / 400.0)
-  accurate_step = min(step_for_modes, max_step_seconds)
-  time_step = min(accurate_step, solver.max_step else accurate_step)
-  free_sway_time = min(max_free_periods * longest, max_free_seconds)
-  if not ((record.duration() + free_sway_time) / time_step <= F64(max_steps)) {
-    fail TooManySteps { time_step }
-  }
-
-  Plan { stories, record, periods, time_step, free_sway_time, solver }
-}
-
-fn Plan.steps_in(self, duration: F64) -> Int {
-  claim result >= 1
-
-  steps = (duration / @time_step).ceil().to_int() else panic("Plan.new limits the steps")
-  max(steps, 1)
-}
-
-pub fn Plan.run(self, scale: F64, divisor: Divisor = 1) -> Run {
+pub fn shake(plan: Plan, scale: F64, divisor: Divisor = 1) -> Run {
   claim identical(result.scale, scale) and result.divisor == divisor
-  claim newmark.is_building(result.levels, @stories)
+  claim newmark.is_building(result.levels, plan.stories)
   claim if result.ending.is_complete() {
-    Progress.follow_record(_, self, scale, divisor) returned _
-      and Progress.sway_freely(_, self, divisor) returned _
+    Progress.follow_record(_, plan, scale, divisor) returned _
+      and Progress.sway_freely(_, plan, divisor) returned _
   }
 
   // A run that ends in a collapse has a story to name for it.
@@ -129,13 +44,13 @@ pub fn Plan.run(self, scale: F64, divisor: Divisor = 1) -> Run {
   }
 
   var progress = Progress {
-    motion: Motion.at_rest(@stories),
-    clock: RecordClock(@record.samples[0].time),
+    motion: Motion.at_rest(plan.stories),
+    clock: RecordClock(plan.record.samples[0].time),
   }
 
   ending = {
-    progress.follow_record(self, scale, divisor)
-    progress.sway_freely(self, divisor)
+    progress.follow_record(plan, scale, divisor)
+    progress.sway_freely(plan, divisor)
   } catch cause {
     Ending.stopped(cause, progress.clock.time)
   }

@@ -1,6 +1,7 @@
 import math { tau }
-import ./building { Story }
+import ./building { Building, Story }
 import ./helpers { Grade, StoryCount, plan_for }
+import ./plan { Iterations }
 import ./samples { hut, kick, p_delta_hut }
 
 fn at_start(stories: Building) -> Progress {
@@ -23,7 +24,7 @@ fn reach_of(run: Run, story: Int = 0) -> F64 {
 
 // Of the kick's 0.5 kJ, 0.08 takes the story to its yield drift of 0.04 m, and the rest bends it.
 test "a story yields and peaks after a short record has ended" {
-  run = plan_for(hut(4.0, 0.0), kick).run(1.0)
+  run = shake(plan_for(hut(4.0, 0.0), kick), 1.0)
   expect run.levels[0].peak_drift.is_near(0.145, 1e-5)
   expect run.levels[0].frame.permanent_drift().is_near(-0.105, 1e-5)
   expect run.levels[0].yielding_energy.is_near(0.42, 1e-5)
@@ -31,19 +32,19 @@ test "a story yields and peaks after a short record has ended" {
 }
 
 test "a kick between long stretches of still ground does what the kick alone does" {
-  run = plan_for(hut(4.0, 0.0), [(-3.0, 0.0)] + kick + [(0.5, 0.0)]).run(1.0)
+  run = shake(plan_for(hut(4.0, 0.0), [(-3.0, 0.0)] + kick + [(0.5, 0.0)]), 1.0)
   expect run.levels[0].peak_drift.is_near(0.145, 1e-5)
   expect run.input_energy.is_near(0.5, 1e-5)
 }
 
 test "a story that's still sliding when time runs out reports how far it will get" {
-  run = plan_for(hut(1e-3, 0.0), kick).run(1.0)
+  run = shake(plan_for(hut(1e-3, 0.0), kick), 1.0)
   expect run.levels[0].peak_drift < 120.0
   expect reach_of(run).is_near(500.0, 0.01)
 }
 
 test "a damped building comes to rest, and one that didn't yield is straight" {
-  run = plan_for(hut(1e3, 1.0), kick).run(2.0)
+  run = shake(plan_for(hut(1e3, 1.0), kick), 2.0)
   expect run.ending == :at_rest
   expect run.levels[0].frame.permanent_drift() == 0.0
   expect run.levels[0].damping_energy.is_near(2.0, 1e-3)
@@ -92,7 +93,7 @@ test "the reach of a swaying building covers a sliding story, on any floor" {
   stories[weak].strength = 1e-3
   plan = plan_for(stories, kick)
   expect check_ending(plan) is :still_swaying(_)
-  expect reach_of(plan.run(1.0), weak) >= 499.0 * F64(3 - weak)
+  expect reach_of(shake(plan, 1.0), weak) >= 499.0 * F64(3 - weak)
 }
 
 test "no story goes further than its run's ending says" (
@@ -113,14 +114,14 @@ test "no story goes further than its run's ending says" (
 }
 
 test "still ground moves nothing" {
-  run = plan_for(hut(4.0, 0.0), [(0.0, 0.0), (1.0, 0.0)]).run(1.0)
+  run = shake(plan_for(hut(4.0, 0.0), [(0.0, 0.0), (1.0, 0.0)]), 1.0)
   expect run.ending == :at_rest and run.levels[0].peak_drift == 0.0
 }
 
 test "a step that won't converge ends the run, at the time when it began" {
   halvings = each(0, 3)
   solver = Solver { max_iterations: 1, max_halvings: halvings }
-  run = plan_for(hut(4.0, 0.0), [(5.0, 4.0), (9.0, 4.0)], solver).run(1.0)
+  run = shake(plan_for(hut(4.0, 0.0), [(5.0, 4.0), (9.0, 4.0)], solver), 1.0)
 
   // A push of the story's own strength yields it after a quarter of a period.
   expect run.ending is :stopped(:not_converged, time) and time.is_near(5.0 + tau / 40.0, 0.002)
@@ -129,7 +130,7 @@ test "a step that won't converge ends the run, at the time when it began" {
 }
 
 test "by default, a step is halved 12 times over before it ends the run" {
-  run = plan_for(hut(4.0, 0.0), kick, Solver { max_iterations: 1 }).run(1.0)
+  run = shake(plan_for(hut(4.0, 0.0), kick, Solver { max_iterations: 1 }), 1.0)
   expect run.ending is :stopped(:not_converged, _) and run.subdivided_steps == 12
 }
 
@@ -179,8 +180,8 @@ test "subdividing gives the same answer as iterating for longer" {
   })
 
   samples = List.filled_by(100, at => (0.02 * F64(at), 5.0 * (0.4 * F64(at)).sin()))
-  iterated = plan_for(stories, samples).run(1.0)
-  halved = plan_for(stories, samples, Solver { max_iterations: 2, max_halvings: 30 }).run(1.0)
+  iterated = shake(plan_for(stories, samples), 1.0)
+  halved = shake(plan_for(stories, samples, Solver { max_iterations: 2, max_halvings: 30 }), 1.0)
   expect iterated.ending == :at_rest and halved.ending == :at_rest
   expect halved.subdivided_steps > iterated.subdivided_steps
   for index, level in halved.levels {
@@ -195,7 +196,7 @@ test "a step's halves cover it" {
 }
 
 test "shaking that overflows ends the run" {
-  expect plan_for(hut(4.0, 1.0), kick).run(each(1e200, 1e308)).ending is :stopped(:overflowed, _)
+  expect shake(plan_for(hut(4.0, 1.0), kick), each(1e200, 1e308)).ending is :stopped(:overflowed, _)
 }
 
 // The upper story's force overflows as it slips, while the floors' movements and energy still fit.
@@ -205,34 +206,9 @@ test "a frame that overflows ends the run, before its drift stops being a number
     Story { mass: 1.0, stiffness: 1e280, strength: 1.0, damping: 0.0 },
   ]
 
-  run = plan_for(stories, [(0.0, 0.0), (1.0, 1e41), (2.0, -1e42), (3.0, 1e43)]).run(1.0)
+  run = shake(plan_for(stories, [(0.0, 0.0), (1.0, 1e41), (2.0, -1e42), (3.0, 1e43)]), 1.0)
   expect run.ending is :stopped(:overflowed, _)
   expect run.levels.all(level => level.peak_drift > 1.0)
-}
-
-// A light top floor on a stiff story has a period of its own, and barely changes the lower one's.
-test "the time step is 1/40 of the shortest period, between 1/4000 and 1/400 of the longest" {
-  (period_ratio, steps_in_longest) =
-    each((2.0, 400.0), (9.0, 400.0), (11.0, 440.0), (99.0, 3960.0), (101.0, 4000.0), (1e6, 4000.0))
-  top = Story {
-    mass: 1e-9,
-    stiffness: 1e-5 * period_ratio * period_ratio,
-    strength: 1.0,
-    damping: 0.0,
-  }
-
-  plan = plan_for([Story { mass: 1.0, stiffness: 1e4, strength: 4.0, damping: 0.0 }, top], kick)
-  expect (tau / 100.0 / plan.time_step).is_near(steps_in_longest, 1e-3)
-}
-
-test "the time step is never over a millisecond" {
-  slow = Story { mass: 1.0, stiffness: each(100.0, 1.0, 1e-20), strength: 1.0, damping: 0.0 }
-  expect plan_for([slow], kick).time_step == 0.001
-}
-
-test "an interval is cut into the fewest steps that are no longer than the time step" {
-  plan = plan_for(hut(4.0, 0.0), kick, Solver { max_step: 1.0 / 1024.0 })
-  expect [1e-9, 1.0, 1.01, 2.0, 2.5].map(steps => plan.steps_in(steps / 1024.0)) == [1, 1, 2, 2, 3]
 }
 
 // The gaps are 1/4, 1 and 2.5 time steps, and so take 1, 1 and 3 steps. The story is so stiff that
@@ -252,8 +228,8 @@ test "cutting every step is the same as having a sample at each cut" {
     }
   }
 
-  run = plan_for(stories, sparse, Solver { max_step: step }).run(1.0, divisor)
-  expected = plan_for(stories, dense, Solver { max_step: step / F64(divisor) }).run(1.0)
+  run = shake(plan_for(stories, sparse, Solver { max_step: step }), 1.0, divisor)
+  expected = shake(plan_for(stories, dense, Solver { max_step: step / F64(divisor) }), 1.0)
   for index, level in expected.levels {
     expect run.levels[index].peak_drift.is_near(level.peak_drift, 1e-9 * level.peak_drift)
   }
@@ -262,37 +238,25 @@ test "cutting every step is the same as having a sample at each cut" {
 // The upper story's period is far shorter. The floors slide from 1 m/s, and slow by 1 mm/s².
 test "free sway lasts for 200 of the longest period, however the steps are cut" {
   top = Story { mass: 1e-9, stiffness: 1e-5, strength: 1.0, damping: 0.0 }
-  run = plan_for(hut(1e-3, 0.0) + [top], kick).run(1.0, each(1, 2, 16))
+  run = shake(plan_for(hut(1e-3, 0.0) + [top], kick), 1.0, each(1, 2, 16))
   seconds = 200.0 * tau / 10.0
   expect run.levels[0].peak_drift.is_near(seconds - 0.5e-3 * seconds * seconds, 0.01)
 }
 
 // Almost nothing holds the floor, so it goes on at 1 m/s.
 test "free sway lasts for half an hour at most" {
-  run = plan_for([Story { mass: 1.0, stiffness: 1e-20, strength: 1.0, damping: 0.0 }], kick)
-    .run(1.0)
+  run = shake(
+    plan_for([Story { mass: 1.0, stiffness: 1e-20, strength: 1.0, damping: 0.0 }], kick),
+    1.0,
+  )
   expect run.levels[0].peak_drift.is_near(1800.0, 0.01)
   expect reach_of(run).is_near(1e10, 1e3)
-}
-
-// The free sway adds 126 s to the record.
-test "a run may take up to ten billion steps, counting its free sway" {
-  solver = Solver { max_step: 1e-7 }
-  expect plan_for(hut(4.0, 1.0), [(0.0, 0.0), (874.0, 0.0)], solver) succeeds
-  expect plan_for(hut(4.0, 1.0), [(0.0, 0.0), (875.0, 0.0)], solver) fails TooManySteps { .. }
-}
-
-test "the time step can be made shorter but not longer, and an endless run is refused" {
-  expect plan_for(hut(4.0, 1.0), kick, Solver { max_step: 1e-4 }).time_step == 1e-4
-  expect plan_for(hut(4.0, 1.0), kick, Solver { max_step: 1.0 }).time_step < 0.002
-  expect plan_for(hut(4.0, 1.0), [(-1e308, 0.0), (1e308, 0.0)]) fails TooManySteps { .. }
-  expect plan_for(hut(4.0, 1.0), kick, Solver { max_step: 1e-12 }) fails TooManySteps { .. }
 }
 
 // The ground moves by a × t² / 6 and stops again, long before a floor with a period of 8 s follows.
 test "a brief jolt drifts a slow building by as far as the ground moved" {
   slow = Story { mass: 1.0, stiffness: 0.6, strength: 1.0, damping: 0.0 }
-  run = plan_for([slow], [(0.0, 9.0), (0.02, -9.0)]).run(1.0)
+  run = shake(plan_for([slow], [(0.0, 9.0), (0.02, -9.0)]), 1.0)
   expect run.levels[0].peak_drift.is_near(0.0006, 0.005 * 0.0006)
 }
 
@@ -302,7 +266,7 @@ test "a brief jolt drifts a slow building by as far as the ground moved" {
 test "rigid stories slide and stick, without ending the run" {
   stiffness = each(1e20, 1e12)
   blocks = [9.0, 5.0, 4.0].map(strength => Story { mass: 1.0, stiffness, strength, damping: 0.0 })
-  run = plan_for(hut(1e3, 10.0) + blocks, kick).run(1.0)
+  run = shake(plan_for(hut(1e3, 10.0) + blocks, kick), 1.0)
   expect run.ending.is_complete()
   expect run.subdivided_steps == 0
   for index, peak in [0.11872, 0.01619, 0.11071, 0.0] {
@@ -314,24 +278,24 @@ test "rigid stories slide and stick, without ending the run" {
 test "a story collapses just if a kick has the energy to topple it, either way" {
   plan = plan_for(p_delta_hut(0.0), kick)
   side = each(-1.0, 1.0)
-  fallen = plan.run(side * (2.0 * 0.2401).sqrt())
+  fallen = shake(plan, side * (2.0 * 0.2401).sqrt())
   expect fallen.ending is :stopped(:collapsed, _) and 0.16 < fallen.levels[0].peak_drift < 0.1601
-  standing = plan.run(side * (2.0 * 0.195).sqrt())
+  standing = shake(plan, side * (2.0 * 0.195).sqrt())
   expect standing.levels[0].peak_drift.is_near(0.1, 1e-4)
   expect standing.levels[0].frame.permanent_drift().is_near(-side * 0.08, 1e-4)
   expect reach_of(standing).is_near(0.1, 1e-4)
-  expect plan.run(side * (2.0 * 0.2399).sqrt()).ending is :still_swaying(_)
+  expect shake(plan, side * (2.0 * 0.2399).sqrt()).ending is :still_swaying(_)
 }
 
 // The frame hardly matters at 1e6 m/s², so the drift passes 0.16 m after 0.57 ms.
 test "a collapse during the record stops the run at the end of that step" {
-  run = plan_for(p_delta_hut(0.0), [(5.0, 1e6), (6.0, 1e6)], Solver { max_step: 1e-4 }).run(1.0)
+  run = shake(plan_for(p_delta_hut(0.0), [(5.0, 1e6), (6.0, 1e6)], Solver { max_step: 1e-4 }), 1.0)
   expect run.ending is :stopped(:collapsed, time) and time.is_near(5.0006, 1e-9)
   expect run.levels[0].peak_drift.is_near(0.18, 1e-4)
 }
 
 test "a step that both collapses a story and overflows is a collapse" {
-  expect plan_for(p_delta_hut(1.0), kick).run(1e200).ending is :stopped(:collapsed, _)
+  expect shake(plan_for(p_delta_hut(1.0), kick), 1e200).ending is :stopped(:collapsed, _)
 }
 
 // Stops the sway at any moment, and then goes on with it to see what the energy really does.
@@ -382,7 +346,7 @@ test "a story that leans far isn't at rest while it could still yield" {
   var standing = 0.5, fallen = 1.0
   for _ in 0..30 {
     middle = 0.5 * (standing + fallen)
-    if plan.run(middle).ending is :stopped(:collapsed, _) {
+    if shake(plan, middle).ending is :stopped(:collapsed, _) {
       fallen = middle
     } else {
       standing = middle
@@ -391,7 +355,7 @@ test "a story that leans far isn't at rest while it could still yield" {
 
   strongest = plan_for(p_delta_hut(0.1), kick.map(((time, ground)) => (time, standing * ground)))
   expect check_ending(strongest) == :at_rest
-  expect strongest.run(1.0).levels[0].frame.permanent_drift().is_near(-0.16, 1e-4)
+  expect shake(strongest, 1.0).levels[0].frame.permanent_drift().is_near(-0.16, 1e-4)
 }
 
 // A processor can take many times as long over a float that's too small to be normal. The energies
@@ -435,8 +399,8 @@ test "a sway is followed over still ground, however faint the shaking was" {
   faintness = 0.5.powi(each(100, 300, 400, 600))
   stories = hut(1e3, 1.0) + hut(1e3, 1.0)
   plan = plan_for(stories, kick[..] + [(3.0, 0.0), (3.1, 20.0), (3.2, 0.0), (9.0, 0.0)])
-  faint = plan.run(faintness)
-  for index, level in plan.run(1.0).levels {
+  faint = shake(plan, faintness)
+  for index, level in shake(plan, 1.0).levels {
     expect faint.levels[index].peak_drift == faintness * level.peak_drift
   }
 }
@@ -462,13 +426,13 @@ test "a run stops just as long after its record starts, whenever that is and at 
   stories = if mishap.has_p_delta { p_delta_hut(0.1) } else { hut(4.0, 0.1) }
   solver = Solver { max_step, max_iterations: mishap.iterations }
   ground = [(0.0, 0.0), (2.0, 0.0), (2.0078125, mishap.push), (2.015625, 0.0)]
-  elapsed = stop_time(plan_for(stories, ground, solver).run(1.0, divisor))
+  elapsed = stop_time(shake(plan_for(stories, ground, solver), 1.0, divisor))
   expect 2.0 <= elapsed < 3.0 and (elapsed > 2.015625) == (mishap.push == 200.0)
 
   // The third start is a second before floats get twice as coarse.
   for start in [-1.0, 86400.0, 2147483647.0, 1.7e9, -2.2e9, 6.4e10] {
     later = plan_for(stories, ground.map(((time, push)) => (start + time, push)), solver)
-    expect (stop_time(later.run(1.0, divisor)) - start).is_near(elapsed, 1e-5)
+    expect (stop_time(shake(later, 1.0, divisor)) - start).is_near(elapsed, 1e-5)
   }
 }
 

@@ -1,5 +1,6 @@
 // Repeats a run with shorter and shorter steps, until its drifts no longer depend on the step.
-import ./shaking { Plan, Run, max_divisor }
+import ./plan { Plan }
+import ./shaking { Run, max_divisor, shake }
 
 // Two peaks agree if they differ by no more than this share of the finer run's, plus this length.
 const agreement_share = 0.01
@@ -17,8 +18,8 @@ spec fn agrees_with(run: Run, finer: Run) -> Bool {
 // Says that this is one of the plan's runs, and that it agrees with the same run at half its step.
 pub spec fn is_confirmed(run: Run, plan: Plan) -> Bool {
   run.divisor <= 8
-    and identical(run, plan.run(run.scale, run.divisor))
-    and agrees_with(run, plan.run(run.scale, 2 * run.divisor))
+    and identical(run, shake(plan, run.scale, run.divisor))
+    and agrees_with(run, shake(plan, run.scale, 2 * run.divisor))
 }
 
 // Returns the one run that's reported for this scale.
@@ -27,19 +28,19 @@ pub fn checked_run(plan: Plan, scale: F64) -> Run {
 
   // All of the figures come from one run, and only the finest can be unsettled.
   claim if result.ending is :unsettled {
-    finest = plan.run(scale, 16)
+    finest = shake(plan, scale, 16)
     finest.ending.is_complete() and identical(result, Run { ..finest, ending: :unsettled })
   } else {
-    identical(result, plan.run(scale, result.divisor))
+    identical(result, shake(plan, scale, result.divisor))
   }
 
-  var run = plan.run(scale)
+  var run = shake(plan, scale)
   while run.ending.is_complete() {
     invariant run.divisor is 1 | 2 | 4 | 8 | 16
-    invariant identical(run, plan.run(scale, run.divisor))
+    invariant identical(run, shake(plan, scale, run.divisor))
 
     if run.divisor == max_divisor { return Run { ..run, ending: :unsettled } }
-    finer = plan.run(scale, 2 * run.divisor)
+    finer = shake(plan, scale, 2 * run.divisor)
     if confirms(finer, run) { break }
     run = finer
   }

@@ -1,7 +1,7 @@
 import ./building { Story }
 import ./ending { Stop }
 import ./helpers { plan_for, run_with }
-import ./shaking { Solver }
+import ./plan { Solver }
 
 // The peaks are in millimeters. The pairs at 100 mm would go the other way by 1% of the coarser.
 test "peaks agree within 1% of the finer one plus 0.01 mm, and have to in every story" {
@@ -47,9 +47,9 @@ test "a repeat that stops early is reported as stopped, even if it's the last" {
   divisor = each(2, 4, 8, 16)
 
   // At this scale the block just reaches its yield drift of 10 mm, and longer steps fall short.
-  scale = 1.0001 * 0.01 / plan.run(1.0, divisor).levels[0].peak_drift
+  scale = 1.0001 * 0.01 / shake(plan, 1.0, divisor).levels[0].peak_drift
   run = checked_run(plan, scale)
-  expect run.ending is :stopped(:not_converged, _) and run == plan.run(scale, divisor)
+  expect run.ending is :stopped(:not_converged, _) and run == shake(plan, scale, divisor)
 }
 
 // The block's period is under 3 ms, and long steps fall short of its true peak.
@@ -69,7 +69,7 @@ test "a collapse is reported from the first run or repeat that sees it" {
 
 // Picks from all five runs by the rules in README.md, with none of step_check.stet.
 fn model(plan: Plan, scale: F64) -> Run {
-  runs = [1, 2, 4, 8, 16].map(divisor => plan.run(scale, divisor))
+  runs = [1, 2, 4, 8, 16].map(divisor => shake(plan, scale, divisor))
   is_stopped = runs.map(run => run.ending is :stopped(_, _))
   peaks_mm = runs.map(run => run.levels.map(level => 1000.0 * level.peak_drift))
   for at in 0..4 {

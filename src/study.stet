@@ -4,9 +4,9 @@ import io
 import ./building { Building }
 import ./drift_limit { Limit }
 import ./options { Options }
+import ./plan { Plan, Solver }
 import ./quantities { Positive }
 import ./record
-import ./shaking { Plan, Solver }
 
 pub data Study { plan: Plan, limit: Limit }
 
