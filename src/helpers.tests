@@ -39,3 +39,9 @@ pub fn add_p_delta(edit run: Run, story: Int, collapse_drift: Positive) {
     p_delta_stiffness: 1.0,
   })
 }
+
+// Returns how far a story of a run that's still swaying could yet drift.
+pub fn reach_of(run: Run, story: Int = 0) -> F64 {
+  :still_swaying(energy) = run.ending else panic("the run isn't swaying")
+  run.levels[story].frame.reach(energy) else panic("it could collapse")
+}

@@ -4,9 +4,7 @@ import ./newmark { Level, Motion, Step }
 import ./plan { Halvings, Plan, Solver }
 import ./record { Sample }
 import ./record_clock { RecordClock }
-
-// A building isn't at rest until its sway has less than this share of the input energy.
-const resting_energy_share = 1e-4
+import ./rest { is_at_rest }
 
 // A run cuts each of its plan's steps into this many equal ones.
 pub type Divisor = Int where 1 <= it <= max_divisor
@@ -65,6 +63,7 @@ pub fn shake(plan: Plan, scale: F64, divisor: Divisor = 1) -> Run {
   }
 }
 
+// A run that's under way.
 type Progress { motion: Motion, clock: RecordClock, subdivided_steps: Int = 0 }
   claim every method { has_same_stories(@motion.levels, (old self).motion.levels) }
 
@@ -182,22 +181,8 @@ fn Progress.sway_freely(edit self, plan: Plan, divisor: Divisor) -> Ending {
   :still_swaying(@motion.sway_energy())
 }
 
-// On still ground the sway's energy never grows, so if it's too little to yield any story or to
-// take one past its peak, the drifts are final.
-fn is_at_rest(motion: Motion) -> Bool {
-  allowance = resting_energy_share * motion.input_energy
-
-  // This is asked at every step, and the floors' motion alone usually answers it.
-  if motion.levels.sum(level => level.kinetic_energy()) > allowance { return false }
-  energy = motion.sway_energy()
-  energy <= allowance and motion.levels.all(level => {
-    energy <= level.frame.energy_to_yield()
-      and level.frame.reach(energy) is some(reach)
-      and reach <= level.peak_drift
-  })
-}
-
-// Takes one whole step. Claims count these calls, since those of `advance` include the halves.
+// Takes one whole step, in parts if it has to. Claims count these calls, since those of `advance`
+// include the parts.
 fn Progress.take_step(edit self, step: Step, solver: Solver) {
   claim if succeeds {
     Progress.advance(_, step, solver.max_iterations, solver.max_halvings) returned _

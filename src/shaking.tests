@@ -1,6 +1,6 @@
 import math { tau }
 import ./building { Building, Story }
-import ./helpers { Grade, StoryCount, plan_for }
+import ./helpers { Grade, StoryCount, plan_for, reach_of }
 import ./plan { Iterations }
 import ./samples { hut, kick, p_delta_hut }
 
@@ -16,42 +16,8 @@ fn Progress.sway_on(edit self, steps: Int, duration: F64) {
   }
 }
 
-// Returns how far a story of a run that's still swaying could yet drift.
-fn reach_of(run: Run, story: Int = 0) -> F64 {
-  :still_swaying(energy) = run.ending else panic("the run isn't swaying")
-  run.levels[story].frame.reach(energy) else panic("it could collapse")
-}
-
-// Of the kick's 0.5 kJ, 0.08 takes the story to its yield drift of 0.04 m, and the rest bends it.
-test "a story yields and peaks after a short record has ended" {
-  run = shake(plan_for(hut(4.0, 0.0), kick), 1.0)
-  expect run.levels[0].peak_drift.is_near(0.145, 1e-5)
-  expect run.levels[0].frame.permanent_drift().is_near(-0.105, 1e-5)
-  expect run.levels[0].yielding_energy.is_near(0.42, 1e-5)
-  expect reach_of(run).is_near(0.145, 1e-5)
-}
-
-test "a kick between long stretches of still ground does what the kick alone does" {
-  run = shake(plan_for(hut(4.0, 0.0), [(-3.0, 0.0)] + kick + [(0.5, 0.0)]), 1.0)
-  expect run.levels[0].peak_drift.is_near(0.145, 1e-5)
-  expect run.input_energy.is_near(0.5, 1e-5)
-}
-
-test "a story that's still sliding when time runs out reports how far it will get" {
-  run = shake(plan_for(hut(1e-3, 0.0), kick), 1.0)
-  expect run.levels[0].peak_drift < 120.0
-  expect reach_of(run).is_near(500.0, 0.01)
-}
-
-test "a damped building comes to rest, and one that didn't yield is straight" {
-  run = shake(plan_for(hut(1e3, 1.0), kick), 2.0)
-  expect run.ending == :at_rest
-  expect run.levels[0].frame.permanent_drift() == 0.0
-  expect run.levels[0].damping_energy.is_near(2.0, 1e-3)
-}
-
 // Runs the plan, and then sways on for ten more periods to see if the ending told the truth.
-fn check_ending(plan: Plan) -> Ending {
+pub fn check_ending(plan: Plan) -> Ending {
   var progress = at_start(plan.stories)
   progress.follow_record(plan, 1.0, 1)
   ending = progress.sway_freely(plan, 1)
@@ -70,53 +36,126 @@ fn check_ending(plan: Plan) -> Ending {
   ending
 }
 
-// The second kick sends it back from its peak, and the damper soon has almost all the energy.
-test "a story that's sliding back from its peak isn't at rest" {
-  there_and_back = kick[..] + [(1.0, 0.0), (1.0001, -5e3), (1.0002, 0.0)]
-  expect check_ending(plan_for(hut(0.01, 5.0), there_and_back)) == :at_rest
+// A processor can take many times as long over a float that's too small to be normal. The energies
+// square the motion, so its square has to be normal too.
+fn is_quick_to_work_with(value: F64) -> Bool {
+  value == 0.0 or value * value >= F64.smallest_normal()
 }
 
-test "a story that's creeping towards its peak isn't at rest" {
-  expect check_ending(plan_for(hut(1e3, 1500.0), kick, Solver { max_step: 1e-4 })) == :at_rest
+fn stop_time(run: Run) -> F64 {
+  :stopped(_, time) = run.ending else panic("the run didn't stop")
+  time
 }
 
-test "one sliding story keeps the whole building from resting, on any floor" {
-  var stories = List.filled(3, Story { mass: 1.0, stiffness: 100.0, strength: 1e3, damping: 5.0 })
-  stories[each(0..3)].strength = 0.01
-  expect check_ending(plan_for(stories, kick)) == :at_rest
+// The hut is still for 2 s, and is then pushed for 1/64 s. Those times are exact from each start.
+// The weaker pushes stop the run in its free sway, and the stronger ones in the record.
+table Mishap        | has_p_delta: Bool | iterations: Iterations | push: F64 {
+  falls_later       | true              | 20                     | 200.0
+  falls_at_once     | true              | 20                     | 1e5
+  diverges_later    | false             | 1                      | 200.0
+  diverges_at_once  | false             | 1                      | 1e5
+  overflows_at_once | false             | 20                     | 1e158
 }
 
-// The floors above the weak story slide on at 1 m/s, and each has 0.5 kJ for it to absorb.
-test "the reach of a swaying building covers a sliding story, on any floor" {
-  weak = each(0..3)
-  var stories = List.filled(3, Story { mass: 1.0, stiffness: 100.0, strength: 1e3, damping: 0.0 })
-  stories[weak].strength = 1e-3
-  plan = plan_for(stories, kick)
-  expect check_ending(plan) is :still_swaying(_)
-  expect reach_of(shake(plan, 1.0), weak) >= 499.0 * F64(3 - weak)
+// Following the record, and the free sway.
+
+// Of the kick's 0.5 kJ, 0.08 takes the story to its yield drift of 0.04 m, and the rest bends it.
+test "a story yields and peaks after a short record has ended" {
+  run = shake(plan_for(hut(4.0, 0.0), kick), 1.0)
+  expect run.levels[0].peak_drift.is_near(0.145, 1e-5)
+  expect run.levels[0].frame.permanent_drift().is_near(-0.105, 1e-5)
+  expect run.levels[0].yielding_energy.is_near(0.42, 1e-5)
+  expect reach_of(run).is_near(0.145, 1e-5)
 }
 
-test "no story goes further than its run's ending says" (
-  count: StoryCount,
-  grades: [[Grade; 3]; 4],
-  pulses: [i8; 4],
-) {
-  stories = grades[..count].map(grade => {
-    Story {
-      mass: 1.0,
-      stiffness: 100.0 * F64(grade[0]),
-      strength: [1e-3, 0.1, 4.0, 1e3][grade[1] - 1],
-      damping: [0.0, 1.0, 20.0, 1e3][grade[2] - 1],
-    }
-  })
-
-  _ = check_ending(plan_for(stories, List.filled_by(4, at => (0.1 * F64(at), F64(pulses[at])))))
+test "a kick between long stretches of still ground does what the kick alone does" {
+  run = shake(plan_for(hut(4.0, 0.0), [(-3.0, 0.0)] + kick + [(0.5, 0.0)]), 1.0)
+  expect run.levels[0].peak_drift.is_near(0.145, 1e-5)
+  expect run.input_energy.is_near(0.5, 1e-5)
 }
 
 test "still ground moves nothing" {
   run = shake(plan_for(hut(4.0, 0.0), [(0.0, 0.0), (1.0, 0.0)]), 1.0)
   expect run.ending == :at_rest and run.levels[0].peak_drift == 0.0
 }
+
+test "a damped building comes to rest, and one that didn't yield is straight" {
+  run = shake(plan_for(hut(1e3, 1.0), kick), 2.0)
+  expect run.ending == :at_rest
+  expect run.levels[0].frame.permanent_drift() == 0.0
+  expect run.levels[0].damping_energy.is_near(2.0, 1e-3)
+}
+
+test "a story that's still sliding when time runs out reports how far it will get" {
+  run = shake(plan_for(hut(1e-3, 0.0), kick), 1.0)
+  expect run.levels[0].peak_drift < 120.0
+  expect reach_of(run).is_near(500.0, 0.01)
+}
+
+// The ground moves by a × t² / 6 and stops again, long before a floor with a period of 8 s follows.
+test "a brief jolt drifts a slow building by as far as the ground moved" {
+  slow = Story { mass: 1.0, stiffness: 0.6, strength: 1.0, damping: 0.0 }
+  run = shake(plan_for([slow], [(0.0, 9.0), (0.02, -9.0)]), 1.0)
+  expect run.levels[0].peak_drift.is_near(0.0006, 0.005 * 0.0006)
+}
+
+// Three blocks are stacked on the hut's roof. Each has to stick again whenever it stops sliding.
+// They're too stiff for the explicit model, so the peaks come from its method at 1e12, in steps of
+// 0.1 µs.
+test "rigid stories slide and stick, without ending the run" {
+  stiffness = each(1e20, 1e12)
+  blocks = [9.0, 5.0, 4.0].map(strength => Story { mass: 1.0, stiffness, strength, damping: 0.0 })
+  run = shake(plan_for(hut(1e3, 10.0) + blocks, kick), 1.0)
+  expect run.ending.is_complete()
+  expect run.subdivided_steps == 0
+  for index, peak in [0.11872, 0.01619, 0.11071, 0.0] {
+    expect run.levels[index].peak_drift.is_near(peak, 0.005 * peak + 5e-6)
+  }
+}
+
+// The gaps are 1/4, 1 and 2.5 time steps, and so take 1, 1 and 3 steps. The story is so stiff that
+// any other steps would give other figures.
+test "cutting every step is the same as having a sample at each cut" {
+  divisor = each(1, 2, 4, 8, 16)
+  step = 1.0 / 1024.0
+  stories: Building = [Story { mass: 1.0, stiffness: 1e6, strength: 1e3, damping: 50.0 }]
+    + [Story { mass: 1.0, stiffness: 1.0, strength: 1e3, damping: 1.0 }]
+  var sparse: List<(F64, F64)> = [(0.0, 0.0)], dense: List<(F64, F64)> = [(0.0, 0.0)]
+  for (gap, steps, rise) in [(0.25, 1, 9.0), (1.0, 1, -14.0), (2.5, 3, 7.0)] {
+    (time, acceleration) = sparse[sparse.size - 1]
+    sparse.push((time + gap * step, acceleration + rise))
+    for cut in 1..=steps * divisor {
+      share = F64(cut) / F64(steps * divisor)
+      dense.push((time + share * gap * step, acceleration + share * rise))
+    }
+  }
+
+  run = shake(plan_for(stories, sparse, Solver { max_step: step }), 1.0, divisor)
+  expected = shake(plan_for(stories, dense, Solver { max_step: step / F64(divisor) }), 1.0)
+  for index, level in expected.levels {
+    expect run.levels[index].peak_drift.is_near(level.peak_drift, 1e-9 * level.peak_drift)
+  }
+}
+
+// The upper story's period is far shorter. The floors slide from 1 m/s, and slow by 1 mm/s².
+test "free sway lasts for 200 of the longest period, however the steps are cut" {
+  top = Story { mass: 1e-9, stiffness: 1e-5, strength: 1.0, damping: 0.0 }
+  run = shake(plan_for(hut(1e-3, 0.0) + [top], kick), 1.0, each(1, 2, 16))
+  seconds = 200.0 * tau / 10.0
+  expect run.levels[0].peak_drift.is_near(seconds - 0.5e-3 * seconds * seconds, 0.01)
+}
+
+// Almost nothing holds the floor, so it goes on at 1 m/s.
+test "free sway lasts for half an hour at most" {
+  run = shake(
+    plan_for([Story { mass: 1.0, stiffness: 1e-20, strength: 1.0, damping: 0.0 }], kick),
+    1.0,
+  )
+  expect run.levels[0].peak_drift.is_near(1800.0, 0.01)
+  expect reach_of(run).is_near(1e10, 1e3)
+}
+
+// Steps that won't converge, or that overflow.
 
 test "a step that won't converge ends the run, at the time when it began" {
   halvings = each(0, 3)
@@ -211,68 +250,7 @@ test "a frame that overflows ends the run, before its drift stops being a number
   expect run.levels.all(level => level.peak_drift > 1.0)
 }
 
-// The gaps are 1/4, 1 and 2.5 time steps, and so take 1, 1 and 3 steps. The story is so stiff that
-// any other steps would give other figures.
-test "cutting every step is the same as having a sample at each cut" {
-  divisor = each(1, 2, 4, 8, 16)
-  step = 1.0 / 1024.0
-  stories: Building = [Story { mass: 1.0, stiffness: 1e6, strength: 1e3, damping: 50.0 }]
-    + [Story { mass: 1.0, stiffness: 1.0, strength: 1e3, damping: 1.0 }]
-  var sparse: List<(F64, F64)> = [(0.0, 0.0)], dense: List<(F64, F64)> = [(0.0, 0.0)]
-  for (gap, steps, rise) in [(0.25, 1, 9.0), (1.0, 1, -14.0), (2.5, 3, 7.0)] {
-    (time, acceleration) = sparse[sparse.size - 1]
-    sparse.push((time + gap * step, acceleration + rise))
-    for cut in 1..=steps * divisor {
-      share = F64(cut) / F64(steps * divisor)
-      dense.push((time + share * gap * step, acceleration + share * rise))
-    }
-  }
-
-  run = shake(plan_for(stories, sparse, Solver { max_step: step }), 1.0, divisor)
-  expected = shake(plan_for(stories, dense, Solver { max_step: step / F64(divisor) }), 1.0)
-  for index, level in expected.levels {
-    expect run.levels[index].peak_drift.is_near(level.peak_drift, 1e-9 * level.peak_drift)
-  }
-}
-
-// The upper story's period is far shorter. The floors slide from 1 m/s, and slow by 1 mm/s².
-test "free sway lasts for 200 of the longest period, however the steps are cut" {
-  top = Story { mass: 1e-9, stiffness: 1e-5, strength: 1.0, damping: 0.0 }
-  run = shake(plan_for(hut(1e-3, 0.0) + [top], kick), 1.0, each(1, 2, 16))
-  seconds = 200.0 * tau / 10.0
-  expect run.levels[0].peak_drift.is_near(seconds - 0.5e-3 * seconds * seconds, 0.01)
-}
-
-// Almost nothing holds the floor, so it goes on at 1 m/s.
-test "free sway lasts for half an hour at most" {
-  run = shake(
-    plan_for([Story { mass: 1.0, stiffness: 1e-20, strength: 1.0, damping: 0.0 }], kick),
-    1.0,
-  )
-  expect run.levels[0].peak_drift.is_near(1800.0, 0.01)
-  expect reach_of(run).is_near(1e10, 1e3)
-}
-
-// The ground moves by a × t² / 6 and stops again, long before a floor with a period of 8 s follows.
-test "a brief jolt drifts a slow building by as far as the ground moved" {
-  slow = Story { mass: 1.0, stiffness: 0.6, strength: 1.0, damping: 0.0 }
-  run = shake(plan_for([slow], [(0.0, 9.0), (0.02, -9.0)]), 1.0)
-  expect run.levels[0].peak_drift.is_near(0.0006, 0.005 * 0.0006)
-}
-
-// Three blocks are stacked on the hut's roof. Each has to stick again whenever it stops sliding.
-// They're too stiff for the explicit model, so the peaks come from its method at 1e12, in steps of
-// 0.1 µs.
-test "rigid stories slide and stick, without ending the run" {
-  stiffness = each(1e20, 1e12)
-  blocks = [9.0, 5.0, 4.0].map(strength => Story { mass: 1.0, stiffness, strength, damping: 0.0 })
-  run = shake(plan_for(hut(1e3, 10.0) + blocks, kick), 1.0)
-  expect run.ending.is_complete()
-  expect run.subdivided_steps == 0
-  for index, peak in [0.11872, 0.01619, 0.11071, 0.0] {
-    expect run.levels[index].peak_drift.is_near(peak, 0.005 * peak + 5e-6)
-  }
-}
+// Collapses.
 
 // It takes 0.06 kJ to yield the hut, and 0.24 kJ in all to topple it. A kick gives 0.5 × scale².
 test "a story collapses just if a kick has the energy to topple it, either way" {
@@ -339,30 +317,7 @@ test "with P-delta, no story goes beyond its reach, or collapses unless it was s
   }
 }
 
-// The strongest kick that it survives leaves it creeping, with almost no energy, to its collapse
-// drift.
-test "a story that leans far isn't at rest while it could still yield" {
-  plan = plan_for(p_delta_hut(0.1), kick)
-  var standing = 0.5, fallen = 1.0
-  for _ in 0..30 {
-    middle = 0.5 * (standing + fallen)
-    if shake(plan, middle).ending is :stopped(:collapsed, _) {
-      fallen = middle
-    } else {
-      standing = middle
-    }
-  }
-
-  strongest = plan_for(p_delta_hut(0.1), kick.map(((time, ground)) => (time, standing * ground)))
-  expect check_ending(strongest) == :at_rest
-  expect shake(strongest, 1.0).levels[0].frame.permanent_drift().is_near(-0.16, 1e-4)
-}
-
-// A processor can take many times as long over a float that's too small to be normal. The energies
-// square the motion, so its square has to be normal too.
-fn is_quick_to_work_with(value: F64) -> Bool {
-  value == 0.0 or value * value >= F64.smallest_normal()
-}
+// Spent sway.
 
 // The stories may be bent, leaning or straight, and their sway dies away within the 100 s.
 test "however a sway dies away on still ground, it never leaves numbers that are slow" (
@@ -405,20 +360,7 @@ test "a sway is followed over still ground, however faint the shaking was" {
   }
 }
 
-fn stop_time(run: Run) -> F64 {
-  :stopped(_, time) = run.ending else panic("the run didn't stop")
-  time
-}
-
-// The hut is still for 2 s, and is then pushed for 1/64 s. Those times are exact from each start.
-// The weaker pushes stop the run in its free sway, and the stronger ones in the record.
-table Mishap        | has_p_delta: Bool | iterations: Iterations | push: F64 {
-  falls_later       | true              | 20                     | 200.0
-  falls_at_once     | true              | 20                     | 1e5
-  diverges_later    | false             | 1                      | 200.0
-  diverges_at_once  | false             | 1                      | 1e5
-  overflows_at_once | false             | 20                     | 1e158
-}
+// The time at which a run stops.
 
 test "a run stops just as long after its record starts, whenever that is and at any step" {
   mishap = each(Mishap.all)
