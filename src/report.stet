@@ -1,7 +1,7 @@
 // Words the results for a person to read.
 import unicode
 import ./building { Story }
-import ./drift_limit { Limit }
+import ./drift_limit { Figure, Limit, Unit, in_millimeters }
 import ./ending { Stop }
 import ./frame { Frame }
 import ./plan { Plan }
@@ -11,6 +11,14 @@ import ./verdict
 const max_places = 6
 
 type Places = Int where 2 <= it <= max_places
+
+// How a unit is written in a column's heading, after a drift, and after the limit.
+data UnitWords { heading: Str, after_drift: Str, after_limit: Str }
+
+table words_for(unit: Unit) -> UnitWords {
+  :millimeters => UnitWords { heading: "mm", after_drift: " mm", after_limit: " mm" }
+  :percent     => UnitWords { heading: "%", after_drift: "%", after_limit: "% of story height" }
+}
 
 pub fn describe_study(plan: Plan, runs: [Run], limit: Limit, is_refined: Bool) -> Text {
   var sections: List<Text> = [describe_periods(plan.periods)]
@@ -26,13 +34,12 @@ fn describe_inputs(plan: Plan, limit: Limit) -> Text {
   record = plan.record
   duration = two_places(record.duration())
   peak = record.peak_in_g().to_fixed(3)
-  amount = rounded(limit.as_given(), places_of(limit))
-  unit = if limit is :length(_) { " mm" } else { "% of story height" }
+  given = limit.as_given()
 
   """
     Record: {record.samples.size} samples over {duration} s, with a peak of {peak} g at scale 1
     Time step: at most {(1000.0 * plan.time_step).to_fixed(4)} ms
-    Drift limit: {amount}{unit}
+    Drift limit: {digits_of(given, limit)}{words_for(given.unit).after_limit}
 
     """
 }
@@ -67,30 +74,44 @@ fn rounded(value: F64, places: Places) -> Text { value.round_to(places).to_fixed
 
 fn two_places(value: F64) -> Text { rounded(value, 2) }
 
-fn millimeters(meters: F64) -> Text { two_places(1000.0 * meters) }
+fn millimeters(meters: F64) -> Text { two_places(in_millimeters(meters).amount) }
 
 // Returns the fewest decimals that give the limit exactly, or else the most.
 fn places_of(limit: Limit) -> Places {
+  given = limit.as_given().amount
   for places in 2..max_places {
-    if limit.as_given().round_to(places) == limit.as_given() { return places }
+    if given.round_to(places) == given { return places }
   }
 
   max_places
 }
 
-// A figure that's judged against the limit is shown in the limit's unit, and with its decimals.
-fn judged_figure(measure: F64, limit: Limit) -> Text {
-  rounded(if limit is :length(_) { 1000.0 * measure } else { measure }, places_of(limit))
+// A figure in the limit's unit is judged against it, and so has its decimals.
+fn digits_of(figure: Figure, limit: Limit) -> Text {
+  rounded(figure.amount, if figure.unit == limit.as_given().unit { places_of(limit) } else { 2 })
+}
+
+fn describe_drift(figure: Figure, limit: Limit) -> Text {
+  digits_of(figure, limit) + words_for(figure.unit).after_drift
+}
+
+// A story's peak is shown in millimeters, and then in the limit's unit if that's another.
+fn peak_figures(run: Run, story: Int, limit: Limit) -> List<Figure> {
+  peak = run.levels[story].peak_drift
+  judged = limit.figure_for(story, peak)
+  if judged.unit == :millimeters { [judged] } else { [in_millimeters(peak), judged] }
 }
 
 fn describe_stories(run: Run, limit: Limit) -> Text {
-  var heading: List<Text> = ["Story", "Peak drift (mm)"]
-  if limit is :share(_, _) { heading.push("Peak drift (%)") }
+  var heading: List<Text> = ["Story"]
+  for peak in peak_figures(run, 0, limit) {
+    heading.push("Peak drift ({words_for(peak.unit).heading})")
+  }
+
   var rows: List<List<Text>> = [heading + ["Permanent drift (mm)", "Yielding (kJ)", "Damping (kJ)"]]
   for story, level in run.levels {
     var row: List<Text> = ["{story + 1}"]
-    if limit is :share(_, _) { row.push(millimeters(level.peak_drift)) }
-    row.push(judged_figure(limit.measure(story, level.peak_drift), limit))
+    for peak in peak_figures(run, story, limit) { row.push(digits_of(peak, limit)) }
     row.push(
       if level.has_collapsed() { "collapsed" } else { millimeters(level.frame.permanent_drift()) }
     )
@@ -142,18 +163,11 @@ fn describe_reach(run: Run, energy: F64, limit: Limit) -> Text {
   // The figure that's printed is the one that covers every story.
   claim result == match verdict.furthest_reach(run, energy, limit) {
     none => "It could still collapse."
-    some(furthest) => "No drift can exceed {describe_measure(furthest, limit)} from then on."
+    some(furthest) => "No drift can exceed {describe_drift(furthest, limit)} from then on."
   }
 
   furthest = verdict.furthest_reach(run, energy, limit) else return "It could still collapse."
-  "No drift can exceed {describe_measure(furthest, limit)} from then on."
-}
-
-fn describe_measure(measure: F64, limit: Limit) -> Text {
-  match limit {
-    :length(_) => "{judged_figure(measure, limit)} mm"
-    :share(_, _) => "{judged_figure(measure, limit)}%"
-  }
+  "No drift can exceed {describe_drift(furthest, limit)} from then on."
 }
 
 fn describe_stop(run: Run, cause: Stop, time: F64) -> Text {
@@ -203,7 +217,7 @@ fn conclude(runs: [Run], limit: Limit, is_refined: Bool = false) -> Text {
   // A tie between two runs goes to the lowest story, as it does within one.
   closest = runs.max_by(run => {
     story = verdict.weakest_story(run, limit)
-    (limit.measure(story, run.levels[story].peak_drift), -story)
+    (limit.severity(story, run.levels[story].peak_drift), -story)
   }) else panic("there's at least one run")
 
   "The limit isn't exceeded at any tested scale.\n{describe_weakest(closest, limit)}"
@@ -232,9 +246,9 @@ fn describe_weakest(run: Run, limit: Limit) -> Text {
   }
 
   story = verdict.weakest_story(run, limit)
-  peak = run.levels[story].peak_drift
-  judged = describe_measure(limit.measure(story, peak), limit)
-  drift = if limit is :share(_, _) { "{millimeters(peak)} mm ({judged})" } else { judged }
+  peaks = peak_figures(run, story, limit)
+  var drift = describe_drift(peaks[0], limit)
+  for other in peaks[1..] { drift.add(" ({describe_drift(other, limit)})") }
   if run.ending is :stopped(_, _) {
     return "The weakest so far is story {story + 1},"
       + " which had drifted {drift} when that run stopped.\n"

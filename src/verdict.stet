@@ -1,6 +1,6 @@
 // Judges runs against the drift limit. Stories and runs are named by their positions in their
 // lists.
-import ./drift_limit { Limit }
+import ./drift_limit { Figure, Limit }
 import ./newmark { Level }
 import ./shaking { Run }
 
@@ -104,38 +104,40 @@ pub fn lowest_collapsed(run: Run) -> Int? {
   run.levels.find_where(level => level.has_collapsed())
 }
 
-// Returns the story that drifted furthest by the limit's measure, or the lowest of them in a tie.
+// Returns the story whose peak drift is the most severe, or the lowest of them in a tie.
 pub fn weakest_story(run: Run, limit: Limit) -> Int {
   claim 0 <= result < run.levels.size
   claim if every story, level in run.levels {
-    not limit.measure(story, level.peak_drift).is_nan()
+    not limit.severity(story, level.peak_drift).is_nan()
   } {
-    furthest = limit.measure(result, run.levels[result].peak_drift)
+    furthest = limit.severity(result, run.levels[result].peak_drift)
     every story, level in run.levels {
-      peak = limit.measure(story, level.peak_drift)
+      peak = limit.severity(story, level.peak_drift)
       peak < furthest or (peak == furthest and story >= result)
     }
   }
 
   peaks =
-    List.filled_by(run.levels.size, story => limit.measure(story, run.levels[story].peak_drift))
+    List.filled_by(run.levels.size, story => limit.severity(story, run.levels[story].peak_drift))
   peaks.find_max_by(peak => peak) else panic("a building has a story")
 }
 
-// Returns the furthest that this much energy could take any story, by the limit's measure, or none
-// if it could topple one.
-pub fn furthest_reach(run: Run, energy: F64, limit: Limit) -> F64? {
+// Returns the furthest that this much energy could take any story, in the limit's unit, or none if
+// it could topple one.
+pub fn furthest_reach(run: Run, energy: F64, limit: Limit) -> Figure? {
   claim (result is none) == any level in run.levels { level.frame.reach(energy) is none }
-  claim if result is some(furthest) and not furthest.is_nan() {
+  claim if result is some(furthest) and not furthest.amount.is_nan() {
     every story, level in run.levels {
-      level.frame.reach(energy) is some(reach) and limit.measure(story, reach) <= furthest
+      level.frame.reach(energy) is some(reach)
+        and limit.figure_for(story, reach).unit == furthest.unit
+        and limit.figure_for(story, reach).amount <= furthest.amount
     }
   }
 
   var furthest = 0.0
   for story, level in run.levels {
-    furthest = max(furthest, limit.measure(story, try level.frame.reach(energy)))
+    furthest = max(furthest, limit.figure_for(story, try level.frame.reach(energy)).amount)
   }
 
-  furthest
+  Figure { amount: furthest, unit: limit.as_given().unit }
 }

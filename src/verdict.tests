@@ -76,3 +76,12 @@ test "a run that could still collapse is unfinished under any limit, unless a pe
   expect judge(run, :length(400.0)) == :exceeds
   expect judge(Run { ..run, ending: :still_swaying(0.99) }, limit) == :passes
 }
+
+test "a drift is judged and ranked in meters, without rounding it to millimeters" {
+  lower = 0.0161
+  upper = F64.from_bits(lower.bits() + 1)
+  expect 1000.0 * lower == 1000.0 * upper
+  run = run_with([lower, upper])
+  expect weakest_story(run, :length(16.1)) == 1
+  expect stories_over_limit(run, :length(16.1)) == [1]
+}
