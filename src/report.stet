@@ -181,7 +181,7 @@ fn describe_stop(run: Run, cause: Stop, time: F64) -> Text {
 }
 
 // The runs are in order of increasing scale, and there's at least one.
-fn conclude(runs: [Run], limit: Limit, is_refined: Bool = false) -> Text {
+fn conclude(runs: [Run], limit: Limit, is_refined: Bool) -> Text {
   // Only describe_weakest quotes a peak, and if that may not be final, the warning comes last.
   claim never uses rounded except [describe_weakest]
   claim every describe_weakest(run, _) returned _ {
@@ -194,32 +194,36 @@ fn conclude(runs: [Run], limit: Limit, is_refined: Bool = false) -> Text {
   claim before describe_pass(run) { is_refined and verdict.judge(run, limit) == :passes }
 
   if verdict.first_exceeding(runs, limit) is some(first) {
-    var text = describe_first_collapse(runs)
-    text.add("The limit is first exceeded at scale {runs[first].scale}.\n")
+    conclude_exceeded(runs, first, limit, is_refined)
+  } else if verdict.judge_all(runs, limit) == :unfinished {
+    conclude_unfinished(runs, limit)
+  } else {
+    conclude_passed(runs, limit)
+  }
+}
 
-    // The bottom of the gap didn't exceed the limit, but it may not have finished.
-    if is_refined and first > 0 and verdict.judge(runs[first - 1], limit) == :passes {
-      text.add(describe_pass(runs[first - 1]))
-    }
+fn conclude_exceeded(runs: [Run], first: Int, limit: Limit, is_refined: Bool) -> Text {
+  var text = describe_first_collapse(runs)
+  text.add("The limit is first exceeded at scale {runs[first].scale}.\n")
 
-    if verdict.judge_all(runs[..first], limit) == :unfinished {
-      text.add("It may be exceeded sooner, as {describe_unfinished(runs[..first], limit)}.\n")
-    }
-
-    return text + describe_weakest(runs[first], limit)
+  // The bottom of the gap didn't exceed the limit, but it may not have finished.
+  if is_refined and first > 0 and verdict.judge(runs[first - 1], limit) == :passes {
+    text.add(describe_pass(runs[first - 1]))
   }
 
-  if verdict.judge_all(runs, limit) == :unfinished {
-    unfinished = describe_unfinished(runs, limit)
-    return "No verdict: the limit wasn't seen to be exceeded, but {unfinished}.\n"
+  if verdict.judge_all(runs[..first], limit) == :unfinished {
+    text.add("It may be exceeded sooner, as {describe_unfinished(runs[..first], limit)}.\n")
   }
 
-  // A tie between two runs goes to the lowest story, as it does within one.
-  closest = runs.max_by(run => {
-    story = verdict.weakest_story(run, limit)
-    (limit.severity(story, run.levels[story].peak_drift), -story)
-  }) else panic("there's at least one run")
+  text + describe_weakest(runs[first], limit)
+}
 
+fn conclude_unfinished(runs: [Run], limit: Limit) -> Text {
+  "No verdict: the limit wasn't seen to be exceeded, but {describe_unfinished(runs, limit)}.\n"
+}
+
+fn conclude_passed(runs: [Run], limit: Limit) -> Text {
+  closest = runs[verdict.closest_run(runs, limit)]
   "The limit isn't exceeded at any tested scale.\n{describe_weakest(closest, limit)}"
 }
 

@@ -66,27 +66,34 @@ test "the conclusion gives the first excess, and doubts it if a weaker run didn'
   later = run_with([0.09, 0.05], scale: 3.0)
   found = "The limit is first exceeded at scale 2.\n"
   weakest = "The weakest is story 2, with a peak drift of 40.00 mm at scale 2.\n"
-  expect conclude([first, later, Run { ..stopped, scale: 4.0 }], limit) == "{found}{weakest}"
-  expect conclude([stopped, first, later], limit)
+  expect conclude([first, later, Run { ..stopped, scale: 4.0 }], limit, is_refined: false)
+    == "{found}{weakest}"
+  expect conclude([stopped, first, later], limit, is_refined: false)
     == "{found}It may be exceeded sooner, as scale 1 didn't finish.\n{weakest}"
-  expect conclude([Run { ..first, ending: :stopped(:not_converged, 1.0) }], limit)
-    == "{found}The weakest so far is story 2, which had drifted 40.00 mm when that run stopped.\n"
+  expect conclude(
+    [Run { ..first, ending: :stopped(:not_converged, 1.0) }],
+    limit,
+    is_refined: false,
+  ) == "{found}The weakest so far is story 2, which had drifted 40.00 mm when that run stopped.\n"
 }
 
 test "with no excess, the conclusion is a pass only if every run finished" {
   runs = [run_with([0.01, 0.015]), run_with([0.012, 0.01], scale: 2.0)]
-  expect conclude(runs, limit) == """
+  expect conclude(runs, limit, is_refined: false) == """
     The limit isn't exceeded at any tested scale.
     The weakest is story 2, with a peak drift of 15.00 mm at scale 1.
 
     """
-  expect conclude(runs + [run_with([0.0, 0.0], :stopped(:overflowed, 0.0), 3.0)], limit)
-    == "No verdict: the limit wasn't seen to be exceeded, but scale 3 didn't finish.\n"
+  expect conclude(
+    runs + [run_with([0.0, 0.0], :stopped(:overflowed, 0.0), 3.0)],
+    limit,
+    is_refined: false,
+  ) == "No verdict: the limit wasn't seen to be exceeded, but scale 3 didn't finish.\n"
 }
 
 test "a tie between runs that pass goes to the lowest story" {
   runs = [run_with([0.01, 0.015]), run_with([0.015, 0.01], scale: 2.0)]
-  expect conclude(runs, limit)
+  expect conclude(runs, limit, is_refined: false)
     .ends_with("The weakest is story 1, with a peak drift of 15.00 mm at scale 2.\n")
 }
 
@@ -103,7 +110,7 @@ test "every story that collapsed in the last step says so, and sentences name th
     Stopped at 1.500 s because story 2 collapsed. These figures only go that far.
 
     """
-  expect conclude([run_with([0.0, 0.0, 0.0], :unsettled), run], limit) == """
+  expect conclude([run_with([0.0, 0.0, 0.0], :unsettled), run], limit, is_refined: false) == """
     The first collapse seen is at scale 2, in story 2.
     The limit is first exceeded at scale 2.
     It may be exceeded sooner, as scale 1 didn't finish.
@@ -144,10 +151,13 @@ test "the reach is that of the story that could go furthest, on any floor" {
 
 test "with a share of height, the conclusion picks the largest share and quotes it" {
   runs = [run_with([0.04, 0.01]), run_with([0.03, 0.018], scale: 2.0)]
-  expect conclude(runs, one_percent)
+  expect conclude(runs, one_percent, is_refined: false)
     .ends_with("The weakest is story 2, with a peak drift of 18.00 mm (0.90%) at scale 2.\n")
-  expect conclude([run_with([0.06, 0.03], :stopped(:not_converged, 1.0))], one_percent)
-    .ends_with("so far is story 2, which had drifted 30.00 mm (1.50%) when that run stopped.\n")
+  expect conclude(
+    [run_with([0.06, 0.03], :stopped(:not_converged, 1.0))],
+    one_percent,
+    is_refined: false,
+  ).ends_with("so far is story 2, which had drifted 30.00 mm (1.50%) when that run stopped.\n")
 }
 
 // The limit is 20 mm, and so few drifts make ties common.
@@ -171,8 +181,8 @@ table Outcome     | fallen: Int {
   both_collapsed  | 1
 }
 
-// Words the conclusion from NOTES.md, with none of verdict.stet. The scales are 1, 2, 3 and so on.
-// A limit in percent is 1% of stories that are 2 m and 4 m high.
+// Words the conclusion from NOTES.md and README.md, with none of verdict.stet. The scales are 1, 2,
+// 3 and so on. A limit in percent is 1% of stories that are 2 m and 4 m high.
 fn model_conclusion(study: [([Drift; 2], Outcome)], in_percent: Bool, is_refined: Bool) -> Text {
   var opening = ""
   for index, (_, outcome) in reverse study {

@@ -122,6 +122,15 @@ pub fn weakest_story(run: Run, limit: Limit) -> Int {
   peaks.find_max_by(peak => peak) else panic("a building has a story")
 }
 
+// Returns the run that came closest to the limit. A tie goes to the lowest story, as it does within
+// one run, and then to the earliest run.
+pub fn closest_run(runs: [Run], limit: Limit) -> Int {
+  runs.find_max_by(run => {
+    story = weakest_story(run, limit)
+    (limit.severity(story, run.levels[story].peak_drift), -story)
+  }) else panic("there's at least one run")
+}
+
 // Returns the furthest that this much energy could take any story, in the limit's unit, or none if
 // it could topple one.
 pub fn furthest_reach(run: Run, energy: F64, limit: Limit) -> Figure? {

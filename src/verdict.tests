@@ -85,3 +85,9 @@ test "a drift is judged and ranked in meters, without rounding it to millimeters
   expect weakest_story(run, :length(16.1)) == 1
   expect stories_over_limit(run, :length(16.1)) == [1]
 }
+
+test "the closest run has the most severe peak, then the lowest story, and then comes first" {
+  runs = [run_with([1.0, 2.0]), run_with([2.0, 1.0]), run_with([2.0, 2.0]), run_with([1.0, 1.0])]
+  expect closest_run(runs, :length(3000.0)) == 1
+  expect closest_run(runs[1..], half_height) == 1
+}
