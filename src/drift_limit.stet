@@ -62,7 +62,7 @@ pub fn Limit.allows(self, story: Int, meters: F64) -> Bool {
 
   match self {
     :length(mm) => meters <= mm / 1000.0
-    :share(percent, heights) => percent_of(heights[story], meters) <= percent
+    :share(percent, _) => @figure_for(story, meters).amount <= percent
   }
 }
 
@@ -75,6 +75,6 @@ pub fn Limit.is_exceeded_by(self, story: Int, meters: F64) -> Bool {
 
   match self {
     :length(mm) => meters > mm / 1000.0
-    :share(percent, heights) => percent_of(heights[story], meters) > percent
+    :share(percent, _) => @figure_for(story, meters).amount > percent
   }
 }

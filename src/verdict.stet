@@ -33,7 +33,8 @@ pub fn judge(run: Run, limit: Limit) -> Verdict {
     level.has_collapsed() or limit.is_exceeded_by(story, level.peak_drift)
   }
 
-  claim if result == :passes { run.ending.is_complete() }
+  // The endings are spelled out here, so that no change to `is_complete` can let another pass.
+  claim if result == :passes { run.ending is :at_rest | :still_swaying(_) }
 
   // Whatever the limit, nothing passes that has fallen or still could.
   claim if result == :passes {
