@@ -1,8 +1,8 @@
 # Notes
 
 ## Rules that must always hold
-1. Whatever the limit, a run never passes if it's unfinished, if a story collapsed or still could,
-   or unless its peaks agreed with those of the same run at half its step.
+1. Whatever the limit, a run only passes if it finished, no story collapsed or still could, and its
+   peaks agreed with those of the same run at half its step.
 2. A step that won't converge is subdivided or ends the run. It's never accepted or skipped.
 3. Every story that collapsed or is over its own limit is listed exactly once, and no other is.
 4. The strength that's reported is the first tested one that exceeds the limit.
@@ -65,4 +65,4 @@
   That becomes the top if it exceeds the limit, and otherwise the bottom, even if it's unfinished,
   until none is inside. The conclusion gives the final bottom straight after the top, if its run
   passed.
-- Its limit on scales holds even if nothing would have been searched.
+- `--refine` refuses a scale that's too large even if nothing would have been searched.
