@@ -23,7 +23,6 @@ table words_for(unit: Unit) -> UnitWords {
 pub fn describe_study(plan: Plan, runs: [Run], limit: Limit, is_refined: Bool) -> Text {
   var sections: List<Text> = [describe_periods(plan.periods)]
   if building.has_p_delta(plan.stories) { sections.push(describe_p_delta(plan.stories)) }
-
   sections.push(describe_inputs(plan, limit))
   for run in runs { sections.push(describe_run(run, limit)) }
   sections.push(conclude(runs, limit, is_refined))

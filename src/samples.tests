@@ -1,4 +1,5 @@
-// The buildings and records that tests share, each under one name.
+// The buildings and records that tests share, each under one name. Those that are values come
+// first, and are for the tests of single modules. Those that are files are mostly for the command.
 import ./building { Building, Story }
 import ./quantities { NotNegative, Positive }
 

@@ -55,7 +55,7 @@ test "a stop that's halfway between two milliseconds is shown as the plain sum o
   expect report.contains("Stopped at 0.576 s") and report.contains("Stopped at 0.450 s")
 }
 
-test "a run that won't converge within the limit is unfinished" with scenarios {
+test "a run that stops unconverged, with no peak over the limit, is unfinished" with scenarios {
   study = "cabin.csv early_waves.csv --limit-mm 100 --scales 0.25,1.25"
   outcome = sway("{study} --max-iterations 1 --max-halvings 3")
   expect outcome.exit_code == 3
